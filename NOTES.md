@@ -1,0 +1,18 @@
+# Notes
+
+## Open questions
+- **Which of two duplicate listeners really has the port?** A list can't say. The program gives it
+  to the session that opens first, flags the clash, and shows where each would lead.
+- **In what order were the sessions opened?** The program assumes the order of the list, except that
+  a session waits for any that it travels through. That only matters for duplicates, and for two
+  sessions that each dial a port that the other's `-R` could open.
+- **Does a session die with the shell that it was typed in?** The program assumes not. A session
+  drops only if its traffic travels through the one that closes.
+
+## Rules that must always hold
+1. A port is never said to lead anywhere but where a connection to it finally comes out.
+2. `localhost` means the machine where that tunnel comes out.
+3. A pipe is drawn inside another only along the stretch that really carries it, and it always fits.
+4. Closing a session marks everything that would drop, and nothing else.
+5. Two listeners on the same port are flagged, and are never both shown as working.
+6. A tunnel that depends on itself is flagged, and is never shown as working.
