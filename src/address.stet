@@ -1,0 +1,67 @@
+// Where a listener listens, and where a connection arrives.
+import addr { Addr }
+
+pub type HostId = distinct Int
+pub type Port = Int where 1 <= it <= 65535
+
+// Which of a machine's addresses is meant.
+pub type Interface =
+  | all        // `*`, for a listener
+  | localhost  // both 127.0.0.1 and ::1
+  | loopback(Addr)
+  | outside(Addr?)  // none if the machine was called by name, which could mean any of them
+
+pub data Socket { host: HostId, interface: Interface, port: Port }
+
+// What a session or a forward dials. `own` is localhost or a loopback address, which names no
+// machine until we know who dials it.
+pub type Target = own(Interface, Port) | named(Socket)
+
+// Returns where a connection to this target arrives when the machine `dialer` makes it.
+pub fn Target.seen_from(self, dialer: HostId) -> Socket {
+  claim match self {
+    :own(interface, port) => result == Socket { host: dialer, interface, port }
+    :named(socket) => result == socket
+  }
+
+  match self {
+    :own(interface, port) => Socket { host: dialer, interface, port }
+    :named(socket) => socket
+  }
+}
+
+pub fn Interface.of(ip: Addr) -> Interface {
+  match ip {
+    :v4(0) | :v6(0, 0) => :all
+    _ if ip.scope() == :loopback => :loopback(ip)
+    else => :outside(ip)
+  }
+}
+
+pub fn Interface.is_loopback(self) -> Bool { self is :localhost | :loopback(_) }
+
+fn is_localhost(ip: Addr) -> Bool { ip is :v4(0x7f00_0001) | :v6(0, 1) }
+
+fn Interface.overlaps(self, other: Interface) -> Bool {
+  match (self, other) {
+    (:all, _) | (_, :all) | (:localhost, :localhost) => true
+    (:localhost, :loopback(ip)) | (:loopback(ip), :localhost) => is_localhost(ip)
+    (:loopback(a), :loopback(b)) | (:outside(some(a)), :outside(some(b))) => a == b
+    (:outside(_), :outside(_)) => true
+    else => false
+  }
+}
+
+// Two listeners that overlap can't both have the port, and a connection reaches a listener that it
+// overlaps.
+pub fn Socket.overlaps(self, other: Socket) -> Bool {
+  claim if self == other { result }
+  claim if @host != other.host or @port != other.port { not result }
+
+  // Nothing from outside reaches a listener that's only on loopback.
+  claim if @interface.is_loopback() and other.interface is :outside(_) { not result }
+
+  @host == other.host and @port == other.port and @interface.overlaps(other.interface)
+}
+
+pub proof fn overlap_is_mutual(a: Socket, b: Socket) { claim a.overlaps(b) == b.overlaps(a) }

@@ -1,0 +1,19 @@
+fn ip(text: Str) -> Interface {
+  Interface.of(addr.parse(text) else panic("a test's address"))
+}
+
+test "localhost is 127.0.0.1 and ::1, and no other loopback address" {
+  expect Interface.localhost.overlaps(ip(each("127.0.0.1", "::1")))
+  expect not Interface.localhost.overlaps(ip(each("127.0.0.2", "10.0.0.1")))
+  expect not ip("127.0.0.1").overlaps(ip("::1"))
+}
+
+test "a wildcard overlaps every address" {
+  expect ip(each("0.0.0.0", "::")).overlaps(ip(each("127.0.0.2", "10.0.0.1", "::1")))
+}
+
+test "a machine's name overlaps any of its outside addresses" {
+  expect Interface.outside(none).overlaps(ip("10.0.0.1"))
+  expect ip("10.0.0.1").overlaps(ip("10.0.0.1"))
+  expect not ip("10.0.0.1").overlaps(ip("10.0.0.2"))
+}
