@@ -1,0 +1,52 @@
+// The hosts, sessions and forwarding rules, as they were listed. Nothing here is resolved yet.
+import ./address { HostId, Interface, Port, Socket, Target }
+
+pub type SessionId = index of Inventory.sessions
+pub type ForwardId = index of Inventory.forwards
+
+pub data Inventory {
+  hosts: List<Text> = [],
+  sessions: List<Session> = [],
+  forwards: List<Forward> = [],
+}
+
+pub data Session {
+  name: Text,
+  line: Int,
+  client: HostId,
+  target: Target,
+  via: SessionId?,  // the session that it jumps through, as with ssh -J
+}
+
+pub type Rule = local(Target) | remote(Target) | socks
+
+pub data Forward {
+  session: SessionId,
+  line: Int,
+  text: Text,  // as it was written, such as "-L 5432:localhost:5432"
+  interface: Interface,
+  port: Port,
+  rule: Rule,
+}
+
+pub fn Forward.is_remote(self) -> Bool { @rule is :remote(_) }
+
+pub fn Forward.socket_on(self, host: HostId) -> Socket {
+  Socket { host, interface: @interface, port: @port }
+}
+
+pub fn Inventory.host_name(self, host: HostId) -> Str { @hosts[Int(host)] }
+
+pub fn Inventory.find_session(self, name: Str) -> SessionId? {
+  SessionId(try @sessions.find_where(session => session.name == name))
+}
+
+// Spells a socket as in "db:5432", with its address if the name alone would mislead.
+pub fn Inventory.socket_name(self, socket: Socket) -> Text {
+  name = "{@host_name(socket.host)}:{socket.port}"
+  match socket.interface {
+    :all => "{name} (*)"
+    :loopback(ip) | :outside(some(ip)) => "{name} ({ip})"
+    :localhost | :outside(none) => name
+  }
+}

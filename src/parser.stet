@@ -1,0 +1,207 @@
+// Reads an inventory. README.md describes the format.
+import addr
+import unicode
+import ./address { HostId, Interface, Port, Socket, Target }
+import ./inventory { Forward, Inventory, Rule, Session, SessionId }
+
+pub data BadLine { line: Int, message: Text }
+
+const ssh_port = 22
+const session_form = "expected `session NAME from HOST to HOST[:PORT] [via SESSION]`"
+
+type Parser {
+  inventory: Inventory = Inventory {},
+  host_ids: Map<Text, HostId> = Map(),  // by the canonical form of each name and address
+  session_ids: Map<Text, SessionId> = Map(),
+  line: Int = 0,
+}
+
+pub fn parse(text: Str) -> Inventory {
+  var parser = Parser {}
+  lines = text.trim_prefix("\u{feff}").lines().map(line => line.cut('#').0.words().list())
+
+  // Names are collected first, so that a line can mention what's listed below it.
+  for index, words in lines {
+    parser.line = index + 1
+    match words {
+      ["host", ..] => parser.declare_host(words[1..])
+      ["session", name, ..] => parser.declare_session(name)
+      else => {}
+    }
+  }
+
+  for index, words in lines {
+    parser.line = index + 1
+    match words {
+      [] | ["host", ..] => {}
+      ["session", ..] => parser.read_session(words)
+      else => parser.read_forwards(words)
+    }
+  }
+
+  for session in parser.inventory.sessions { check_jump(parser.inventory, session) }
+
+  take parser.inventory
+}
+
+fn Parser.error(self, message: Str) -> BadLine { BadLine { line: @line, message } }
+
+// Gives every spelling of a name or an address the same text.
+fn canonical(name: Str) -> Text {
+  if addr.parse(name) is some(ip) { "{ip.unmapped()}" } else { name.lower_ascii().trim_suffix(".") }
+}
+
+// The interface that a canonical name or address stands for.
+fn interface_of(name: Str) -> Interface {
+  if name == "localhost" { return :localhost }
+  if addr.parse(name) is some(ip) { Interface.of(ip) } else { :outside(none) }
+}
+
+fn is_host_name(name: Str) -> Bool {
+  addr.parse(name) is not none or addr.split_host_port(name) is some((host, none)) and host == name
+}
+
+fn Parser.declare_host(edit self, names: [Str]) {
+  [first, ..] = names else fail @error("expected `host NAME [OTHER NAMES AND ADDRESSES]`")
+  id = HostId(@inventory.hosts.size)
+  @inventory.hosts.push(first)
+  for name in names {
+    if not is_host_name(name) { fail @error("`{name}` isn't a host name or an IP address") }
+    key = canonical(name)
+    if interface_of(key) is not :outside(_) {
+      fail @error("`{name}` can't name a host, since every machine has that address")
+    }
+
+    owner = @host_ids.get_or_insert(key, id)
+    if owner != id {
+      fail @error("`{name}` already names the host {@inventory.host_name(owner)}")
+    }
+  }
+}
+
+fn Parser.declare_session(edit self, name: Str) {
+  if not name.char_list().all(unicode.is_printable) {
+    fail @error("a session's name has to be printable")
+  }
+
+  if @session_ids.has(name) { fail @error("there's already a session called {name}") }
+  @session_ids[name] = SessionId(@session_ids.size)
+}
+
+fn Parser.find_host(self, name: Str) -> HostId {
+  @host_ids.get(canonical(name)) else fail @error("no `host` line has the name `{name}`")
+}
+
+fn Parser.read_port(self, text: Str) -> Port {
+  if text.parse_digits(10) is some(number) and Port.of(number) is some(port) { return port }
+  fail @error("`{text}` isn't a port from 1 to 65535")
+}
+
+fn Parser.read_target(self, name: Str, port: Port) -> Target {
+  interface = interface_of(canonical(name))
+  match interface {
+    :all => :own(:localhost, port)  // Dialing 0.0.0.0 reaches the machine itself.
+    :localhost | :loopback(_) => :own(interface, port)
+    :outside(_) => :named(Socket { host: @find_host(name), interface, port })
+  }
+}
+
+fn Parser.read_bind_address(self, name: Str) -> Interface {
+  if name is "" | "*" { return :all }
+  interface = interface_of(canonical(name))
+  if interface is :outside(none) {
+    fail @error("a listener's address has to be *, localhost or an IP address, and not `{name}`")
+  }
+
+  interface
+}
+
+// Splits at the colons that aren't inside an IPv6 address's brackets, and drops the brackets.
+fn colon_fields(text: Str) -> List<Str>? {
+  var fields = List<Str>(), rest = text
+  loop {
+    if rest.strip_prefix("[") is some(inside) {
+      (ip, some(after)) = inside.cut(']') else return none
+      fields.push(ip)
+      if after.is_empty() { return fields }
+      rest = try after.strip_prefix(":")
+    } else {
+      (field, after) = rest.cut(':')
+      fields.push(field)
+      rest = after else return fields
+    }
+  }
+}
+
+fn Parser.read_session(edit self, words: [Str]) {
+  [_, name, "from", client, "to", server, ..] = words else fail @error(session_form)
+  var via: SessionId? = none, rest = words[6..]
+  if rest is ["via", ..] {
+    jump = rest.get(1) else fail @error(session_form)
+    via = @session_ids.get(jump) else fail @error("there's no session called {jump}")
+    rest = rest[2..]
+  }
+
+  fields = colon_fields(server) else fail @error(session_form)
+  target = match fields {
+    [host] => @read_target(host, ssh_port)
+    [host, port] => @read_target(host, @read_port(port))
+    else => fail @error(session_form)
+  }
+
+  @inventory.sessions.push(Session { name, line: @line, client: @find_host(client), target, via })
+  @read_forwards(rest)
+}
+
+fn Parser.read_forwards(edit self, words: [Str]) {
+  for pair in words.chunks(2) {
+    flag = pair[0]
+    if flag is not "-L" | "-R" | "-D" {
+      fail @error("expected a host, a session, or -L, -R or -D and a space, but found `{flag}`")
+    }
+
+    spec = pair.get(1) else fail @error(forward_form(flag))
+    forward = @read_forward(flag, spec)
+    @inventory.forwards.push(forward)
+  }
+}
+
+fn forward_form(flag: Str) -> Text {
+  destination = if flag == "-D" { "" } else { ":HOST:PORT" }
+  "expected `{flag} [ADDRESS:]PORT{destination}`"
+}
+
+fn Parser.read_forward(self, flag: Str, spec: Str) -> Forward {
+  if @inventory.sessions.is_empty() { fail @error("a forward has to come after its session") }
+  var fields = colon_fields(spec) else fail @error(forward_form(flag))
+  if fields.size is 1 | 3 { fields.insert(0, "localhost") }
+
+  rule: Rule = match fields {
+    [_, _] if flag == "-D" => :socks
+    [_, _, host, port] if flag == "-L" => :local(@read_target(host, @read_port(port)))
+    [_, _, host, port] if flag == "-R" => :remote(@read_target(host, @read_port(port)))
+    else => fail @error(forward_form(flag))
+  }
+
+  Forward {
+    session: SessionId(@inventory.sessions.size - 1),
+    line: @line,
+    text: "{flag} {spec}",
+    interface: @read_bind_address(fields[0]),
+    port: @read_port(fields[1]),
+    rule,
+  }
+}
+
+// A jump enters its session at the client's end, so both have to start on the same machine.
+fn check_jump(inventory: Inventory, session: Session) {
+  via = session.via else return
+  jump = inventory.sessions[via]
+  if jump.client != session.client {
+    start = inventory.host_name(jump.client)
+    fail BadLine {
+      line: session.line,
+      message: "to go via {jump.name}, {session.name} has to start where that does, on {start}",
+    }
+  }
+}

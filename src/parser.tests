@@ -1,0 +1,81 @@
+const hosts = "host laptop\nhost db DB.example 10.0.0.5 fd00::5\n"
+
+fn forward(rule: Str) -> Forward {
+  parse("{hosts}session s from laptop to db {rule}").forwards[0]
+}
+
+fn complaint(text: Str) -> Text {
+  _ = parse(hosts + text) catch e { return "{e.line}: {e.message}" }
+  "accepted"
+}
+
+test "forwards belong to the session above them, and names may be listed later" {
+  listed = parse("""
+    \u{feff}session inner from laptop to db:2200 via edge  # a comment
+      -L 1:db:1 -R 2:db:2
+
+    session edge from laptop to db -D 3\r
+    host laptop
+    host db
+    """)
+  expect listed.hosts == ["laptop", "db"]
+  expect listed.sessions.map(session => session.via) == [SessionId(1), none]
+  expect listed.sessions.map(session => session.target.seen_from(HostId(0)).port) == [2200, 22]
+  expect listed.forwards.map(rule => (Int(rule.session), rule.line)) == [(0, 2), (0, 2), (1, 4)]
+}
+
+test "every spelling of a host finds it" {
+  name = each("db", "DB", "db.example.", "10.0.0.5", "[fd00:0::5]", "[::ffff:10.0.0.5]")
+  expect forward("-L 1:{name}:2").rule is :local(:named(socket)) and socket.host == HostId(1)
+}
+
+test "every spelling of localhost is left to be resolved later" {
+  name = each("localhost", "LocalHost.", "127.0.0.1", "127.0.0.9", "[::1]", "0.0.0.0")
+  expect forward("-R 1:{name}:2").rule is :remote(:own(_, 2))
+}
+
+test "a listener is on localhost unless it has an address" {
+  expect forward(each("-D 1", "-L 1:db:2", "-R localhost:1:db:2")).interface == :localhost
+  expect forward(each("-D *:1", "-L :1:db:2", "-R 0.0.0.0:1:db:2")).interface == :all
+  expect forward(each("-D [::1]:1", "-L 127.0.0.2:1:db:2")).interface is :loopback(_)
+}
+
+test "mistakes in hosts" {
+  expect complaint("host") == "3: expected `host NAME [OTHER NAMES AND ADDRESSES]`"
+  expect complaint("host a:22") == "3: `a:22` isn't a host name or an IP address"
+  expect complaint("host a 10.0.0.5") == "3: `10.0.0.5` already names the host db"
+  expect complaint("host a ::1")
+    == "3: `::1` can't name a host, since every machine has that address"
+}
+
+test "mistakes in sessions" {
+  expect complaint(each("session", "session s to db", "session s from db to db via"))
+    == "3: {session_form}"
+  expect complaint("session s from laptop to bd") == "3: no `host` line has the name `bd`"
+  expect complaint("session s from db to db via t") == "3: there's no session called t"
+  expect complaint("session \u{7} from db to db") == "3: a session's name has to be printable"
+  expect complaint("session s from db to db\nsession s from db to db")
+    == "4: there's already a session called s"
+  expect complaint("session s from laptop to db\nsession t from db to db via s")
+    == "4: to go via s, t has to start where that does, on laptop"
+}
+
+test "mistakes in forwards" {
+  session = "session s from laptop to db\n"
+  expect complaint("-D 1") == "3: a forward has to come after its session"
+  expect complaint(session + each("-L", "-L 1", "-L 1:db", "-L 1:[::1:2", "-L 1:2:3:4:5"))
+    == "4: expected `-L [ADDRESS:]PORT:HOST:PORT`"
+  expect complaint(session + "-D 1:db:2") == "4: expected `-D [ADDRESS:]PORT`"
+  port = each("0", "65536", "-1", "ssh", "99999999999999999999")
+  expect complaint("{session}-D {port}") == "4: `{port}` isn't a port from 1 to 65535"
+  expect complaint(session + "-D db:1")
+    == "4: a listener's address has to be *, localhost or an IP address, and not `db`"
+  expect complaint(session + "-D1")
+    == "4: expected a host, a session, or -L, -R or -D and a space, but found `-D1`"
+}
+
+test "a damaged file is read or refused, with no panic" (position: u16, replacement: Text) {
+  text = "{hosts}session s from laptop to db:22 via s\n -L [::1]:1:db:2 -R 1:db:2 -D 3 # end"
+  at = Int(position) % text.size
+  _ = parse("{text[..at]}{replacement}{text[at + 1..]}") catch _ { return }
+}
