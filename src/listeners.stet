@@ -1,0 +1,67 @@
+// The ports that forwards hold, as each machine's kernel would keep them.
+import ./address { HostId, Port, Socket }
+import ./inventory { ForwardId }
+
+pub data Listener { forward: ForwardId, socket: Socket }
+
+pub type Listeners { by_port: Map<(HostId, Port), List<Listener>> = Map() }
+  claim every key, held in @by_port {
+    every listener in held { key == (listener.socket.host, listener.socket.port) }
+  }
+  // No two forwards hold the same port.
+  claim every _, held in @by_port {
+    every later in 0..held.size {
+      every earlier in 0..later { not held[earlier].socket.overlaps(held[later].socket) }
+    }
+  }
+
+pub fn Listeners.new() -> Listeners { Listeners {} }
+
+pub spec fn Listeners.holds(self, listener: Listener) -> Bool {
+  any _, held in @by_port { held.has(listener) }
+}
+
+// Returns the listener that a connection to this socket would reach.
+pub fn Listeners.find(self, socket: Socket) -> Listener? {
+  claim match result {
+    some(found) => @holds(found) and found.socket.overlaps(socket)
+    none => every other: Listener {
+      if @holds(other) { not other.socket.overlaps(socket) }
+    }
+  }
+
+  held = try @by_port.get((socket.host, socket.port))
+  held.first_where(listener => listener.socket.overlaps(socket))
+}
+
+// Gives the listener its port, or else returns the rival that already has it.
+pub fn Listeners.bind(edit self, listener: Listener) -> Listener? {
+  claim result == (old self).find(listener.socket)
+  claim every other: Listener {
+    @holds(other) == ((old self).holds(other) or (other == listener and result is none))
+  }
+
+  socket = listener.socket
+  if @find(socket) is some(rival) { return rival }
+  @by_port.get_or_insert((socket.host, socket.port), []).push(listener)
+  none
+}
+
+test "a port goes to the first listener that asks, on each machine" {
+  here = Socket { host: HostId(0), interface: :localhost, port: 80 }
+  first = Listener { forward: ForwardId(0), socket: here }
+  var listeners = Listeners.new()
+  expect listeners.bind(first) is none
+  expect listeners.bind(Listener {
+    forward: ForwardId(1),
+    socket: Socket { ..here, interface: :all },
+  }) == first
+
+  expect listeners.bind(Listener {
+    forward: ForwardId(2),
+    socket: Socket { ..here, host: HostId(1) },
+  }) is none
+
+  expect listeners.find(here) == first
+  expect listeners.find(Socket { ..here, interface: :outside(none) }) is none
+}
