@@ -1,0 +1,197 @@
+// Works out where each session ends, by opening them one at a time as their owner must have.
+//
+// A session that dials a forwarded port ends wherever that forward leads, and a -R forward listens
+// wherever its session ends, so neither can be read from the list alone.
+import ./address { HostId, Port, Socket }
+import ./inventory { Forward, ForwardId, Inventory, SessionId }
+import ./listeners { Listener, Listeners }
+
+// Where a connection finally comes out.
+pub type Outcome =
+  | reaches(Socket)
+  | proxy(HostId)  // at a SOCKS proxy, which dials from this host
+  | circles
+
+pub type Fate =
+  | open(Socket)  // with the SSH server at this socket
+  | waits_for(List<SessionId>)
+  | dials_proxy
+  | dials_loop
+
+// The two machines of an open session.
+pub data Ends { client: HostId, server: HostId }
+
+pub fn Ends.entrance(self, forward: Forward) -> HostId {
+  if forward.is_remote() { @server } else { @client }
+}
+
+pub fn Ends.exit(self, forward: Forward) -> HostId {
+  if forward.is_remote() { @client } else { @server }
+}
+
+// Returns what a forward connects to, or none for a SOCKS proxy.
+pub fn Ends.destination(self, forward: Forward) -> Socket? {
+  // localhost is the machine where the tunnel comes out, and any other name means what it says.
+  claim match forward.rule {
+    :local(:own(interface, port)) => result == Socket { host: @server, interface, port }
+    :remote(:own(interface, port)) => result == Socket { host: @client, interface, port }
+    :local(:named(socket)) | :remote(:named(socket)) => result == socket
+    :socks => result is none
+  }
+
+  match forward.rule {
+    :local(target) | :remote(target) => target.seen_from(@exit(forward))
+    :socks => none
+  }
+}
+
+pub type Opening {
+  pub readonly fates: SideTable<SessionId, Fate>,
+  pub readonly listeners: Listeners,
+  pub readonly rivals: Map<ForwardId, ForwardId> = Map(),  // who holds the port that each wanted
+  dialed: Map<(HostId, Port), List<(SessionId, Socket)>> = Map(),  // the SSH servers in use
+}
+
+pub fn Opening.ends(self, listed: Inventory, session: SessionId) -> Ends? {
+  :open(server) = @fates[session] else return none
+  Ends { client: listed.sessions[session].client, server: server.host }
+}
+
+// The machine that dials a session's target, which is none until its jump is open.
+pub fn Opening.dialer(self, listed: Inventory, id: SessionId) -> HostId? {
+  session = listed.sessions[id]
+  via = session.via else return session.client
+  @ends(listed, via)?.server
+}
+
+// Follows a connection from one listener to the next, until it comes out.
+pub fn Opening.follow(self, listed: Inventory, start: Socket) -> Outcome {
+  claim if result is :reaches(socket) { @listeners.find(socket) is none }
+
+  var socket = start, entered = Set<ForwardId>()
+  while @listeners.find(socket) is some(listener) {
+    if entered.has(listener.forward) { return :circles }
+    entered.add(listener.forward)
+    forward = listed.forwards[listener.forward]
+    ends = @ends(listed, forward.session) else panic("only an open session has listeners")
+    socket = ends.destination(forward) else return :proxy(ends.exit(forward))
+  }
+
+  :reaches(socket)
+}
+
+// A session took a port for an SSH server's, and then a -R forward opened that port.
+type TooEarly { session: SessionId, listener: Listener }
+
+// Opens the sessions in the order of the list, except that each waits for those that it needs.
+pub fn open_all(listed: Inventory) -> Opening {
+  var sightings = List<Listener>(), mistakes = Set<(SessionId, ForwardId)>()
+
+  // This ends because every round adds a sighting, and only a new mistake removes any.
+  loop {
+    return try_opening(listed, sightings) catch early {
+      if not mistakes.has((early.session, early.listener.forward)) {
+        mistakes.add((early.session, early.listener.forward))
+
+        // That session ended in the wrong place, so its own -R forwards were seen in the wrong one.
+        sightings.retain(seen => listed.forwards[seen.forward].session != early.session)
+      }
+
+      sightings.push(early.listener)
+      continue
+    }
+  }
+}
+
+// The listeners that are expected on each port, whether or not their sessions are open yet.
+type Expected = Map<(HostId, Port), List<Listener>>
+
+fn expected_listeners(listed: Inventory, sightings: [Listener]) -> Expected {
+  var expected = Expected()
+  for listener in client_listeners(listed) + sightings {
+    expected.get_or_insert((listener.socket.host, listener.socket.port), []).push(listener)
+  }
+
+  expected
+}
+
+// The -L and -D listeners, whose machine is known before any session opens.
+pub fn client_listeners(listed: Inventory) -> List<Listener> {
+  var found = List<Listener>()
+  for id: ForwardId, forward in listed.forwards {
+    if forward.is_remote() { continue }
+    client = listed.sessions[forward.session].client
+    found.push(Listener { forward: id, socket: forward.socket_on(client) })
+  }
+
+  found
+}
+
+// `sightings` says where -R forwards listened in earlier rounds.
+fn try_opening(listed: Inventory, sightings: [Listener]) -> Opening {
+  expected = expected_listeners(listed, sightings)
+  var forwards = SideTable<SessionId, List<ForwardId>>.filled(listed.sessions, [])
+  for id: ForwardId, forward in listed.forwards { forwards[forward.session].push(id) }
+
+  var opening = Opening {
+    fates: SideTable<SessionId, Fate>.filled(listed.sessions, :waits_for([])),
+    listeners: Listeners.new(),
+  }
+
+  var waiting = List.filled_by(listed.sessions.size, index => SessionId(index)), at = 0
+  while at < waiting.size {
+    session = waiting[at]
+    opening.fates[session] = opening.attempt(listed, session, expected)
+    if opening.fates[session] is :open(server) {
+      opening.listen(listed, session, server, forwards[session])
+      _ = waiting.remove(at)
+      at = 0
+    } else {
+      at += 1
+    }
+  }
+
+  opening
+}
+
+fn Opening.attempt(self, listed: Inventory, id: SessionId, expected: Expected) -> Fate {
+  session = listed.sessions[id]
+  if session.via is some(via) and @fates[via] is not :open(_) { return :waits_for([via]) }
+  dialer = @dialer(listed, id) else panic("its jump is open")
+  server = match @follow(listed, session.target.seen_from(dialer)) {
+    :reaches(socket) => socket
+    :proxy(_) => return :dials_proxy
+    :circles => return :dials_loop
+  }
+
+  coming = expected.get((server.host, server.port)) else return :open(server)
+  needed = coming
+    .filter(listener => listener.socket.overlaps(server))
+    .map(listener => listed.forwards[listener.forward].session)
+    .filter(owner => @fates[owner] is not :open(_))
+  if needed.is_empty() { :open(server) } else { :waits_for(needed) }
+}
+
+// Starts the listeners of a session that has just opened.
+fn Opening.listen(
+  edit self,
+  listed: Inventory,
+  id: SessionId,
+  server: Socket,
+  forwards: [ForwardId],
+) {
+  @dialed.get_or_insert((server.host, server.port), []).push((id, server))
+  ends = Ends { client: listed.sessions[id].client, server: server.host }
+  for forward_id in forwards {
+    forward = listed.forwards[forward_id]
+    socket = forward.socket_on(ends.entrance(forward))
+    listener = Listener { forward: forward_id, socket }
+    if @listeners.bind(listener) is some(rival) {
+      @rivals[forward_id] = rival.forward
+    } else if @dialed.get((socket.host, socket.port)) is some(callers) {
+      for (session, dialed) in callers {
+        if dialed.overlaps(socket) { fail TooEarly { session, listener } }
+      }
+    }
+  }
+}
