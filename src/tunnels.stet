@@ -154,3 +154,10 @@ pub fn Network.name(self, tunnel: Tunnel) -> Str {
     :forward(id) => @listed.forwards[id].text
   }
 }
+
+pub fn Network.line(self, tunnel: Tunnel) -> Int {
+  match tunnel.source {
+    :session(id) => @listed.sessions[id].line
+    :forward(id) => @listed.forwards[id].line
+  }
+}
