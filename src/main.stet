@@ -2,6 +2,7 @@
 import cli
 import io
 import system
+import ./findings
 import ./parser
 import ./report
 import ./tunnels { Network }
@@ -28,10 +29,18 @@ fn write(contents: Str) {
   io.with_stdout(add => add(contents)) catch e { fail Failure.lost_output("{e}") }
 }
 
-fn run(command: Command) {
-  match command {
-    :list(file) => write(report.text(read_network(file)))
+// Returns the exit code, which is 1 if anything was flagged.
+fn run(command: Command) -> u8 {
+  :list(file) = command
+  network = read_network(file)
+  write(report.text(network))
+
+  flagged = findings.find(network)
+  for finding in flagged {
+    io.print_error("{file.text()}:{finding.line}: {finding.message}")
   }
+
+  if flagged.is_empty() { 0 } else { 1 }
 }
 
 fn complain(exit_code: u8, message: Str) -> u8 {
@@ -41,11 +50,9 @@ fn complain(exit_code: u8, message: Str) -> u8 {
 fn main() -> u8 {
   command = cli.read<Command>("tunnels") catch e { return cli.report(e) }
   run(command) catch failure {
-    return match failure {
+    match failure {
       :bad_input(message) => complain(2, message)
       :lost_output(message) => complain(3, message)
     }
   }
-
-  0
 }

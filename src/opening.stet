@@ -116,7 +116,7 @@ fn expected_listeners(listed: Inventory, sightings: [Listener]) -> Expected {
 }
 
 // The -L and -D listeners, whose machine is known before any session opens.
-pub fn client_listeners(listed: Inventory) -> List<Listener> {
+fn client_listeners(listed: Inventory) -> List<Listener> {
   var found = List<Listener>()
   for id: ForwardId, forward in listed.forwards {
     if forward.is_remote() { continue }
@@ -149,6 +149,13 @@ fn try_opening(listed: Inventory, sightings: [Listener]) -> Opening {
     } else {
       at += 1
     }
+  }
+
+  // A session that never opens holds no port, but its duplicates are still worth knowing about.
+  var wanted = copy opening.listeners
+  for listener in client_listeners(listed) {
+    if opening.fates[listed.forwards[listener.forward].session] is :open(_) { continue }
+    if wanted.bind(listener) is some(rival) { opening.rivals[listener.forward] = rival.forward }
   }
 
   opening

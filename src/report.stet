@@ -1,6 +1,6 @@
 // The tables that say where each port leads and where each session ends.
 import unicode
-import ./inventory { ForwardId, SessionId }
+import ./inventory { ForwardId }
 import ./tunnels { Network, Tunnel }
 
 pub data Row { tunnel: Size, cells: List<Text> }
@@ -10,27 +10,46 @@ pub fn tables(network: Network) -> List<Table> {
   var ports = Table { headings: ["LISTENS ON", "COMES OUT AT", "THROUGH", "RULE"], rows: [] }
   var sessions = Table { headings: ["SESSION", "ENDS AT", "THROUGH", "FROM"], rows: [] }
   through = sessions_needed(network)
+  contested = Set.of(network.opening.rivals.values())
   for at, tunnel in network.tunnels {
     names = through[at].keys().map(session => network.name(network.tunnels[session]))
     way = if names.is_empty() { "-" } else { names.join(" > ") }
+    outcome = outcome_name(network, tunnel)
+    notes = notes_on(network, tunnel, contested)
     match tunnel.source {
       :session(id) => {
         session = network.listed.sessions[id]
         client = network.listed.host_name(session.client)
-        cells: List<Text> = [session.name, outcome_name(network, tunnel), way, client]
-        sessions.rows.push(Row { tunnel: at, cells })
+        sessions.add(at, [session.name, outcome, way, client], notes)
       }
-      :forward(id) => {
-        listener = listener_name(network, tunnel, id)
-        cells: List<Text> = [listener, outcome_name(network, tunnel), way, network.name(tunnel)]
-        ports.rows.push(Row { tunnel: at, cells })
-      }
+      :forward(id) =>
+        ports.add(at, [network.listener_name(id), outcome, way, network.name(tunnel)], notes)
     }
   }
 
   ports.rows.sort_by(row => port_order(network, network.tunnels[row.tunnel]))
   sessions.rows.sort_by(row => network.line(network.tunnels[row.tunnel]))
   [ports, sessions].filter(table => not table.rows.is_empty())
+}
+
+// A table only has a column for notes if one of its rows needs it.
+fn Table.add(edit self, tunnel: Size, take cells: List<Text>, notes: [Text]) {
+  if not notes.is_empty() {
+    @headings.push_unique("NOTE")
+    cells.push(notes.join(", "))
+  }
+
+  @rows.push(Row { tunnel, cells })
+}
+
+fn notes_on(network: Network, tunnel: Tunnel, contested: Set<ForwardId>) -> List<Text> {
+  var notes = List<Text>()
+  if tunnel.source is :forward(id) and (contested.has(id) or network.opening.rivals.has(id)) {
+    notes.push("duplicate")
+  }
+
+  if network.fault(tunnel) is some(fault) { notes.push(fault.label) }
+  notes
 }
 
 pub fn text(network: Network) -> Text {
@@ -60,12 +79,6 @@ fn port_order(network: Network, tunnel: Tunnel) -> (Int, Int, Int) {
   :forward(id) = tunnel.source else panic("only forwards have ports")
   host = if tunnel.start is some(start) { Int(start) } else { network.listed.hosts.size }
   (host, network.listed.forwards[id].port, Int(id))
-}
-
-fn listener_name(network: Network, tunnel: Tunnel, id: ForwardId) -> Text {
-  forward = network.listed.forwards[id]
-  host = tunnel.start else return "?:{forward.port}"
-  network.listed.socket_name(forward.socket_on(host))
 }
 
 fn outcome_name(network: Network, tunnel: Tunnel) -> Text {

@@ -1,6 +1,6 @@
 // Gives every session and forward a route: which tunnels carry it, and where it travels alone.
 import graph { Graph }
-import ./address { HostId }
+import ./address { HostId, Socket }
 import ./inventory { ForwardId, Inventory, SessionId }
 import ./opening { Opening, Outcome }
 
@@ -160,4 +160,41 @@ pub fn Network.line(self, tunnel: Tunnel) -> Int {
     :session(id) => @listed.sessions[id].line
     :forward(id) => @listed.forwards[id].line
   }
+}
+
+// The socket that a forward listens on, as in "laptop:5432".
+pub fn Network.listener_name(self, id: ForwardId) -> Text {
+  forward = @listed.forwards[id]
+  host = match @opening.ends(@listed, forward.session) {
+    some(ends) => ends.entrance(forward)
+    none if forward.is_remote() => return "?:{forward.port}"
+    none => @listed.sessions[forward.session].client
+  }
+
+  @listed.socket_name(forward.socket_on(host))
+}
+
+// Where a tunnel's own connection arrives, before any listener there passes it on.
+pub fn Network.dialed(self, tunnel: Tunnel) -> Socket? {
+  if tunnel.outcome is none { return none }
+  match tunnel.source {
+    :session(id) => @listed.sessions[id].target.seen_from(try tunnel.hop.from)
+    :forward(id) => {
+      forward = @listed.forwards[id]
+      (try @opening.ends(@listed, forward.session)).destination(forward)
+    }
+  }
+}
+
+// Why a tunnel doesn't work.
+pub table Fault | label: Str {
+  never_opens   | "never opens"
+  port_taken    | "port taken"
+  loops         | "loops"
+}
+
+pub fn Network.fault(self, tunnel: Tunnel) -> Fault? {
+  outcome = tunnel.outcome else return :never_opens
+  if tunnel.source is :forward(id) and @opening.rivals.has(id) { return :port_taken }
+  if outcome is :circles { :loops } else { none }
 }

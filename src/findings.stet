@@ -1,0 +1,84 @@
+// What's wrong with a network: duplicate listeners, loops, and what follows from them.
+import graph { Graph }
+import ./address { Socket }
+import ./inventory { SessionId }
+import ./tunnels { Network }
+
+pub data Finding { line: Int, message: Text }
+
+// Returns the findings in the order of their lines.
+pub fn find(network: Network) -> List<Finding> {
+  all = session_faults(network)
+    + forward_loops(network)
+    + duplicates(network)
+    + near_misses(network)
+  all.sorted_by(finding => finding.line)
+}
+
+fn session_faults(network: Network) -> List<Finding> {
+  waits = Graph.of(network.opening.fates.items, (edges, fate) => {
+    if fate is :waits_for(needed) { edges.add_all(needed.map(id => Int(id))) }
+  })
+
+  var found = List<Finding>(), in_loop = Set<Int>()
+  for members in tunnels.cycles(waits) {
+    in_loop.extend(members)
+    group = members.sorted().map(index => network.listed.sessions[index])
+    others = group[1..].map(session => session.name).join(", ")
+    way = if others.is_empty() { "" } else { " by way of {others}" }
+    message = "session {group[0].name} depends on itself{way}, so it can't open"
+    found.push(Finding { line: group[0].line, message })
+  }
+
+  for id: SessionId, session in network.listed.sessions {
+    if in_loop.has(Int(id)) { continue }
+    reason = match network.opening.fates[id] {
+      :open(_) => continue
+      :waits_for(needed) => "needs {network.listed.sessions[needed[0]].name}, which never opens"
+      :dials_proxy => "dials a SOCKS proxy and not an SSH server, so it can't open"
+      :dials_loop => "dials a loop of forwards, so it can't open"
+    }
+
+    found.push(Finding { line: session.line, message: "session {session.name} {reason}" })
+  }
+
+  found
+}
+
+fn forward_loops(network: Network) -> List<Finding> {
+  network.loops.map(members => {
+    first = members.find_min_by(id => id) else panic("a loop isn't empty")
+    round = members[first..] + members[..first + 1]
+    ports = round.map(id => network.listener_name(id)).join(" > ")
+    forward = network.listed.forwards[members[first]]
+    Finding { line: forward.line, message: "{forward.text} depends on itself: {ports}" }
+  })
+}
+
+fn duplicates(network: Network) -> List<Finding> {
+  network.opening.rivals.map((loser, holder) => {
+    forward = network.listed.forwards[loser]
+    rival = network.listed.forwards[holder]
+    Finding {
+      line: forward.line,
+      message: "duplicate listener: {forward.text} wants {network.listener_name(loser)}, "
+        + "and so does {rival.text} on line {rival.line}",
+    }
+  })
+}
+
+// Dialing a machine by name, for a port that it only forwards on loopback, is an easy mistake.
+fn near_misses(network: Network) -> List<Finding> {
+  network.tunnels.filter_map(tunnel => {
+    socket = try network.dialed(tunnel)
+    listeners = network.opening.listeners
+    if socket.interface.is_loopback() or listeners.find(socket) is not none { return none }
+    missed =
+      network.listed.forwards[(try listeners.find(Socket { ..socket, interface: :all })).forward]
+    Finding {
+      line: network.line(tunnel),
+      message: "{network.name(tunnel)} dials {network.listed.socket_name(socket)}, "
+        + "but misses {missed.text} on line {missed.line}, which doesn't listen on that address",
+    }
+  })
+}

@@ -1,0 +1,77 @@
+import ./parser
+
+// The hosts come last, so that the first session is on line 1.
+fn flagged(sessions: Str) -> List<Text> {
+  network = tunnels.resolve(parser.parse("{sessions}\nhost laptop\nhost gate\nhost app"))
+  find(network).map(finding => "{finding.line}: {finding.message}")
+}
+
+test "one port number on two machines, or on two addresses, isn't a duplicate" {
+  expect flagged("""
+    session a from laptop to gate -L 1:app:9 -R 1:app:9 -L 127.0.0.2:1:app:9
+    session b from laptop to app -R 1:localhost:9
+    """)
+    .is_empty()
+}
+
+test "a -R forward and a -L forward can want the same port" {
+  expect flagged("""
+    session a from laptop to gate -R 1:app:9
+    session b from gate to app -D *:1
+    """)
+    == ["2: duplicate listener: -D *:1 wants gate:1 (*), and so does -R 1:app:9 on line 1"]
+}
+
+test "a duplicate is flagged even if its session never opens" {
+  expect flagged("""
+    session a from laptop to gate via a -D 1
+    session b from laptop to gate -L 1:app:9
+    """)
+    == [
+      "1: session a depends on itself, so it can't open",
+      "1: duplicate listener: -D 1 wants laptop:1, and so does -L 1:app:9 on line 2",
+    ]
+}
+
+test "a loop of sessions is flagged once, and apart from what hangs on it" {
+  expect flagged("""
+    session c from laptop to app via b
+    session a from laptop to localhost:2222
+    session b from laptop to app via a -L 2222:gate:22
+    """)
+    == [
+      "1: session c needs b, which never opens",
+      "2: session a depends on itself by way of b, so it can't open",
+    ]
+}
+
+test "a loop of forwards is spelled out in order" {
+  expect flagged("""
+    session a from laptop to gate -L 1:localhost:2 -D 4
+    session b from app to laptop -L 3:localhost:1
+    session c from gate to app -L 2:localhost:3
+    session d from laptop to localhost:1
+    session e from laptop to localhost:4
+    """)
+    == [
+      "1: -L 1:localhost:2 depends on itself: laptop:1 > gate:2 > app:3 > laptop:1",
+      "4: session d dials a loop of forwards, so it can't open",
+      "5: session e dials a SOCKS proxy and not an SSH server, so it can't open",
+    ]
+}
+
+test "a forward can dial its own listener" {
+  expect flagged("session a from laptop to gate -L *:1:laptop:1")
+    == ["1: -L *:1:laptop:1 depends on itself: laptop:1 (*) > laptop:1 (*)"]
+}
+
+test "dialing a loopback listener from outside is flagged" {
+  expect flagged("""
+    session a from app to gate -R 2222:localhost:22
+    session b from laptop to gate:2222
+    """)
+    == [
+      "2: b dials gate:2222, but misses -R 2222:localhost:22 on line 1, "
+        + "which doesn't listen on that address",
+    ]
+}
