@@ -2,6 +2,7 @@
 import cli
 import io
 import system
+import ./closing { Closing }
 import ./findings
 import ./parser
 import ./report
@@ -9,9 +10,14 @@ import ./tunnels { Network }
 
 // Traces where each forwarded port finally comes out.
 type Command =
-  | list(file: cli.FileOrDash)  // print where each port leads
+  | list(file: cli.FileOrDash, ListOptions)  // print where each port leads
+
+data ListOptions {
+  close: Text?,  // mark all that would drop if this session closed
+}
 
 Command is cli.Cli
+ListOptions is cli.Cli { close as "--close SESSION" }
 
 type Failure = bad_input(Text) | lost_output(Text)
 
@@ -25,15 +31,20 @@ fn read_network(file: cli.FileOrDash) -> Network {
   tunnels.resolve(listed)
 }
 
+fn choose_closing(network: Network, session: Text?) -> Closing {
+  name = session else return closing.nothing(network)
+  closing.close(network, name) else fail Failure.bad_input("there's no session called {name}")
+}
+
 fn write(contents: Str) {
   io.with_stdout(add => add(contents)) catch e { fail Failure.lost_output("{e}") }
 }
 
 // Returns the exit code, which is 1 if anything was flagged.
 fn run(command: Command) -> u8 {
-  :list(file) = command
+  :list(file, options) = command
   network = read_network(file)
-  write(report.text(network))
+  write(report.text(network, choose_closing(network, options.close)))
 
   flagged = findings.find(network)
   for finding in flagged {

@@ -85,3 +85,18 @@ test "what's flagged is marked in the list, explained on standard error, and exi
     }
   })
 }
+
+test "--close marks what would drop" with scenarios {
+  with_tool(() => {
+    printed = run_command("list office --close call-home").stdout
+    lines = printed.lines().map(line => line.words().list().join(" "))
+    expect lines.filter(line => line.ends_with("drops") or line.ends_with("closes")) == [
+      "laptop:5434 lab-pi:5432 edge > call-home > lab -L 5434:localhost:5432 drops",
+      "bastion:2222 lab-pi:22 call-home -R 2222:localhost:22 drops",
+      "call-home bastion:22 - lab-pi closes",
+      "lab lab-pi:22 edge > call-home laptop drops",
+    ]
+    expect run_command("list office --close app")
+      == CommandResult { exit_code: 2, stderr: "tunnels: there's no session called app\n" }
+  })
+}

@@ -1,12 +1,13 @@
 // The tables that say where each port leads and where each session ends.
 import unicode
+import ./closing { Closing, Effect }
 import ./inventory { ForwardId }
 import ./tunnels { Network, Tunnel }
 
 pub data Row { tunnel: Size, cells: List<Text> }
 pub data Table { headings: List<Text>, rows: List<Row> }
 
-pub fn tables(network: Network) -> List<Table> {
+pub fn tables(network: Network, closing: Closing) -> List<Table> {
   var ports = Table { headings: ["LISTENS ON", "COMES OUT AT", "THROUGH", "RULE"], rows: [] }
   var sessions = Table { headings: ["SESSION", "ENDS AT", "THROUGH", "FROM"], rows: [] }
   through = sessions_needed(network)
@@ -15,7 +16,7 @@ pub fn tables(network: Network) -> List<Table> {
     names = through[at].keys().map(session => network.name(network.tunnels[session]))
     way = if names.is_empty() { "-" } else { names.join(" > ") }
     outcome = outcome_name(network, tunnel)
-    notes = notes_on(network, tunnel, contested)
+    notes = notes_on(network, tunnel, contested, closing.effects[at])
     match tunnel.source {
       :session(id) => {
         session = network.listed.sessions[id]
@@ -42,18 +43,24 @@ fn Table.add(edit self, tunnel: Size, take cells: List<Text>, notes: [Text]) {
   @rows.push(Row { tunnel, cells })
 }
 
-fn notes_on(network: Network, tunnel: Tunnel, contested: Set<ForwardId>) -> List<Text> {
+fn notes_on(
+  network: Network,
+  tunnel: Tunnel,
+  contested: Set<ForwardId>,
+  effect: Effect?,
+) -> List<Text> {
   var notes = List<Text>()
   if tunnel.source is :forward(id) and (contested.has(id) or network.opening.rivals.has(id)) {
     notes.push("duplicate")
   }
 
   if network.fault(tunnel) is some(fault) { notes.push(fault.label) }
+  if effect is some(found) { notes.push(found.label) }
   notes
 }
 
-pub fn text(network: Network) -> Text {
-  tables(network)
+pub fn text(network: Network, closing: Closing) -> Text {
+  tables(network, closing)
     .map(table => unicode.format_table([table.headings] + table.rows.map(row => row.cells), []))
     .join("\n")
 }
