@@ -16,3 +16,12 @@
 4. Closing a session marks everything that would drop, and nothing else.
 5. Two listeners on the same port are flagged, and are never both shown as working.
 6. A tunnel that depends on itself is flagged, and is never shown as working.
+
+## Other rules
+- A connection is followed only as far as the first forward of a loop, so the loop's other sessions
+  aren't listed as carrying it.
+- A session that never opens holds no ports. Its `-R` forwards are on no known machine, shown as `?`.
+- A session that dials a port that no listed forward holds has reached an SSH server on that port.
+- Every listed address is taken to be bound as asked, as if servers had `GatewayPorts clientspecified`.
+- A name or an address means one machine from everywhere. If two networks reuse one, list two hosts
+  under different names.

@@ -1,4 +1,5 @@
 import ./parser
+import ./worlds
 
 // The hosts come last, so that the first session is on line 1.
 fn flagged(sessions: Str) -> List<Text> {
@@ -74,4 +75,40 @@ test "dialing a loopback listener from outside is flagged" {
       "2: b dials gate:2222, but misses -R 2222:localhost:22 on line 1, "
         + "which doesn't listen on that address",
     ]
+}
+
+test "in any tangle, one of every two listeners on a port is flagged and isn't working" (
+  seed: u64,
+) {
+  network = tunnels.resolve(parser.parse(worlds.tangle(seed)))
+  found = find(network).filter(finding => finding.message.starts_with("duplicate"))
+  var ports = Map<(Int, Int), List<tunnels.Tunnel>>()
+  for tunnel in network.tunnels {
+    if tunnel.source is :forward(id) and tunnel.start is some(host) {
+      ports.get_or_insert((Int(host), network.listed.forwards[id].port), []).push(tunnel)
+    }
+  }
+
+  for _, rivals in ports {
+    expect rivals.count(tunnel => network.fault(tunnel) is none) <= 1
+    expect rivals.count(tunnel => found.any(finding => finding.line == network.line(tunnel)))
+      == rivals.size - 1
+  }
+}
+
+test "in any tangle, a session ends where its port now leads, or else it's flagged" (seed: u64) {
+  network = tunnels.resolve(parser.parse(worlds.tangle(seed)))
+  found = session_faults(network)
+  for tunnel in network.tunnels {
+    if tunnel.source is not :session(_) { continue }
+    is_flagged = found.any(
+      finding => finding.line == network.line(tunnel)
+        or finding.message.contains("itself") and finding.message.contains(network.name(tunnel))
+    )
+    expect is_flagged == (tunnel.outcome is none)
+    if network.dialed(tunnel) is some(socket) {
+      expect network.opening.follow(network.listed, socket) == tunnel.outcome
+      expect tunnel.carriers().all(carrier => network.fault(network.tunnels[carrier]) is none)
+    }
+  }
 }
