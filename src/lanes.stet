@@ -3,7 +3,7 @@ import ./tunnels { Network }
 
 // Every pipe has a strip along one wall for its own labels, and its contents lie beside that.
 pub const strip = 24
-pub const clearance = 6
+pub const clearance = 10
 
 // Viewers keep coordinates as 32-bit floats, which can't tell pixels apart above this. A tunnel
 // that passes through a carrier twice takes two lanes, so a short list can reach it by doubling.

@@ -9,8 +9,8 @@ test "a pipe is as thick as its strip and its contents, at every depth" {
     session outer from a to b
     session inner from a to b via outer -D 1 -D 2
     """)
-  expect found.map(fit => Int(fit.thickness)) == [114, 84, 24, 24]
-  expect found.map(fit => fit.in_first) == [0, 9, -6, 24]
+  expect found.map(fit => Int(fit.thickness)) == [126, 92, 24, 24]
+  expect found.map(fit => fit.in_first) == [0, 7, -10, 24]
 }
 
 // Each session goes out through the one before, and comes back through it.

@@ -4,20 +4,24 @@ import io
 import system
 import ./closing { Closing }
 import ./findings
+import ./lanes
 import ./parser
+import ./picture
 import ./report
 import ./tunnels { Network }
 
 // Traces where each forwarded port finally comes out.
 type Command =
-  | list(file: cli.FileOrDash, ListOptions)  // print where each port leads
+  | draw(file: cli.FileOrDash, Options)  // draw the tunnels as SVG
+  | list(file: cli.FileOrDash, Options)  // say where each port leads, as text
 
-data ListOptions {
-  close: Text?,  // mark all that would drop if this session closed
+data Options {
+  close: Text?,    // mark all that would drop if this session closed
+  out: cli.File?,  // save to this file instead of printing
 }
 
 Command is cli.Cli
-ListOptions is cli.Cli { close as "--close SESSION" }
+Options is cli.Cli { close as "--close SESSION", out as "-o --out" }
 
 type Failure = bad_input(Text) | lost_output(Text)
 
@@ -36,15 +40,30 @@ fn choose_closing(network: Network, session: Text?) -> Closing {
   closing.close(network, name) else fail Failure.bad_input("there's no session called {name}")
 }
 
-fn write(contents: Str) {
-  io.with_stdout(add => add(contents)) catch e { fail Failure.lost_output("{e}") }
+fn write(out: cli.File?, contents: Str) {
+  io.save_or_print(out?.path(), add => add(contents)) catch e { fail Failure.lost_output("{e}") }
+}
+
+fn check_output(file: cli.FileOrDash, out: cli.File?) {
+  (some(input), some(output)) = (file.path(), out) else return
+  is_same = io.is_same_file(input, output.path()) catch e { fail Failure.lost_output("{e}") }
+  if is_same { fail Failure.bad_input("--out would overwrite the list") }
 }
 
 // Returns the exit code, which is 1 if anything was flagged.
 fn run(command: Command) -> u8 {
-  :list(file, options) = command
+  (:draw(file, options) | :list(file, options)) = command
   network = read_network(file)
-  write(report.text(network, choose_closing(network, options.close)))
+  check_output(file, options.out)
+  chosen = choose_closing(network, options.close)
+  contents = match command {
+    :list(_, _) => report.text(network, chosen)
+    :draw(_, _) => picture.draw(network, chosen) catch lanes.TooThick(_) {
+      fail Failure.bad_input("the pipes are too thick to draw, but `list` can still trace them")
+    }
+  }
+
+  write(options.out, contents)
 
   flagged = findings.find(network)
   for finding in flagged {

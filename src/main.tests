@@ -100,3 +100,21 @@ test "--close marks what would drop" with scenarios {
       == CommandResult { exit_code: 2, stderr: "tunnels: there's no session called app\n" }
   })
 }
+
+test "draw prints the picture, or saves the same one" with scenarios {
+  with_tool(() => {
+    printed = run_command("draw office")
+    expect printed.exit_code == 0 and printed.stdout.starts_with("<svg ")
+    expect run_command("draw office -o out.svg") == CommandResult {}
+    expect scenarios.read_file("out.svg") == printed.stdout
+  })
+}
+
+test "the list is never overwritten, and output that can't be saved exits with 3" with scenarios {
+  with_tool(() => {
+    expect run_command("draw office -o office")
+      == CommandResult { exit_code: 2, stderr: "tunnels: --out would overwrite the list\n" }
+    expect scenarios.read_file_bytes("office") == office
+    expect run_command("draw office -o missing/out.svg").exit_code == 3
+  })
+}

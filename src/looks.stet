@@ -1,0 +1,110 @@
+// What each pipe says, and its colors.
+import addr
+import ./address { HostId }
+import ./closing { Closing }
+import ./svg { Paint }
+import ./tunnels { Network, Tunnel }
+
+pub data Look {
+  paint: Paint,
+  is_session: Bool,
+  is_broken: Bool,
+  start: Text,  // the listening port, and empty for a session
+  along: Text,
+  end: Text,
+}
+
+// `hosts` is in the order of the columns, so that neighbors differ.
+pub fn host_paint(hosts: [HostId?], host: HostId?, chosen: Closing) -> Paint {
+  if host is none or chosen.session is not none { return svg.gray }
+  column = hosts.find(host) else panic("every host that's drawn has a column")
+  svg.host_paints[column % svg.host_paints.size]
+}
+
+pub fn of_all(network: Network, hosts: [HostId?], chosen: Closing) -> List<Look> {
+  depths = session_depths(network.tunnels)
+  List.filled_by(network.tunnels.size, at => {
+    tunnel = network.tunnels[at]
+    fault = network.fault(tunnel)
+    effect = chosen.effects[at]
+    is_session = tunnel.source is :session(_)
+
+    // Red is for what would drop if a session is closing, and otherwise for what's broken.
+    is_red = if chosen.session is none {
+      fault is not none
+    } else {
+      effect is some(:closes | :drops)
+    }
+
+    paint = if is_session {
+      shades = if is_red { svg.session_reds } else { svg.session_grays }
+      shades[depths[at] % shades.size]
+    } else if is_red {
+      svg.red
+    } else if effect == :dead_end {
+      svg.orange
+    } else {
+      host_paint(hosts, destination(tunnel), chosen)
+    }
+
+    var along = copy network.name(tunnel)
+    if fault is some(found) { along += " · {found.label}" }
+    if effect is some(found) { along += " · {found.label}" }
+
+    Look {
+      paint,
+      is_session,
+      is_broken: fault is not none,
+      start: start_label(network, tunnel),
+      along,
+      end: end_label(network, tunnel),
+    }
+  })
+}
+
+// How many sessions are around each tunnel where it's deepest.
+fn session_depths(routes: [Tunnel]) -> List<Int> {
+  var depths = List<Int>()
+  for tunnel in routes {
+    around =
+      tunnel.carriers().map(at => depths[at] + if routes[at].source is :session(_) { 1 } else { 0 })
+    depths.push(around.max() else 0)
+  }
+
+  depths
+}
+
+fn destination(tunnel: Tunnel) -> HostId? {
+  match try tunnel.outcome {
+    :reaches(socket) => socket.host
+    :proxy(host) => host
+    :circles => none
+  }
+}
+
+fn start_label(network: Network, tunnel: Tunnel) -> Text {
+  :forward(id) = tunnel.source else return ""
+  forward = network.listed.forwards[id]
+  match forward.interface {
+    :all => "*:{forward.port}"
+    :loopback(ip) | :outside(some(ip)) => addr.join_host_port("{ip}", u16(forward.port))
+    :localhost | :outside(none) => ":{forward.port}"
+  }
+}
+
+fn end_label(network: Network, tunnel: Tunnel) -> Text {
+  match tunnel.outcome {
+    some(:reaches(socket)) if tunnel.source is :session(_) => "sshd :{socket.port}"
+    some(:reaches(socket)) => "{network.listed.host_name(socket.host)}:{socket.port}"
+    some(:proxy(_)) => "SOCKS: anywhere"
+    some(:circles) => "loop to {loop_entrance(network, tunnel)}"
+    none => "nowhere"
+  }
+}
+
+// The listener that's dialed where the pipe ends.
+fn loop_entrance(network: Network, tunnel: Tunnel) -> Text {
+  var last = copy tunnel
+  while last.second is some(next) { last = network.tunnels[next] }
+  network.listed.socket_name(network.dialed(last) else panic("a forward in a loop dials one"))
+}

@@ -1,0 +1,54 @@
+import ./parser
+import ./worlds
+
+fn drawn(list: Str, closed: Str? = none) -> Text {
+  network = tunnels.resolve(parser.parse(list))
+  name = closed else return draw(network, closing.nothing(network))
+  draw(network, closing.close(network, name) else panic("a test's session"))
+}
+
+// The markup of the pipe whose tooltip begins with this.
+fn pipe_in(picture: Str, tooltip: Str) -> Str {
+  (_, some(rest)) = picture.cut_text("<g><title>{tooltip}") else panic("there's no such pipe")
+  rest.cut_text("</g>").0
+}
+
+const jump = """
+  host me
+  host gate
+  host app
+  session edge from me to gate -D 1
+  session inner from me to app via edge -L 2:localhost:5432 -R *:3:localhost:80
+  """
+
+test "a forward shows its port and its true destination" {
+  picture = drawn(jump)
+  local = pipe_in(picture, "-L 2:")
+  expect local.contains(">:2<") and local.contains(">app:5432<")
+  remote = pipe_in(picture, "-R *:3:")
+  expect remote.contains(">*:3<") and remote.contains(">me:80<")
+}
+
+test "arrows point away from the listener" {
+  picture = drawn(jump)
+  expect pipe_in(picture, "-L 2:").count("l6 5l-6 5") == 2
+  expect pipe_in(picture, "-R *:3:").count("l-6 5l6 5") == 2
+}
+
+test "only what would drop is red" {
+  picture = drawn(jump, "inner")
+  expect pipe_in(picture, "inner · closes").contains(svg.session_reds[1].pale)
+  expect pipe_in(picture, "-L 2:localhost:5432 · drops").contains(svg.red.pale)
+  expect pipe_in(picture, "edge →").contains(svg.session_grays[0].pale)
+  expect pipe_in(picture, "-D 1 →").contains(svg.gray.pale)
+}
+
+test "a name can't add markup" {
+  picture = drawn("host <a>\nsession <script>&'\" from <a> to localhost")
+  expect not picture.contains("<script") and not picture.contains("<a>")
+}
+
+test "any tangle is drawn, with a pipe for every session and forward" (seed: u64) {
+  list = worlds.tangle(seed)
+  expect drawn(list, "s0").count("<g><title>") == list.lines().size - worlds.machines.size
+}
