@@ -52,3 +52,20 @@ test "any tangle is drawn, with a pipe for every session and forward" (seed: u64
   list = worlds.tangle(seed)
   expect drawn(list, "s0").count("<g><title>") == list.lines().size - worlds.machines.size
 }
+
+test "the heading counts what's there, and what would drop" {
+  expect drawn("").contains(">0 sessions, 0 ports, nothing flagged.<")
+  expect drawn(jump, "edge").contains(
+    ">2 sessions, 3 ports, nothing flagged. Closing edge drops 1 other session and 3 ports.<"
+  )
+  expect drawn("{jump}\nsession back from app to me -L 4:localhost:2", "inner")
+    .contains("drops 0 other sessions and 2 ports, and leaves 1 port leading nowhere.<")
+}
+
+test "what's flagged is spelled out in the picture, and its pipe is dashed" {
+  picture = drawn("{jump}\nsession again from me to app -D 2")
+  expect picture.contains("1 problem flagged") and picture.contains(">Line 6: duplicate listener")
+  expect picture.contains(">duplicate, port taken<")
+  expect pipe_in(picture, "-D 2 · port taken").contains(`stroke-dasharray="6 5"`)
+  expect pipe_in(picture, "-L 2:").contains(`stroke-dasharray="none"`)
+}

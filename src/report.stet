@@ -4,6 +4,8 @@ import ./closing { Closing, Effect }
 import ./inventory { ForwardId }
 import ./tunnels { Network, Tunnel }
 
+pub const notes_heading = "NOTE"
+
 pub data Row { tunnel: Size, cells: List<Text> }
 pub data Table { headings: List<Text>, rows: List<Row> }
 
@@ -36,7 +38,7 @@ pub fn tables(network: Network, closing: Closing) -> List<Table> {
 // A table only has a column for notes if one of its rows needs it.
 fn Table.add(edit self, tunnel: Size, take cells: List<Text>, notes: [Text]) {
   if not notes.is_empty() {
-    @headings.push_unique("NOTE")
+    @headings.push_unique(notes_heading)
     cells.push(notes.join(", "))
   }
 

@@ -6,6 +6,7 @@ pub data Paint { strong: Str, pale: Str }
 
 pub const ink = "#1e293b"
 pub const faint_ink = "#5b677a"
+pub const rule = "#dde3ec"
 pub const paper = "#ffffff"
 
 pub const gray = Paint { strong: "#64748b", pale: "#f8fafc" }
