@@ -1,4 +1,5 @@
 // The hosts, sessions and forwarding rules, as they were listed. Nothing here is resolved yet.
+import addr
 import ./address { HostId, Interface, Port, Socket, Target }
 
 pub type SessionId = index of Inventory.sessions
@@ -46,6 +47,7 @@ pub fn Inventory.socket_name(self, socket: Socket) -> Text {
   name = "{@host_name(socket.host)}:{socket.port}"
   match socket.interface {
     :all => "{name} (*)"
+    :outside(some(ip)) if addr.parse(@host_name(socket.host)) == ip => name
     :loopback(ip) | :outside(some(ip)) => "{name} ({ip})"
     :localhost | :outside(none) => name
   }

@@ -118,3 +118,12 @@ test "the list is never overwritten, and output that can't be saved exits with 3
     expect run_command("draw office -o missing/out.svg").exit_code == 3
   })
 }
+
+test "a host that's named by its address isn't given it twice" with scenarios {
+  with_tool(() => {
+    expect run_command(
+      "list -",
+      input: "host a\nhost 10.0.0.9\nsession s from a to 10.0.0.9",
+    ).stdout == "SESSION  ENDS AT      THROUGH  FROM\ns        10.0.0.9:22  -        a\n"
+  })
+}

@@ -67,7 +67,7 @@ pub fn text(network: Network, closing: Closing) -> Text {
     .join("\n")
 }
 
-// For each tunnel, the sessions that its traffic travels through, in the order that it enters them.
+// For each tunnel, the sessions that its traffic travels through, each after those that carry it.
 fn sessions_needed(network: Network) -> List<Set<Size>> {
   var needed = List<Set<Size>>()
   for tunnel in network.tunnels {
