@@ -3,6 +3,9 @@ import server/scenarios { CommandResult, run_command }
 
 const office: [u8] = embed "../examples/office.tunnels"
 
+// README.md shows this picture. After a change to the drawing, draw it again and look at it.
+const office_picture: Str = embed "../examples/office.svg"
+
 fn with_tool(scene: fn()) {
   scenarios.run(main, autostart: false, () => {
     scenarios.write_file("office", office)
@@ -104,7 +107,7 @@ test "--close marks what would drop" with scenarios {
 test "draw prints the picture, or saves the same one" with scenarios {
   with_tool(() => {
     printed = run_command("draw office")
-    expect printed.exit_code == 0 and printed.stdout.starts_with("<svg ")
+    expect printed == CommandResult { stdout: office_picture }
     expect run_command("draw office -o out.svg") == CommandResult {}
     expect scenarios.read_file("out.svg") == printed.stdout
   })

@@ -26,6 +26,17 @@ END
 expect_exit 0 "$PROGRAM" list in
 expect_text out 'laptop:5432  gate:5432'
 
+expect_exit 0 "$PROGRAM" draw in --close edge -o picture.svg
+expect_text picture.svg 'edge · closes'
+
+# The picture is well-formed XML whatever the names are, and is still made if something is flagged.
+cat >> in <<'END'
+session <&'"]]> from laptop to gate -L 5432:localhost:80
+END
+expect_exit 1 "$PROGRAM" draw - < in
+expect_text err '-:4: duplicate listener'
+python3 -c 'import xml.dom.minidom; xml.dom.minidom.parse("out")'
+
 expect_exit 2 "$PROGRAM" list missing
 expect_text err 'no such file or folder'
 

@@ -1,0 +1,38 @@
+#!/bin/sh
+# Runs the built program, $PROGRAM, on far more tunnels than anyone has open.
+set -eu
+
+# 10,000 ports on 2,000 sessions, all through one jump host.
+awk 'BEGIN {
+  print "host me\nhost gate\nsession edge from me to gate"
+  for (h = 0; h < 50; h++) print "host h" h
+  for (s = 0; s < 2000; s++) {
+    print "session s" s " from me to h" s % 50 " via edge"
+    for (p = 0; p < 5; p++) print "-L " 1000 + s * 5 + p ":localhost:5432"
+  }
+}' > wide
+"$PROGRAM" list wide --close edge > out
+[ "$(grep -c 'drops$' out)" = 12000 ]
+"$PROGRAM" draw wide > out
+[ "$(grep -c '^<g><title>' out)" = 12001 ]
+
+# 1,000 jumps inside one another, with the innermost listed first.
+awk 'BEGIN {
+  for (s = 999; s > 0; s--) print "host h" s "\nsession s" s " from me to h" s " via s" s - 1
+  print "host me\nhost h0\nsession s0 from me to h0"
+}' > deep
+"$PROGRAM" list deep --close s500 > out
+[ "$(grep -c 'drops$' out)" = 499 ]
+"$PROGRAM" draw deep > out
+[ "$(grep -c '^<g><title>' out)" = 1000 ]
+
+# 200 reverse tunnels, each listed after the session that uses it.
+awk 'BEGIN {
+  print "host me\nhost gate\nsession edge from me to gate"
+  for (s = 0; s < 200; s++) print "session visit" s " from me to localhost:" 1000 + s " via edge"
+  for (s = 0; s < 200; s++) {
+    print "host h" s "\nsession home" s " from h" s " to gate -R " 1000 + s ":localhost:22"
+  }
+}' > reverse
+"$PROGRAM" list reverse > out
+[ "$(grep -cE '^visit([0-9]+) +h\1:22 ' out)" = 200 ]
