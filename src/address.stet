@@ -56,6 +56,7 @@ fn Interface.overlaps(self, other: Interface) -> Bool {
 // overlaps.
 pub fn Socket.overlaps(self, other: Socket) -> Bool {
   claim if self == other { result }
+  claim if @host == other.host and @port == other.port and @interface == :all { result }
   claim if @host != other.host or @port != other.port { not result }
 
   // Nothing from outside reaches a listener that's only on loopback.
