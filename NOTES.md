@@ -25,3 +25,10 @@
 - Every listed address is taken to be bound as asked, as if servers had `GatewayPorts clientspecified`.
 - A name or an address means one machine from everywhere. If two networks reuse one, list two hosts
   under different names.
+- A listener's address isn't checked against its machine's. One on an outside address is reached by
+  dialing that address, or the machine's name.
+- A session and the one that it goes `via` have to start on the same machine, or the list is refused.
+- Host names match whatever their case, and session names match exactly.
+- A host that no tunnel touches isn't drawn.
+- `draw` refuses a pipe over 2^24 pixels thick, which viewers can't place exactly, and exits with 2.
+- `--out` never overwrites the list.
