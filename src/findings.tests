@@ -77,27 +77,34 @@ test "dialing a loopback listener from outside is flagged" {
     ]
 }
 
+data Wish { socket: Socket, is_working: Bool, is_flagged: Bool }
+
 test "in any tangle, one of every two listeners on a port is flagged and isn't working" (
   seed: u64,
 ) {
-  network = tunnels.resolve(parser.parse(worlds.tangle(seed)))
+  network = tunnels.resolve(parser.parse(worlds.tangle(seed, each(worlds.Style.all))))
   found = find(network).filter(finding => finding.message.starts_with("duplicate"))
-  var ports = Map<(Int, Int), List<tunnels.Tunnel>>()
-  for tunnel in network.tunnels {
-    if tunnel.source is :forward(id) and tunnel.start is some(host) {
-      ports.get_or_insert((Int(host), network.listed.forwards[id].port), []).push(tunnel)
+  listeners = network.tunnels.filter_map(tunnel => {
+    :forward(id) = tunnel.source else return none
+    Wish {
+      socket: network.listed.forwards[id].socket_on(try tunnel.start),
+      is_working: network.fault(tunnel) is none,
+      is_flagged: found.any(finding => finding.line == network.line(tunnel)),
     }
-  }
+  })
 
-  for _, rivals in ports {
-    expect rivals.count(tunnel => network.fault(tunnel) is none) <= 1
-    expect rivals.count(tunnel => found.any(finding => finding.line == network.line(tunnel)))
-      == rivals.size - 1
+  expect found.size == listeners.count(listener => listener.is_flagged)
+  for at, listener in listeners {
+    rivals = (listeners[..at] + listeners[at + 1..]).filter(
+      other => other.socket.overlaps(listener.socket)
+    )
+    expect listener.is_flagged == rivals.any(rival => not rival.is_flagged)
+    expect not (listener.is_flagged and listener.is_working)
   }
 }
 
 test "in any tangle, a session ends where its port now leads, or else it's flagged" (seed: u64) {
-  network = tunnels.resolve(parser.parse(worlds.tangle(seed)))
+  network = tunnels.resolve(parser.parse(worlds.tangle(seed, each(worlds.Style.all))))
   found = session_faults(network)
   for tunnel in network.tunnels {
     if tunnel.source is not :session(_) { continue }

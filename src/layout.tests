@@ -28,8 +28,8 @@ fn Jog.area(self, thickness: Int) -> Area {
 
 const label_width = 50
 
-fn laid_out(seed: u64) -> (List<Tunnel>, Layout) {
-  network = tunnels.resolve(parser.parse(worlds.tangle(seed)))
+fn laid_out(seed: u64, style: worlds.Style) -> (List<Tunnel>, Layout) {
+  network = tunnels.resolve(parser.parse(worlds.tangle(seed, style)))
   plan = plumbing.plan(network)
   rooms = network.tunnels.map(_ => Room { start: label_width, end: label_width, along: 70 })
   (network.tunnels, place(network.tunnels, plan, rooms, plan.hosts.map(_ => 30)))
@@ -54,7 +54,7 @@ fn times_inside(routes: [Tunnel], inner: Int, outer: Int) -> Int {
 }
 
 test "each pipe is one unbroken line, from its first host to its last" (seed: u64) {
-  (routes, layout) = laid_out(seed)
+  (routes, layout) = laid_out(seed, each(worlds.Style.all))
   for at, pipe in layout.pipes {
     expect layout.column_at(pipe.start.x).host == routes[at].start
     expect layout.column_at(pipe.end.x).host == last_host(routes, at)
@@ -76,7 +76,7 @@ test "each pipe is one unbroken line, from its first host to its last" (seed: u6
 }
 
 test "a pipe is inside another just as often as its route is, and always fits" (seed: u64) {
-  (routes, layout) = laid_out(seed)
+  (routes, layout) = laid_out(seed, each(worlds.Style.all))
   for outer, carrier in layout.pipes {
     for inner in outer..layout.pipes.size {
       pipe = layout.pipes[inner]
@@ -114,7 +114,7 @@ fn Jog.corner_centers(self) -> List<(Int, Int)> {
 }
 
 test "a pipe enters and leaves a carrier only by its mouths" (seed: u64) {
-  (routes, layout) = laid_out(seed)
+  (routes, layout) = laid_out(seed, each(worlds.Style.all))
   for outer, carrier in layout.pipes {
     for inner in outer + 1..layout.pipes.size {
       pipe = layout.pipes[inner]

@@ -49,7 +49,7 @@ test "a name can't add markup" {
 }
 
 test "any tangle is drawn, with a pipe for every session and forward" (seed: u64) {
-  list = worlds.tangle(seed)
+  list = worlds.tangle(seed, each(worlds.Style.all))
   expect drawn(list, "s0").count("<g><title>") == list.lines().size - worlds.machines.size
 }
 

@@ -3,22 +3,44 @@ import random
 import ./closing
 import ./parser
 import ./tunnels
-import ./worlds { Dial, MadeForward, MadeSession }
+import ./worlds { Dial, MadeForward, MadeSession, Style }
 
-data Trip { host: Text, port: Int, is_loopback: Bool, through: List<Text>, ends: Ending = :at_port }
+data Trip { host: Text, port: Int, address: Text, through: List<Text>, ends: Ending = :at_port }
 type Ending = at_port | at_proxy | never
 data Opened { made: MadeSession, trip: Trip }
-data Bound { forward: MadeForward, host: Text, exit: Text, through: List<Text>, has_port: Bool }
+
+// `rival` is the position of the listener that already had its port.
+data Bound { forward: MadeForward, host: Text, exit: Text, through: List<Text>, rival: Int? }
+
 data Model { sessions: List<Opened> = [], bound: List<Bound> = [] }
 
-fn Bound.accepts(self, trip: Trip) -> Bool {
-  @host == trip.host and @forward.port == trip.port and (trip.is_loopback or @forward.is_public)
+// The IP addresses that an address stands for. NOTES.md lets any machine have any outside one.
+fn covered_by(address: Str) -> List<Text> {
+  match address {
+    "*" => covered_by("name") + covered_by("localhost") + ["127.0.0.2"]
+    "name" => worlds.machines.flat_map(machine => [worlds.ipv4(machine), worlds.ipv6(machine)])
+    "localhost" => ["127.0.0.1", "::1"]
+    else => [address]
+  }
 }
 
-fn first_hop(from: Str, dial: Dial, through: [Text]) -> Trip {
-  is_loopback = dial.host == "localhost"
-  Trip { host: if is_loopback { from } else { dial.host }, port: dial.port, is_loopback, through }
+fn Bound.is_on(self, host: Str, address: Str, port: Int) -> Bool {
+  @host == host
+    and @forward.port == port
+    and covered_by(@forward.address.meaning).any(ip => covered_by(address).has(ip))
 }
+
+fn Bound.accepts(self, trip: Trip) -> Bool { @is_on(trip.host, trip.address, trip.port) }
+
+fn first_hop(from: Str, dial: Dial, through: [Text]) -> Trip {
+  Trip { host: dial.machine else from, port: dial.port, address: dial.address.meaning, through }
+}
+
+fn socket_text(host: Str, address: Str, port: Int) -> Text {
+  if address is "name" | "localhost" { "{host}:{port}" } else { "{host}:{port} ({address})" }
+}
+
+fn Trip.text(self) -> Text { socket_text(@host, @address, @port) }
 
 fn Bound.pass_on(self, through: [Text]) -> Trip {
   trip = first_hop(@exit, @forward.dial, through + @through)
@@ -27,7 +49,7 @@ fn Bound.pass_on(self, through: [Text]) -> Trip {
 
 fn Model.listener_for(self, trip: Trip) -> Bound? {
   if trip.ends != :at_port { return none }
-  @bound.first_where(each => each.has_port and each.accepts(trip))
+  @bound.first_where(each => each.rival is none and each.accepts(trip))
 }
 
 fn Model.leads_to_itself(self, start: Bound) -> Bool {
@@ -67,8 +89,10 @@ fn Model.opening(self, made: MadeSession) -> Model? {
   for forward in made.forwards {
     host = if forward.flag == "-R" { trip.host } else { made.client }
     exit = if forward.flag == "-R" { made.client } else { trip.host }
-    has_port = not next.bound.any(each => each.host == host and each.forward.port == forward.port)
-    listener = Bound { forward, host, exit, through: trip.through + [made.name], has_port }
+    rival = next.bound.find_where(
+      each => each.rival is none and each.is_on(host, forward.address.meaning, forward.port)
+    )
+    listener = Bound { forward, host, exit, through: trip.through + [made.name], rival }
 
     // An SSH server that someone has reached already has this port.
     if next.sessions.any(each => listener.accepts(each.trip)) { return none }
@@ -79,7 +103,7 @@ fn Model.opening(self, made: MadeSession) -> Model? {
 }
 
 // In a tidy history, no port number is used twice and every SSH server is on port 22.
-fn history(seed: u64, is_tidy: Bool) -> Model {
+fn history(seed: u64, style: Style, is_tidy: Bool) -> Model {
   var rng = random.new(seed), model = Model {}
   for attempt in 0..60 {
     if model.sessions.size == 7 { break }
@@ -87,11 +111,11 @@ fn history(seed: u64, is_tidy: Bool) -> Model {
     var forwards = List<MadeForward>()
     for index in 0..rng.below(4) {
       port = 101 + if is_tidy { model.bound.size + index } else { rng.below(4) }
-      forwards.push(worlds.some_forward(edit rng, port, top_port))
+      forwards.push(worlds.some_forward(edit rng, style, port, top_port))
     }
 
     client = worlds.pick(edit rng, worlds.machines)
-    dial = worlds.some_dial(edit rng, top_port)
+    dial = worlds.some_dial(edit rng, style, top_port)
     jumps = model.sessions.filter(each => each.made.client == client).map(each => each.made.name)
     via: Text? = if jumps.is_empty() or rng.below(2) == 0 {
       none
@@ -124,22 +148,20 @@ fn Model.rows(self, closed: Str) -> List<Text> {
       ""
     }
 
-    rows.push("{made.name}|{trip.host}:{trip.port}|{trip.way()}|{made.client}{note}")
+    rows.push("{made.name}|{trip.text()}|{trip.way()}|{made.client}{note}")
   }
 
-  for listener in @bound { rows.push(@port_row(listener, closed)) }
+  for at in 0..@bound.size { rows.push(@port_row(at, closed)) }
   rows.sorted()
 }
 
-fn Model.port_row(self, listener: Bound, closed: Str) -> Text {
-  port = listener.forward.port
+fn Model.port_row(self, at: Int, closed: Str) -> Text {
+  listener = @bound[at]
   trip = @enter(listener, [])
   var notes = List<Text>()
-  if @bound.count(each => each.host == listener.host and each.forward.port == port) > 1 {
-    notes.push("duplicate")
-  }
+  if listener.rival is not none or @bound.any(each => each.rival == at) { notes.push("duplicate") }
 
-  if not listener.has_port {
+  if listener.rival is not none {
     notes.push("port taken")
   } else if trip.ends == :never {
     notes.push("loops")
@@ -152,14 +174,14 @@ fn Model.port_row(self, listener: Bound, closed: Str) -> Text {
   }
 
   destination = match trip.ends {
-    :at_port => "{trip.host}:{trip.port}"
+    :at_port => "{trip.text()}"
     :at_proxy => "anywhere from {trip.host}"
     :never => "nowhere"
   }
 
-  address = if listener.forward.is_public { " (*)" } else { "" }
+  socket = socket_text(listener.host, listener.forward.address.meaning, listener.forward.port)
   note = if notes.is_empty() { "" } else { "|{notes.join(", ")}" }
-  "{listener.host}:{port}{address}|{destination}|{trip.way()}|{listener.forward.text()}{note}"
+  "{socket}|{destination}|{trip.way()}|{listener.forward.text()}{note}"
 }
 
 fn program_rows(sessions: [MadeSession], closed: Str) -> List<Text> {
@@ -169,7 +191,7 @@ fn program_rows(sessions: [MadeSession], closed: Str) -> List<Text> {
 }
 
 test "sessions listed in the order they were opened match the model" (seed: u64) {
-  model = history(seed, is_tidy: false)
+  model = history(seed, each(Style.all), is_tidy: false)
   sessions = model.sessions.map(each => each.made)
   for closed in sessions {
     expect program_rows(sessions, closed.name) == model.rows(closed.name)
@@ -177,7 +199,7 @@ test "sessions listed in the order they were opened match the model" (seed: u64)
 }
 
 test "if no port number is used twice, the order of the list doesn't matter" (seed: u64) {
-  model = history(seed, is_tidy: true)
+  model = history(seed, each(Style.all), is_tidy: true)
   var sessions = model.sessions.map(each => each.made), rng = random.new(seed)
   rng.shuffle(edit sessions)
   for closed in sessions {

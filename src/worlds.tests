@@ -3,8 +3,16 @@ import random { Rng }
 
 pub const machines: List<Text> = ["a", "b", "c", "d"]
 
-pub data Dial { host: Text, port: Int }
-pub data MadeForward { flag: Text, is_public: Bool, port: Int, dial: Dial }
+// A plain list has only the machines' first names, `localhost` and `*`, and so has longer chains.
+pub type Style = plain | with_addresses
+
+// An address as the list spells it, and what it means: an IP address, "localhost", "*", or "name"
+// for a machine that's called by either of its names.
+pub data Address { spelling: Text, meaning: Text }
+
+// `machine` is none if the address is the dialer's own.
+pub data Dial { machine: Text?, address: Address, port: Int }
+pub data MadeForward { flag: Text, address: Address, port: Int, dial: Dial }
 
 pub data MadeSession {
   name: Text,
@@ -16,35 +24,83 @@ pub data MadeSession {
 
 pub fn pick<T: Copy + Owned>(edit rng: Rng, choices: [T]) -> T { choices[rng.below(choices.size)] }
 
-// Dials port 22, or a port from 101 to `top_port`.
-pub fn some_dial(edit rng: Rng, top_port: Int) -> Dial {
-  Dial {
-    host: if rng.below(2) == 0 { "localhost" } else { pick(edit rng, machines) },
-    port: if rng.below(3) == 0 { 22 } else { 101 + rng.below(top_port - 100) },
-  }
+pub fn ipv4(machine: Str) -> Text { "10.0.0.{machine.bytes[0]}" }
+pub fn ipv6(machine: Str) -> Text { "fd00::{machine}" }
+
+fn spelled(spelling: Str, meaning: Str) -> Address { Address { spelling, meaning } }
+
+fn loopback_addresses() -> List<Address> {
+  [
+    spelled("localhost", "localhost"),
+    spelled("LocalHost.", "localhost"),
+    spelled("127.0.0.1", "127.0.0.1"),
+    spelled("[::ffff:127.0.0.1]", "127.0.0.1"),
+    spelled("[::1]", "::1"),
+    spelled("127.0.0.2", "127.0.0.2"),
+  ]
 }
 
-pub fn some_forward(edit rng: Rng, port: Int, top_port: Int) -> MadeForward {
+fn ip_addresses(machine: Str) -> List<Address> {
+  [spelled(ipv4(machine), ipv4(machine)), spelled("[FD00:0::{machine}]", ipv6(machine))]
+}
+
+fn some_own_address(edit rng: Rng, style: Style) -> Address {
+  if style == :plain { return spelled("localhost", "localhost") }
+  pick(edit rng, loopback_addresses() + [spelled("0.0.0.0", "localhost")])
+}
+
+fn some_address_of(edit rng: Rng, style: Style, machine: Str) -> Address {
+  if style == :plain { return spelled(machine, "name") }
+  names = [machine, "{machine}.example", "{machine}.Example."].map(name => spelled(name, "name"))
+  pick(edit rng, names + ip_addresses(machine))
+}
+
+// Dials port 22, or a port from 101 to `top_port`.
+pub fn some_dial(edit rng: Rng, style: Style, top_port: Int) -> Dial {
+  port = if rng.below(3) == 0 { 22 } else { 101 + rng.below(top_port - 100) }
+  if rng.below(2) == 0 {
+    return Dial { machine: none, address: some_own_address(edit rng, style), port }
+  }
+
+  machine = pick(edit rng, machines)
+  Dial { machine, address: some_address_of(edit rng, style, machine), port }
+}
+
+// The spelling has the colon that follows it, so that it's empty if there's no address.
+fn some_bind_address(edit rng: Rng, style: Style) -> Address {
+  usual = if rng.below(3) == 0 { spelled("*:", "*") } else { spelled("", "localhost") }
+  if style == :plain { return usual }
+
+  chosen = match rng.below(6) {
+    0 => spelled(pick(edit rng, ["", "0.0.0.0", "[::]"].map(each => "{each}")), "*")
+    1 | 2 => pick(edit rng, loopback_addresses())
+    3 | 4 => pick(edit rng, machines.flat_map(machine => ip_addresses(machine)))
+    else => return usual
+  }
+
+  spelled("{chosen.spelling}:", chosen.meaning)
+}
+
+pub fn some_forward(edit rng: Rng, style: Style, port: Int, top_port: Int) -> MadeForward {
   MadeForward {
     flag: pick(edit rng, ["-L", "-L", "-L", "-R", "-R", "-R", "-D"].map(flag => "{flag}")),
-    is_public: rng.below(3) == 0,
+    address: some_bind_address(edit rng, style),
     port,
-    dial: some_dial(edit rng, top_port),
+    dial: some_dial(edit rng, style, top_port),
   }
 }
 
+fn Dial.text(self) -> Text { "{@address.spelling}:{@port}" }
+
 pub fn MadeForward.text(self) -> Text {
-  address = if @is_public { "*:" } else { "" }
-  destination = if @flag == "-D" { "" } else { ":{@dial.host}:{@dial.port}" }
-  "{@flag} {address}{@port}{destination}"
+  destination = if @flag == "-D" { "" } else { ":{@dial.text()}" }
+  "{@flag} {@address.spelling}{@port}{destination}"
 }
 
 pub fn list_of(sessions: [MadeSession]) -> Text {
-  var text = machines.map(name => "host {name}\n").join("")
+  var text = machines.map(name => "host {name} {name}.example {ipv4(name)} {ipv6(name)}\n").join("")
   for session in sessions {
-    text.add(
-      "session {session.name} from {session.client} to {session.dial.host}:{session.dial.port}"
-    )
+    text.add("session {session.name} from {session.client} to {session.dial.text()}")
     if session.via is some(via) { text.add(" via {via}") }
     text.add("\n")
     for forward in session.forwards { text.add("  {forward.text()}\n") }
@@ -54,18 +110,18 @@ pub fn list_of(sessions: [MadeSession]) -> Text {
 }
 
 // Any list that parses, with whatever loops and duplicates chance puts in it.
-pub fn tangle(seed: u64) -> Text {
+pub fn tangle(seed: u64, style: Style) -> Text {
   var rng = random.new(seed), sessions = List<MadeSession>()
   top_port = 102 + rng.below(4)
   for index in 0..1 + rng.below(7) {
     var forwards = List<MadeForward>()
     for _ in 0..rng.below(4) {
       port = 101 + rng.below(top_port - 100)
-      forwards.push(some_forward(edit rng, port, top_port))
+      forwards.push(some_forward(edit rng, style, port, top_port))
     }
 
     client = pick(edit rng, machines)
-    dial = some_dial(edit rng, top_port)
+    dial = some_dial(edit rng, style, top_port)
     sessions.push(MadeSession { name: "s{index}", client, dial, via: none, forwards })
   }
 
