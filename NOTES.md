@@ -8,6 +8,9 @@
   sessions that each dial a port that the other's `-R` could open.
 - **Does a session die with the shell that it was typed in?** The program assumes not. A session
   drops only if its traffic travels through the one that closes.
+- **Can something that isn't up drop?** The program says no. `--close` never marks a session that
+  never opens, its forwards, or a forward whose port is taken, though the chosen session always says
+  `closes`. So if a duplicate's loser is the one that really has the port, list its session first.
 
 ## Rules that must always hold
 1. A port is never said to lead anywhere but where a connection to it finally comes out.

@@ -1,4 +1,7 @@
+import ./address { Socket }
+import ./inventory { ForwardId, SessionId }
 import ./parser
+import ./worlds
 
 const listed = """
   host laptop
@@ -10,8 +13,8 @@ const listed = """
   session direct from laptop to app -D 4
   """
 
-fn affected(name: Str) -> Text {
-  network = tunnels.resolve(parser.parse(listed))
+fn affected(name: Str, list: Str = listed) -> Text {
+  network = tunnels.resolve(parser.parse(list))
   closing = close(network, name) else return "no such session"
   var marked = List<Text>()
   for at, effect in closing.effects {
@@ -37,3 +40,65 @@ test "a forward that leads into a dropped one goes on listening" {
 }
 
 expect affected("gate") == "no such session"
+
+test "what never opens can't drop" {
+  list = """
+    host a
+    host b
+    session k from a to localhost:2222 -L 2222:b:22
+    session j from a to b via k
+    """
+  expect affected("k", list) == "k closes"
+}
+
+test "a forward that didn't get its port isn't said to drop, or to go on listening" {
+  list = "{listed}\nsession again from laptop to gate -L 4:localhost:2"
+  expect affected("again", list) == "again closes"
+  expect affected("relay", list) == affected("relay")
+}
+
+test "a forward in a loop has a port to lose" {
+  expect affected("s", "host a\nsession s from a to a -L 1:localhost:1")
+    == "-L 1:localhost:1 drops, s closes"
+}
+
+// These follow connections from port to port, and don't look at the routes' carriers.
+fn Network.loses_session(self, id: SessionId, closed: Str) -> Bool {
+  session = @listed.sessions[id]
+  if session.name == closed { return true }
+  dialer = @opening.dialer(@listed, id) else panic("only open sessions are asked about")
+  (session.via is some(via) and @loses_session(via, closed))
+    or @loses_way(session.target.seen_from(dialer), closed)
+}
+
+fn Network.loses_way(self, socket: Socket, closed: Str) -> Bool {
+  listener = @opening.listeners.find(socket) else return false
+  forward = @listed.forwards[listener.forward]
+  @loses_session(forward.session, closed) or @loses_way_on(listener.forward, closed)
+}
+
+fn Network.loses_way_on(self, id: ForwardId, closed: Str) -> Bool {
+  if @loops.any(members => members.has(id)) { return false }
+  forward = @listed.forwards[id]
+  ends = @opening.ends(@listed, forward.session) else panic("only open sessions are asked about")
+  ends.destination(forward) is some(socket) and @loses_way(socket, closed)
+}
+
+fn Network.expected_effect(self, tunnel: Tunnel, closed: Str) -> Effect? {
+  if @name(tunnel) == closed { return :closes }
+  if @fault(tunnel) is some(:never_opens | :port_taken) { return none }
+  match tunnel.source {
+    :session(id) if @loses_session(id, closed) => :drops
+    :forward(id) if @loses_session(@listed.forwards[id].session, closed) => :drops
+    :forward(id) if @loses_way_on(id, closed) => :dead_end
+    else => none
+  }
+}
+
+test "in any tangle, what's marked is what sends its traffic through the session" (seed: u64) {
+  network = tunnels.resolve(parser.parse(worlds.tangle(seed, each(worlds.Style.all))))
+  for session in network.listed.sessions {
+    expect close(network, session.name)?.effects
+      == network.tunnels.map(tunnel => network.expected_effect(tunnel, session.name))
+  }
+}

@@ -167,10 +167,8 @@ fn Model.port_row(self, at: Int, closed: Str) -> Text {
     notes.push("loops")
   }
 
-  if listener.through.has(closed) {
-    notes.push("drops")
-  } else if trip.through.has(closed) {
-    notes.push("listens but leads nowhere")
+  if listener.rival is none and trip.through.has(closed) {
+    notes.push(if listener.through.has(closed) { "drops" } else { "listens but leads nowhere" })
   }
 
   destination = match trip.ends {
