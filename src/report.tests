@@ -12,7 +12,15 @@ data Opened { made: MadeSession, trip: Trip }
 // `rival` is the position of the listener that already had its port.
 data Bound { forward: MadeForward, host: Text, exit: Text, through: List<Text>, rival: Int? }
 
-data Model { sessions: List<Opened> = [], bound: List<Bound> = [] }
+// A session that never opens. If it's waiting for a port, `trip` says which.
+data Stuck { made: MadeSession, trip: Trip? }
+
+data Model {
+  listed: List<MadeSession> = [],
+  sessions: List<Opened> = [],
+  stuck: List<Stuck> = [],
+  bound: List<Bound> = [],
+}
 
 // The IP addresses that an address stands for. NOTES.md lets any machine have any outside one.
 fn covered_by(address: Str) -> List<Text> {
@@ -73,60 +81,91 @@ fn Model.travel(self, trip: Trip) -> Trip {
   @enter(listener, trip.through)
 }
 
-// Returns the model with the session open, or none if it couldn't have been opened now.
-fn Model.opening(self, made: MadeSession) -> Model? {
+fn rival_among(listeners: [Bound], host: Str, forward: MadeForward) -> Int? {
+  listeners.find_where(
+    each => each.rival is none and each.is_on(host, forward.address.meaning, forward.port)
+  )
+}
+
+// The listeners that a session's client would have if it opened.
+fn wishes_of(made: MadeSession) -> List<Bound> {
+  made.forwards.filter(forward => forward.flag != "-R").map(forward => Bound {
+    forward,
+    host: made.client,
+    exit: "",
+    through: [made.name],
+    rival: none,
+  })
+}
+
+fn Model.wishes(self) -> List<Bound> { @stuck.flat_map(each => wishes_of(each.made)) }
+
+// Returns the model with the session added, or none if that would rewrite what happened earlier.
+fn Model.adding(self, made: MadeSession) -> Model? {
   var dialer = copy made.client, through = List<Text>()
-  if @sessions.first_where(each => each.made.name == made.via) is some(jump) {
+  if made.via is some(via) {
+    jump = @sessions.first_where(each => each.made.name == via) else return @sticking(made, none)
     dialer = jump.trip.host
     through = jump.trip.through + [jump.made.name]
   }
 
   trip = @travel(first_hop(dialer, made.dial, through))
-  if trip.ends != :at_port { return none }
+  if trip.ends != :at_port { return @sticking(made, none) }
+  if (@wishes() + wishes_of(made)).any(wish => wish.accepts(trip)) { return @sticking(made, trip) }
 
   var next = copy self
+  next.listed.push(made)
   next.sessions.push(Opened { made, trip })
   for forward in made.forwards {
     host = if forward.flag == "-R" { trip.host } else { made.client }
     exit = if forward.flag == "-R" { made.client } else { trip.host }
-    rival = next.bound.find_where(
-      each => each.rival is none and each.is_on(host, forward.address.meaning, forward.port)
-    )
+    rival = rival_among(next.bound, host, forward)
     listener = Bound { forward, host, exit, through: trip.through + [made.name], rival }
 
     // An SSH server that someone has reached already has this port.
     if next.sessions.any(each => listener.accepts(each.trip)) { return none }
+
+    // A session that was waiting for this port would open after all.
+    if @stuck.any(each => each.trip is some(wanted) and listener.accepts(wanted)) { return none }
     next.bound.push(listener)
   }
 
   next
 }
 
+fn Model.sticking(self, made: MadeSession, trip: Trip?) -> Model? {
+  // A session that reached one of its ports would have waited for it instead.
+  if wishes_of(made).any(wish => @sessions.any(each => wish.accepts(each.trip))) { return none }
+  Model { ..self, listed: @listed + [made], stuck: @stuck + [Stuck { made, trip }] }
+}
+
 // In a tidy history, no port number is used twice and every SSH server is on port 22.
-fn history(seed: u64, style: Style, is_tidy: Bool) -> Model {
+fn history(seed: u64, style: Style, is_tidy: Bool, may_stick: Bool) -> Model {
   var rng = random.new(seed), model = Model {}
   for attempt in 0..60 {
-    if model.sessions.size == 7 { break }
-    top_port = if is_tidy { 102 + model.bound.size } else { 104 }
+    if model.listed.size == 7 { break }
+    ports_used = model.listed.sum(made => made.forwards.size)
+    top_port = if is_tidy { 102 + ports_used } else { 104 }
     var forwards = List<MadeForward>()
     for index in 0..rng.below(4) {
-      port = 101 + if is_tidy { model.bound.size + index } else { rng.below(4) }
+      port = 101 + if is_tidy { ports_used + index } else { rng.below(4) }
       forwards.push(worlds.some_forward(edit rng, style, port, top_port))
     }
 
+    name = "s{attempt}"
     client = worlds.pick(edit rng, worlds.machines)
     dial = worlds.some_dial(edit rng, style, top_port)
-    jumps = model.sessions.filter(each => each.made.client == client).map(each => each.made.name)
+    var jumps = model.listed.filter(made => made.client == client).map(made => made.name)
+    if may_stick and rng.below(4) == 0 { jumps.push(name) }
     via: Text? = if jumps.is_empty() or rng.below(2) == 0 {
       none
     } else {
       worlds.pick(edit rng, jumps)
     }
 
-    next =
-      model.opening(MadeSession { name: "s{attempt}", client, dial, via, forwards }) else continue
+    next = model.adding(MadeSession { name, client, dial, via, forwards }) else continue
     if is_tidy and next.sessions.any(each => each.trip.port != 22) { continue }
-    model = next
+    if may_stick or next.stuck.is_empty() { model = next }
   }
 
   model
@@ -151,16 +190,47 @@ fn Model.rows(self, closed: Str) -> List<Text> {
     rows.push("{made.name}|{trip.text()}|{trip.way()}|{made.client}{note}")
   }
 
-  for at in 0..@bound.size { rows.push(@port_row(at, closed)) }
+  // A session that never opens comes last in the line for a port.
+  var listeners = copy @bound
+  for wish in @wishes() {
+    rival = rival_among(listeners, wish.host, wish.forward)
+    listeners.push(Bound { ..wish, rival })
+  }
+
+  for at, listener in listeners {
+    is_duplicate = listener.rival is not none or listeners.any(each => each.rival == at)
+    rows.push(
+      if at < @bound.size {
+        @port_row(listener, is_duplicate, closed)
+      } else {
+        unopened_row(listener.text(), listener.through[0], listener.forward, is_duplicate)
+      }
+    )
+  }
+
+  for session in @stuck {
+    made = session.made
+    note = if made.name == closed { ", closes" } else { "" }
+    rows.push("{made.name}|nowhere|-|{made.client}|never opens{note}")
+    for forward in made.forwards.filter(each => each.flag == "-R") {
+      rows.push(unopened_row("?:{forward.port}", made.name, forward, false))
+    }
+  }
+
   rows.sorted()
 }
 
-fn Model.port_row(self, at: Int, closed: Str) -> Text {
-  listener = @bound[at]
+fn Bound.text(self) -> Text { socket_text(@host, @forward.address.meaning, @forward.port) }
+
+fn unopened_row(socket: Str, session: Str, forward: MadeForward, is_duplicate: Bool) -> Text {
+  note = if is_duplicate { "duplicate, " } else { "" }
+  "{socket}|nowhere|{session}|{forward.text()}|{note}never opens"
+}
+
+fn Model.port_row(self, listener: Bound, is_duplicate: Bool, closed: Str) -> Text {
   trip = @enter(listener, [])
   var notes = List<Text>()
-  if listener.rival is not none or @bound.any(each => each.rival == at) { notes.push("duplicate") }
-
+  if is_duplicate { notes.push("duplicate") }
   if listener.rival is not none {
     notes.push("port taken")
   } else if trip.ends == :never {
@@ -177,9 +247,8 @@ fn Model.port_row(self, at: Int, closed: Str) -> Text {
     :never => "nowhere"
   }
 
-  socket = socket_text(listener.host, listener.forward.address.meaning, listener.forward.port)
   note = if notes.is_empty() { "" } else { "|{notes.join(", ")}" }
-  "{socket}|{destination}|{trip.way()}|{listener.forward.text()}{note}"
+  "{listener.text()}|{destination}|{trip.way()}|{listener.forward.text()}{note}"
 }
 
 fn program_rows(sessions: [MadeSession], closed: Str) -> List<Text> {
@@ -189,16 +258,15 @@ fn program_rows(sessions: [MadeSession], closed: Str) -> List<Text> {
 }
 
 test "sessions listed in the order they were opened match the model" (seed: u64) {
-  model = history(seed, each(Style.all), is_tidy: false)
-  sessions = model.sessions.map(each => each.made)
-  for closed in sessions {
-    expect program_rows(sessions, closed.name) == model.rows(closed.name)
+  model = history(seed, each(Style.all), is_tidy: false, may_stick: each(false, true))
+  for closed in model.listed {
+    expect program_rows(model.listed, closed.name) == model.rows(closed.name)
   }
 }
 
 test "if no port number is used twice, the order of the list doesn't matter" (seed: u64) {
-  model = history(seed, each(Style.all), is_tidy: true)
-  var sessions = model.sessions.map(each => each.made), rng = random.new(seed)
+  model = history(seed, each(Style.all), is_tidy: true, may_stick: each(false, true))
+  var sessions = copy model.listed, rng = random.new(seed)
   rng.shuffle(edit sessions)
   for closed in sessions {
     expect program_rows(sessions, closed.name) == model.rows(closed.name)
