@@ -2,6 +2,8 @@
 //
 // A session that dials a forwarded port ends wherever that forward leads, and a -R forward listens
 // wherever its session ends, so neither can be read from the list alone.
+part proofs/following
+
 import ./address { HostId, Port, Socket }
 import ./inventory { Forward, ForwardId, Inventory, SessionId }
 import ./listeners { Listener, Listeners }
@@ -64,17 +66,79 @@ pub fn Opening.dialer(self, listed: Inventory, id: SessionId) -> HostId? {
   @ends(listed, via)?.server
 }
 
+// What a forward does with a connection: it dials a socket, or is a proxy. This is none unless its
+// session is open.
+pub spec fn Opening.passes_to(self, listed: Inventory, id: ForwardId) -> Outcome? {
+  forward = try listed.forwards.get(Int(id))
+  session = try listed.sessions.get(Int(forward.session))
+  :open(server) = (try @fates.get(forward.session)) else return none
+  match forward.rule {
+    :local(target) => :reaches(target.seen_from(server.host))
+    :remote(target) => :reaches(target.seen_from(session.client))
+    :socks => :proxy(server.host)
+  }
+}
+
+// The same, for the forward that holds this socket, if any does.
+pub spec fn Opening.step(self, listed: Inventory, socket: Socket) -> Outcome? {
+  @passes_to(listed, (try @listeners.find(socket)).forward)
+}
+
+// Where a connection is after this many forwards, and none if it doesn't pass so many.
+pub spec fn Opening.after(self, listed: Inventory, start: Socket, count: Int) -> Socket? {
+  decreases count
+
+  if count <= 0 { return start }
+  socket = try @after(listed, start, count - 1)
+  if @step(listed, socket) is some(:reaches(next)) { next } else { none }
+}
+
+pub spec data Steps { count: Int }
+
+// Whether a connection to `start` finally comes out like this.
+pub spec fn Opening.leads_to(self, listed: Inventory, start: Socket, outcome: Outcome) -> Bool {
+  match outcome {
+    :reaches(socket) => @listeners.find(socket) is none
+      and any steps: Steps { @after(listed, start, steps.count) == socket }
+    :proxy(_) => any steps: Steps {
+      @after(listed, start, steps.count) is some(socket) and @step(listed, socket) == outcome
+    }
+    :circles => every steps: Steps { @after(listed, start, steps.count) is not none }
+  }
+}
+
 // Follows a connection from one listener to the next, until it comes out.
 pub fn Opening.follow(self, listed: Inventory, start: Socket) -> Outcome {
   claim if result is :reaches(socket) { @listeners.find(socket) is none }
+  claim @leads_to(listed, start, result)
+  claim terminates
 
   var socket = start, entered = Set<ForwardId>()
+  spec var steps = Steps { count: 0 }
+  spec var is_new = listed.forwards.map(_ => true)
   while @listeners.find(socket) is some(listener) {
-    if entered.has(listener.forward) { return :circles }
+    invariant steps.count >= 0 and @after(listed, start, steps.count) == socket
+    invariant start == socket or @is_held_by(entered, start)
+    invariant every id in entered {
+      @passes_to(listed, id) is some(:reaches(next))
+        and (next == socket or @is_held_by(entered, next))
+    }
+
+    invariant is_new.size == listed.forwards.size
+    invariant every at, flag in is_new { flag or entered.has(ForwardId(at)) }
+    decreases is_new.count(flag => flag)
+
+    if entered.has(listener.forward) {
+      proof never_leaves(self, listed, entered, start)
+      return :circles
+    }
+
     entered.add(listener.forward)
     forward = listed.forwards[listener.forward]
     ends = @ends(listed, forward.session) else panic("only an open session has listeners")
     socket = ends.destination(forward) else return :proxy(ends.exit(forward))
+    spec steps = Steps { count: steps.count + 1 }
+    spec is_new = is_new.with_item_at(Int(listener.forward), false)
   }
 
   :reaches(socket)
