@@ -41,6 +41,15 @@ pub fn Listeners.bind(edit self, listener: Listener) -> Listener? {
     @holds(other) == ((old self).holds(other) or (other == listener and result is none))
   }
 
+  // A new listener only gets connections that no listener got before.
+  claim every dialed: Socket {
+    if (old self).find(dialed) is none and result is none and listener.socket.overlaps(dialed) {
+      @find(dialed) == listener
+    } else {
+      @find(dialed) == (old self).find(dialed)
+    }
+  }
+
   socket = listener.socket
   if @find(socket) is some(rival) { return rival }
   @by_port.get_or_insert((socket.host, socket.port), []).push(listener)

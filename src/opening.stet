@@ -2,7 +2,7 @@
 //
 // A session that dials a forwarded port ends wherever that forward leads, and a -R forward listens
 // wherever its session ends, so neither can be read from the list alone.
-part proofs/following
+part proofs/following, proofs/settling
 
 import ./address { HostId, Port, Socket }
 import ./inventory { Forward, ForwardId, Inventory, SessionId }
@@ -144,11 +144,40 @@ pub fn Opening.follow(self, listed: Inventory, start: Socket) -> Outcome {
   :reaches(socket)
 }
 
+// Where a session's own connection arrives. localhost is its client, or with `via`, the machine
+// where that session ends. This is none until that session is open.
+pub spec fn Opening.arrival(self, listed: Inventory, id: SessionId) -> Socket? {
+  session = try listed.sessions.get(Int(id))
+  var host = session.client
+  if session.via is some(via) {
+    :open(jump) = (try @fates.get(via)) else return none
+    host = jump.host
+  }
+
+  match session.target {
+    :own(interface, port) => Socket { host, interface, port }
+    :named(socket) => socket
+  }
+}
+
+pub spec fn Opening.ends_at(self, listed: Inventory, id: SessionId, server: Socket) -> Bool {
+  @arrival(listed, id) is some(start) and @leads_to(listed, start, :reaches(server))
+}
+
+// Each open session ends where its connection comes out, whatever has opened since.
+pub spec fn Opening.is_settled(self, listed: Inventory) -> Bool {
+  every id: SessionId {
+    if @fates.get(id) is some(:open(server)) { @ends_at(listed, id, server) }
+  }
+}
+
 // A session took a port for an SSH server's, and then a -R forward opened that port.
 type TooEarly { session: SessionId, listener: Listener }
 
 // Opens the sessions in the order of the list, except that each waits for those that it needs.
 pub fn open_all(listed: Inventory) -> Opening {
+  claim result.is_settled(listed)
+
   var sightings = List<Listener>(), mistakes = Set<(SessionId, ForwardId)>()
 
   // This ends because every round adds a sighting, and only a new mistake removes any.
@@ -193,6 +222,8 @@ fn client_listeners(listed: Inventory) -> List<Listener> {
 
 // `sightings` says where -R forwards listened in earlier rounds.
 fn try_opening(listed: Inventory, sightings: [Listener]) -> Opening {
+  claim if succeeds { result.is_settled(listed) }
+
   expected = expected_listeners(listed, sightings)
   var forwards = SideTable<SessionId, List<ForwardId>>.filled(listed.sessions, [])
   for id: ForwardId, forward in listed.forwards { forwards[forward.session].push(id) }
@@ -204,7 +235,15 @@ fn try_opening(listed: Inventory, sightings: [Listener]) -> Opening {
 
   var waiting = List.filled_by(listed.sessions.size, index => SessionId(index)), at = 0
   while at < waiting.size {
+    invariant opening.is_settled(listed)
+    invariant opening.knows_servers()
+    invariant every id in waiting { not opening.is_open(id) }
+    invariant every later in 0..waiting.size {
+      every earlier in 0..later { waiting[earlier] != waiting[later] }
+    }
+
     session = waiting[at]
+    spec before = opening
     opening.fates[session] = opening.attempt(listed, session, expected)
     if opening.fates[session] is :open(server) {
       opening.listen(listed, session, server, forwards[session])
@@ -213,19 +252,25 @@ fn try_opening(listed: Inventory, sightings: [Listener]) -> Opening {
     } else {
       at += 1
     }
+
+    proof stays_settled(before, opening, listed)
   }
 
   // A session that never opens holds no port, but its duplicates are still worth knowing about.
+  spec opened = opening
   var wanted = copy opening.listeners
   for listener in client_listeners(listed) {
     if opening.fates[listed.forwards[listener.forward].session] is :open(_) { continue }
     if wanted.bind(listener) is some(rival) { opening.rivals[listener.forward] = rival.forward }
   }
 
+  proof stays_settled(opened, opening, listed)
   opening
 }
 
 fn Opening.attempt(self, listed: Inventory, id: SessionId, expected: Expected) -> Fate {
+  claim if result is :open(server) { @ends_at(listed, id, server) }
+
   session = listed.sessions[id]
   if session.via is some(via) and @fates[via] is not :open(_) { return :waits_for([via]) }
   dialer = @dialer(listed, id) else panic("its jump is open")
@@ -251,9 +296,26 @@ fn Opening.listen(
   server: Socket,
   forwards: [ForwardId],
 ) {
+  claim identical(@fates, old @fates)
+  claim @keeps_listeners_of(old self)
+
+  // No listener takes the port of an SSH server that's in use.
+  claim if succeeds {
+    every socket: Socket {
+      if socket == server or (old self).is_dialed(socket) {
+        @is_dialed(socket) and @listeners.find(socket) == (old self).listeners.find(socket)
+      }
+    }
+  }
+
   @dialed.get_or_insert((server.host, server.port), []).push((id, server))
   ends = Ends { client: listed.sessions[id].client, server: server.host }
   for forward_id in forwards {
+    invariant @keeps_listeners_of(old self)
+    invariant every socket: Socket {
+      if @is_dialed(socket) { @listeners.find(socket) == (old self).listeners.find(socket) }
+    }
+
     forward = listed.forwards[forward_id]
     socket = forward.socket_on(ends.entrance(forward))
     listener = Listener { forward: forward_id, socket }
