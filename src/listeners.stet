@@ -21,6 +21,11 @@ pub spec fn Listeners.holds(self, listener: Listener) -> Bool {
   any _, held in @by_port { held.has(listener) }
 }
 
+pub proof fn held_apart(listeners: Listeners, one: Listener, other: Listener) {
+  require listeners.holds(one), listeners.holds(other), one.socket.overlaps(other.socket)
+  claim one == other
+}
+
 // Returns the listener that a connection to this socket would reach.
 pub fn Listeners.find(self, socket: Socket) -> Listener? {
   claim match result {

@@ -2,7 +2,7 @@
 //
 // A session that dials a forwarded port ends wherever that forward leads, and a -R forward listens
 // wherever its session ends, so neither can be read from the list alone.
-part proofs/following, proofs/settling
+part proofs/following, proofs/settling, proofs/binding
 
 import ./address { HostId, Port, Socket }
 import ./inventory { Forward, ForwardId, Inventory, SessionId }
@@ -171,12 +171,46 @@ pub spec fn Opening.is_settled(self, listed: Inventory) -> Bool {
   }
 }
 
+// The listener that a forward asks for: on its session's server for -R, and otherwise on its
+// client. This is none unless the session is open.
+pub spec fn Opening.request(self, listed: Inventory, id: ForwardId) -> Listener? {
+  forward = try listed.forwards.get(Int(id))
+  session = try listed.sessions.get(Int(forward.session))
+  :open(server) = (try @fates.get(forward.session)) else return none
+  host = if forward.rule is :remote(_) { server.host } else { session.client }
+  Listener {
+    forward: id,
+    socket: Socket { host, interface: forward.interface, port: forward.port },
+  }
+}
+
+// Whether the listener has its port, or else is on record as having lost it to another that does.
+pub spec fn Opening.answers(self, listener: Listener) -> Bool {
+  match @rivals.get(listener.forward) {
+    none => @listeners.holds(listener)
+    some(rival) => rival != listener.forward
+      and @listeners.find(listener.socket) is some(holder)
+      and holder.forward == rival
+  }
+}
+
+// The ports that are held are those that open sessions ask for, apart from duplicates.
+pub spec fn Opening.has_right_listeners(self, listed: Inventory) -> Bool {
+  (every listener: Listener {
+    if @listeners.holds(listener) { @request(listed, listener.forward) == listener }
+  })
+    and every id: ForwardId {
+      if @request(listed, id) is some(listener) { @answers(listener) }
+    }
+}
+
 // A session took a port for an SSH server's, and then a -R forward opened that port.
 type TooEarly { session: SessionId, listener: Listener }
 
 // Opens the sessions in the order of the list, except that each waits for those that it needs.
 pub fn open_all(listed: Inventory) -> Opening {
   claim result.is_settled(listed)
+  claim result.has_right_listeners(listed)
 
   var sightings = List<Listener>(), mistakes = Set<(SessionId, ForwardId)>()
 
@@ -220,14 +254,34 @@ fn client_listeners(listed: Inventory) -> List<Listener> {
   found
 }
 
+fn forwards_by_session(listed: Inventory) -> SideTable<SessionId, List<ForwardId>> {
+  claim result.items.size == listed.sessions.size
+  claim every session: SessionId {
+    if result.get(session) is some(ids) {
+      are_forwards_of(listed, session, ids, listed.forwards.size)
+    }
+  }
+
+  var forwards = SideTable<SessionId, List<ForwardId>>.filled(listed.sessions, [])
+  for id: ForwardId, forward in listed.forwards {
+    invariant forwards.items.size == listed.sessions.size
+    invariant every session: SessionId {
+      if forwards.get(session) is some(ids) { are_forwards_of(listed, session, ids, Int(id)) }
+    }
+
+    forwards[forward.session].push(id)
+  }
+
+  forwards
+}
+
 // `sightings` says where -R forwards listened in earlier rounds.
 fn try_opening(listed: Inventory, sightings: [Listener]) -> Opening {
   claim if succeeds { result.is_settled(listed) }
+  claim if succeeds { result.has_right_listeners(listed) }
 
   expected = expected_listeners(listed, sightings)
-  var forwards = SideTable<SessionId, List<ForwardId>>.filled(listed.sessions, [])
-  for id: ForwardId, forward in listed.forwards { forwards[forward.session].push(id) }
-
+  forwards = forwards_by_session(listed)
   var opening = Opening {
     fates: SideTable<SessionId, Fate>.filled(listed.sessions, :waits_for([])),
     listeners: Listeners.new(),
@@ -237,6 +291,7 @@ fn try_opening(listed: Inventory, sightings: [Listener]) -> Opening {
   while at < waiting.size {
     invariant opening.is_settled(listed)
     invariant opening.knows_servers()
+    invariant opening.has_answered_all_but(listed, [])
     invariant every id in waiting { not opening.is_open(id) }
     invariant every later in 0..waiting.size {
       every earlier in 0..later { waiting[earlier] != waiting[later] }
@@ -260,6 +315,8 @@ fn try_opening(listed: Inventory, sightings: [Listener]) -> Opening {
   spec opened = opening
   var wanted = copy opening.listeners
   for listener in client_listeners(listed) {
+    invariant opening.has_right_listeners(listed)
+
     if opening.fates[listed.forwards[listener.forward].session] is :open(_) { continue }
     if wanted.bind(listener) is some(rival) { opening.rivals[listener.forward] = rival.forward }
   }
@@ -296,6 +353,10 @@ fn Opening.listen(
   server: Socket,
   forwards: [ForwardId],
 ) {
+  proved require @fates.get(id) == :open(server)
+  proved require are_forwards_of(listed, id, forwards, listed.forwards.size)
+  proved require @has_answered_all_but(listed, forwards)
+  claim if succeeds { @has_answered_all_but(listed, []) }
   claim identical(@fates, old @fates)
   claim @keeps_listeners_of(old self)
 
@@ -310,7 +371,8 @@ fn Opening.listen(
 
   @dialed.get_or_insert((server.host, server.port), []).push((id, server))
   ends = Ends { client: listed.sessions[id].client, server: server.host }
-  for forward_id in forwards {
+  for at, forward_id in forwards {
+    invariant @has_answered_all_but(listed, forwards[at..])
     invariant @keeps_listeners_of(old self)
     invariant every socket: Socket {
       if @is_dialed(socket) { @listeners.find(socket) == (old self).listeners.find(socket) }
