@@ -1,4 +1,6 @@
 // Gives every session and forward a route: which tunnels carry it, and where it travels alone.
+part proofs/routing
+
 import graph { Graph }
 import ./address { HostId, Socket }
 import ./inventory { ForwardId, Inventory, SessionId }
@@ -30,27 +32,126 @@ pub type Network {
   pub readonly tunnels: List<Tunnel>,         // each after those that carry it
   pub readonly loops: List<List<ForwardId>>,  // in each, a forward dials the next one's listener
 }
+  claim @opening.is_settled(@listed)
+  claim @opening.has_right_listeners(@listed)
+  claim every tunnel in @tunnels {
+    is_routed(@listed, @opening, @loops, tunnel, sources_of(@tunnels))
+  }
+
+  // Nothing that was listed is left out.
+  claim every source: Source {
+    if is_listed(@listed, source) {
+      any tunnel in @tunnels { tunnel.source == source }
+    }
+  }
+
+spec fn is_listed(listed: Inventory, source: Source) -> Bool {
+  match source {
+    :session(id) => Int(id) < listed.sessions.size
+    :forward(id) => Int(id) < listed.forwards.size
+  }
+}
+
+spec fn sources_of(routes: [Tunnel]) -> [Source] { routes.map(tunnel => tunnel.source) }
+
+// Whether `carrier` is the position of this source's tunnel, or both are none.
+spec fn is_position(carrier: Size?, source: Source?, sources: [Source]) -> Bool {
+  at = carrier else return source is none
+  sources.get(at) is some(found) and found == source
+}
+
+spec fn holder(opened: Opening, socket: Socket) -> Source? {
+  :forward((try opened.listeners.find(socket)).forward)
+}
+
+// Whether a tunnel comes out where a connection would, and is carried by the session that it goes
+// through and the forward that it dials. Only a forward of a loop goes without the second.
+spec fn is_routed(
+  listed: Inventory,
+  opened: Opening,
+  loops: [List<ForwardId>],
+  tunnel: Tunnel,
+  sources: [Source],
+) -> Bool {
+  match tunnel.source {
+    :session(id) => {
+      session = listed.sessions.get(Int(id)) else return false
+      some(:open(server)) = opened.fates.get(id) else return tunnel.outcome is none
+      jump: Source? = if session.via is some(via) { :session(via) } else { none }
+      tunnel.outcome == :reaches(server)
+        and is_position(tunnel.first, jump, sources)
+        and opened.arrival(listed, id) is some(dialed)
+        and is_position(tunnel.second, holder(opened, dialed), sources)
+    }
+    :forward(id) => {
+      forward = listed.forwards.get(Int(id)) else return false
+      is_position(tunnel.first, :session(forward.session), sources)
+        and match opened.passes_to(listed, id) {
+          some(:reaches(dialed)) => tunnel.outcome is some(outcome)
+            and opened.leads_to(listed, dialed, outcome)
+            and is_position(
+              tunnel.second,
+              if is_in(loops, id) { none } else { holder(opened, dialed) },
+              sources,
+            )
+          other => tunnel.outcome == other and tunnel.second is none
+        }
+    }
+  }
+}
+
+spec fn is_in(loops: [List<ForwardId>], id: ForwardId) -> Bool {
+  any forwards in loops { forwards.has(id) }
+}
 
 pub fn resolve(take listed: Inventory) -> Network {
+  claim result.listed == old listed
+
   opened = opening.open_all(listed)
-  var dialed = SideTable<ForwardId, ForwardId?>.filled_by(listed.forwards, forward => {
+  dialed = SideTable<ForwardId, ForwardId?>.filled_by(listed.forwards, forward => {
     destination = try (try opened.ends(listed, forward.session)).destination(forward)
     opened.listeners.find(destination)?.forward
   })
 
-  // The forwards of a loop can't each be inside the next, so their routes stop at its listener.
   loops = find_loops(dialed)
-  for forwards in loops {
-    for forward in forwards { dialed[forward] = none }
+  tunnels = route_all(listed, opened, loops)
+  sorted = sort_carriers_first(tunnels)
+  proof stays_routed(listed, opened, loops, tunnels, sorted)
+  Network { tunnels: sorted, listed, opening: opened, loops }
+}
+
+fn route_all(listed: Inventory, opened: Opening, loops: [List<ForwardId>]) -> List<Tunnel> {
+  proved require opened.is_settled(listed), opened.has_right_listeners(listed)
+  claim every tunnel in result { is_routed(listed, opened, loops, tunnel, sources_of(result)) }
+  claim every source: Source {
+    if is_listed(listed, source) {
+      result.get(position(listed, source)) is some(tunnel) and tunnel.source == source
+    }
+  }
+
+  var in_loop = Set<ForwardId>()
+  for at, forwards in loops {
+    invariant every id: ForwardId { in_loop.has(id) == is_in(loops[..at], id) }
+
+    in_loop.extend(forwards)
   }
 
   var tunnels = List<Tunnel>()
-  for id: SessionId, _ in listed.sessions { tunnels.push(route_session(listed, opened, id)) }
-  for id: ForwardId, _ in listed.forwards {
-    tunnels.push(route_forward(listed, opened, id, dialed[id]))
+  for id: SessionId, _ in listed.sessions {
+    invariant tunnels.size == Int(id) and is_started(listed, opened, loops, tunnels)
+
+    tunnels.push(route_session(listed, opened, id))
   }
 
-  Network { tunnels: sort_carriers_first(tunnels), listed, opening: opened, loops }
+  for id: ForwardId, _ in listed.forwards {
+    invariant tunnels.size == listed.sessions.size + Int(id)
+      and is_started(listed, opened, loops, tunnels)
+
+    tunnels.push(route_forward(listed, opened, id, in_loop.has(id)))
+  }
+
+  prove is_in_order(listed, sources_of(tunnels))
+  tunnels
 }
 
 fn find_loops(dialed: SideTable<ForwardId, ForwardId?>) -> List<List<ForwardId>> {
@@ -70,6 +171,10 @@ pub fn cycles(links: Graph) -> List<List<Int>> {
 fn forward_position(listed: Inventory, id: ForwardId) -> Size { listed.sessions.size + Int(id) }
 
 fn route_session(listed: Inventory, opened: Opening, id: SessionId) -> Tunnel {
+  proved require opened.is_settled(listed), opened.has_right_listeners(listed)
+  claim result.source == :session(id)
+  claim every loops: [List<ForwardId>] { is_ready(listed, opened, loops, result) }
+
   session = listed.sessions[id]
   unopened = Tunnel {
     source: :session(id),
@@ -84,6 +189,8 @@ fn route_session(listed: Inventory, opened: Opening, id: SessionId) -> Tunnel {
 
   dialer = opened.dialer(listed, id) else panic("an open session's jump is open")
   arrival = session.target.seen_from(dialer)
+  proof finds_holder(listed, opened, arrival)
+  proof if session.via is some(via) { finds(listed, :session(via)) }
   Tunnel {
     ..unopened,
     first: session.via.map(via => Size(Int(via))),
@@ -93,9 +200,16 @@ fn route_session(listed: Inventory, opened: Opening, id: SessionId) -> Tunnel {
   }
 }
 
-fn route_forward(listed: Inventory, opened: Opening, id: ForwardId, dialed: ForwardId?) -> Tunnel {
+fn route_forward(listed: Inventory, opened: Opening, id: ForwardId, is_in_loop: Bool) -> Tunnel {
+  proved require opened.has_right_listeners(listed)
+  claim result.source == :forward(id)
+  claim every loops: [List<ForwardId>] {
+    if is_in(loops, id) == is_in_loop { is_ready(listed, opened, loops, result) }
+  }
+
   forward = listed.forwards[id]
   client = listed.sessions[forward.session].client
+  proof finds(listed, :session(forward.session))
   start: HostId? = if forward.is_remote() { none } else { client }
   exit: HostId? = if forward.is_remote() { client } else { none }
   unopened = Tunnel {
@@ -111,21 +225,35 @@ fn route_forward(listed: Inventory, opened: Opening, id: ForwardId, dialed: Forw
   ends = opened.ends(listed, forward.session) else return unopened
 
   from = ends.exit(forward)
-  (to, outcome) = match ends.destination(forward) {
+  destination = ends.destination(forward)
+  proof if destination is some(socket) { finds_holder(listed, opened, socket) }
+  (to, outcome) = match destination {
     some(socket) => (socket.host, opened.follow(listed, socket))
     none => (from, Outcome.proxy(from))
   }
 
-  Tunnel {
-    ..unopened,
-    hop: Hop { from, to },
-    second: dialed.map(next => forward_position(listed, next)),
-    start: ends.entrance(forward),
-    outcome,
+  // The forwards of a loop can't each be inside the next, so their routes stop at its listener.
+  var second: Size? = none
+  if not is_in_loop
+      and destination is some(socket)
+      and opened.listeners.find(socket) is some(next) {
+    second = forward_position(listed, next.forward)
   }
+
+  Tunnel { ..unopened, hop: Hop { from, to }, second, start: ends.entrance(forward), outcome }
 }
 
 fn sort_carriers_first(tunnels: [Tunnel]) -> List<Tunnel> {
+  claim every moved in result {
+    any tunnel in tunnels {
+      is_moved(tunnel, sources_of(tunnels), moved, sources_of(result))
+    }
+  }
+
+  claim every tunnel in tunnels {
+    any moved in result { moved.source == tunnel.source }
+  }
+
   carried_by = Graph.of(tunnels, (edges, tunnel) => {
     for carrier in tunnel.carriers() { edges.add(carrier) }
   })
@@ -135,7 +263,16 @@ fn sort_carriers_first(tunnels: [Tunnel]) -> List<Tunnel> {
   }
 
   var moved_to = List.filled(tunnels.size, Size(0))
-  for at, old_position in order { moved_to[old_position] = at }
+  for at, old_position in order {
+    invariant moved_to.size == tunnels.size
+    invariant every done in 0..at { order.get(moved_to[order[done]]) == order[done] }
+
+    moved_to[old_position] = at
+  }
+
+  prove every position in 0..tunnels.size {
+    order.get(moved_to[position]) is some(found) and Int(found) == position
+  }
 
   order.map(old_position => {
     tunnel = tunnels[old_position]
