@@ -1,3 +1,4 @@
+import ./inventory { ForwardId }
 import ./parser
 import ./worlds
 
@@ -118,4 +119,36 @@ test "in any tangle, a session ends where its port now leads, or else it's flagg
       expect tunnel.carriers().all(carrier => network.fault(network.tunnels[carrier]) is none)
     }
   }
+}
+
+fn Network.leads_back(self, start: ForwardId) -> Bool {
+  var id = start
+  for _ in 0..@listed.forwards.size {
+    forward = @listed.forwards[id]
+    socket = @opening.ends(@listed, forward.session)?.destination(forward) else return false
+    id = @opening.listeners.find(socket)?.forward else return false
+    if id == start { return true }
+  }
+
+  false
+}
+
+test "in any tangle, the forwards that are named in loops are those that lead back to themselves" (
+  seed: u64,
+) {
+  network = tunnels.resolve(parser.parse(worlds.tangle(seed, each(worlds.Style.all))))
+  named = find(network)
+    .filter_map(finding => finding.message.cut_text("depends on itself: ").1)
+    .flat_map(ports => Set.of(ports.split_text(" > ").map(port => "{port}")).keys())
+  looping = List
+    .filled_by(network.listed.forwards.size, at => ForwardId(at))
+    .filter(id => network.leads_back(id))
+  expect network.loops.flat_map(members => copy members).sorted() == looping
+  expect named.sorted() == looping.map(id => network.listener_name(id)).sorted()
+}
+
+test "in any tangle, something is flagged if anything doesn't work" (seed: u64) {
+  network = tunnels.resolve(parser.parse(worlds.tangle(seed, each(worlds.Style.all))))
+  expect network.tunnels.any(tunnel => network.fault(tunnel) is not none)
+    == find(network).any(finding => not finding.message.contains("but misses"))
 }

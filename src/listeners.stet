@@ -26,6 +26,13 @@ pub proof fn held_apart(listeners: Listeners, one: Listener, other: Listener) {
   claim one == other
 }
 
+pub proof fn finds_itself(listeners: Listeners, listener: Listener) {
+  require listeners.holds(listener)
+  claim listeners.find(listener.socket) == listener
+
+  if listeners.find(listener.socket) is some(found) { held_apart(listeners, found, listener) }
+}
+
 // Returns the listener that a connection to this socket would reach.
 pub fn Listeners.find(self, socket: Socket) -> Listener? {
   claim match result {

@@ -110,3 +110,58 @@ pub proof fn has_one_outcome(
     stops_once(opening, listed, start, steps.count, other, one)
   }
 }
+
+proof fn one_more_step(
+  opening: Opening,
+  listed: Inventory,
+  start: Socket,
+  next: Socket,
+  count: Int,
+) {
+  require opening.step(listed, start) == :reaches(next), count >= 0
+  claim opening.after(listed, start, count + 1) == opening.after(listed, next, count)
+
+  if count > 0 { one_more_step(opening, listed, start, next, count - 1) }
+}
+
+// A connection to a listener leads wherever its forward's own connection does.
+pub proof fn leads_on(opening: Opening, listed: Inventory, start: Socket, outcome: Outcome) {
+  require match opening.step(listed, start) {
+    some(:reaches(next)) => opening.leads_to(listed, next, outcome)
+    other => other == outcome
+  }
+
+  claim opening.leads_to(listed, start, outcome)
+
+  if opening.step(listed, start) is some(:reaches(next)) {
+    prove every steps: Steps {
+      if opening.stops(listed, next, steps.count, outcome) {
+        opening.leads_to(listed, start, outcome)
+      }
+    } by {
+      one_more_step(opening, listed, start, next, max(steps.count, 0))
+      stops_there(opening, listed, start, Steps { count: max(steps.count, 0) + 1 }, outcome)
+    }
+
+    if outcome is :circles {
+      prove every steps: Steps { opening.after(listed, start, steps.count) is not none } by {
+        fewer = Steps { count: max(steps.count - 1, 0) }
+        prove opening.after(listed, next, fewer.count) is not none
+        one_more_step(opening, listed, start, next, fewer.count)
+      }
+    }
+  } else {
+    stops_there(opening, listed, start, Steps { count: 0 }, outcome)
+  }
+}
+
+proof fn stops_there(
+  opening: Opening,
+  listed: Inventory,
+  start: Socket,
+  steps: Steps,
+  outcome: Outcome,
+) {
+  require opening.stops(listed, start, steps.count, outcome)
+  claim opening.leads_to(listed, start, outcome)
+}
