@@ -1,0 +1,144 @@
+// Measures the SVG that `draw` prints, and compares it with the routes.
+import ./canvas { Area, Canvas, Piece, Point, Shape, Stroke }
+import ./closing { Closing }
+import ./parser
+import ./picture
+import ./tunnels { Network }
+import ./worlds { Style }
+
+// A pipe is two strokes along one line: its walls, and its bore over them.
+data Tube { line: List<Piece>, width: F64, bore: F64 }
+
+// `tubes` has one for each tunnel.
+data Scene { network: Network, chosen: Closing, canvas: Canvas, tubes: List<Tube> }
+
+fn scene_of(list: Str, closed: Str? = none) -> Scene {
+  network = tunnels.resolve(parser.parse(list))
+  chosen = if closed is some(name) {
+    closing.close(network, name) else panic("a test's session")
+  } else {
+    closing.nothing(network)
+  }
+
+  read = canvas.read_back(picture.draw(network, chosen))
+  expect read.titles.size == network.tunnels.size
+
+  var tubes = List<Tube>()
+  for at, tunnel in network.tunnels {
+    expect read.titles[at].starts_with("{network.name(tunnel)} ")
+    [walls, bore, ..] = strokes_in(read, at) else panic("a pipe has two strokes")
+    expect walls.pieces == bore.pieces and bore.width < walls.width and not bore.is_dashed
+    tubes.push(Tube { line: walls.pieces, width: walls.width, bore: bore.width })
+  }
+
+  Scene { network, chosen, canvas: read, tubes }
+}
+
+fn strokes_in(read: Canvas, group: Int) -> List<Stroke> {
+  read.shapes.filter_map(shape => if shape.group == group and shape.form is :stroke(stroke) {
+    stroke
+  } else {
+    none
+  })
+}
+
+fn tangle(seed: u64, closed: Str? = none) -> Scene {
+  scene_of(worlds.tangle(seed, each(Style.all)), closed)
+}
+
+// How many times the route of `inner` runs the length of `outer`. It runs its own length once.
+fn Scene.times_inside(self, inner: Int, outer: Int) -> Int {
+  if inner == outer { return 1 }
+  @network.tunnels[inner].carriers().sum(carrier => @times_inside(carrier, outer))
+}
+
+// Whether two strokes run along together for any distance. Crossing doesn't count.
+fn runs_along(one: Piece, one_width: F64, other: Piece, other_width: F64) -> Bool {
+  if one.center is some(center) {
+    return other.center == center and one.covers(one_width + other_width, other.middle())
+  }
+
+  other.center is none
+    and one.is_level() == other.is_level()
+    and one.area(one_width).meets(other.area(other_width))
+}
+
+// Whether a stroke stays within the bore for the whole length of the outer piece.
+fn fits_through(inner: Piece, width: F64, outer: Piece, bore: F64) -> Bool {
+  if outer.center is not none { return outer.covers(bore - width, inner.middle()) }
+  (held, around) = (inner.area(width), outer.area(bore))
+  if outer.is_level() {
+    held.left <= around.left
+      and around.right <= held.right
+      and around.top < held.top
+      and held.bottom < around.bottom
+  } else {
+    held.top <= around.top
+      and around.bottom <= held.bottom
+      and around.left < held.left
+      and held.right < around.right
+  }
+}
+
+fn Scene.expect_nesting(self) {
+  for outer, carrier in @tubes {
+    for inner, tube in @tubes {
+      if inner != outer and @times_inside(outer, inner) > 0 { continue }
+      times = @times_inside(inner, outer)
+      for around in carrier.line {
+        inside = tube.line.filter(piece => runs_along(around, carrier.width, piece, tube.width))
+        expect inside.size == times
+        expect inner == outer
+          or inside.all(piece => fits_through(piece, tube.width, around, carrier.bore))
+      }
+    }
+  }
+}
+
+// Each column's name and area. It's drawn as a box, with a heading that has the name in it.
+fn Scene.columns(self) -> List<(Text, Area)> {
+  shapes = @canvas.shapes
+  var found = List<(Text, Area)>()
+  for at in 2..shapes.size {
+    if shapes[at].group is not none { break }
+    if shapes[at - 2].form is :block(column)
+        and shapes[at - 1].form is :block(heading)
+        and shapes[at].form is :words(name, area)
+        and area.corners().all(corner => heading.has(corner) and column.has(corner)) {
+      found.push((name, column))
+    }
+  }
+
+  found
+}
+
+fn Scene.host_at(self, point: Point) -> Text? {
+  @columns().first_where(((_, area)) => area.has(point))?.0
+}
+
+fn Tube.start(self) -> Point { @line[0].from }
+fn Tube.end(self) -> Point { @line[@line.size - 1].to }
+
+fn Scene.expect_ends(self) {
+  listed = @network.listed
+  for at, tunnel in @network.tunnels {
+    tube = @tubes[at]
+    for index in 1..tube.line.size { expect tube.line[index - 1].to == tube.line[index].from }
+
+    first = if tunnel.start is some(host) { listed.host_name(host) } else { "(nowhere)" }
+    expect @host_at(tube.start()) == first
+    match tunnel.outcome {
+      some(:reaches(socket)) => expect @host_at(tube.end()) == listed.host_name(socket.host)
+      some(:proxy(host)) => expect @host_at(tube.end()) == listed.host_name(host)
+      some(:circles) | none => {}
+    }
+  }
+}
+
+test "a drawn pipe is inside another just where its route is, and fits in its bore" (seed: u64) {
+  tangle(seed).expect_nesting()
+}
+
+test "a drawn pipe runs unbroken from its own host to the one where it comes out" (seed: u64) {
+  tangle(seed).expect_ends()
+}
