@@ -142,3 +142,94 @@ test "a drawn pipe is inside another just where its route is, and fits in its bo
 test "a drawn pipe runs unbroken from its own host to the one where it comes out" (seed: u64) {
   tangle(seed).expect_ends()
 }
+
+// The tunnel that a shape belongs to. A turn that's painted again, over what it crosses, is in no
+// group, and is known by its place and its width.
+fn Scene.owner(self, shape: Shape) -> Int? {
+  if shape.group is not none { return shape.group }
+  :stroke(stroke) = shape.form else return none
+  @tubes.find_where(
+    tube => [tube.width, tube.bore].has(stroke.width)
+      and tube.line.any(
+        piece => piece.is_upright() and piece.covers(0.0, stroke.pieces[0].middle())
+      )
+  )
+}
+
+// The last shape that's painted at this point, apart from words and arrows.
+fn Scene.surface_at(self, point: Point) -> Shape {
+  @canvas.shapes.last_where(shape => match shape.form {
+    :stroke(stroke) =>
+      stroke.width > arrow_width and stroke.pieces.any(piece => piece.covers(stroke.width, point))
+    :block(area) => area.has(point)
+    :words(_, _) => false
+  }) else panic("the paper is under everything")
+}
+
+const arrow_width = 2.0
+
+// A turn has this much blank space on each side, where it passes over other pipes.
+const turn_margin = 5.0
+
+// The thinnest of the pipes that have such a piece is inside all the others.
+fn Scene.innermost(self, has: fn(Tube, Piece) -> Bool) -> Int? {
+  var found: Int? = none
+  for at, tube in @tubes {
+    if found is some(other) and @tubes[other].width <= tube.width { continue }
+    if tube.line.any(piece => has(tube, piece)) { found = at }
+  }
+
+  found
+}
+
+fn Scene.expect_innermost_on_top(self, point: Point) {
+  turning = @innermost((tube, piece) => piece.is_upright() and piece.covers(tube.width, point))
+  beside = @innermost(
+    (tube, piece) => piece.is_upright() and piece.covers(tube.width + 2.0 * turn_margin, point)
+  )
+  if turning is none and beside is not none { return }
+
+  expected = turning else @innermost((tube, piece) => piece.covers(tube.width, point))
+  surface = @surface_at(point)
+  expect @owner(surface) == expected
+  expect @canvas.shapes.any(shape => shape.group == expected and shape.color == surface.color)
+}
+
+// The center line, and just inside each wall.
+fn Tube.offsets(self) -> [F64; 3] { [0.0, 1.5 - @bore / 2.0, @bore / 2.0 - 1.5] }
+
+fn Scene.expect_painting(self) {
+  for tube in @tubes {
+    for piece in tube.line {
+      Point { x, y } = piece.middle()
+      for offset in tube.offsets() {
+        @expect_innermost_on_top(
+          if piece.is_level() { Point { x, y: y + offset } } else { Point { x: x + offset, y } }
+        )
+      }
+
+      if piece.is_upright() { @expect_crossings(tube, piece) }
+    }
+  }
+}
+
+fn Scene.expect_crossings(self, turning: Tube, turn: Piece) {
+  for tube in @tubes {
+    for piece in tube.line {
+      if not (piece.is_level() and piece.area(tube.width).meets(turn.area(turning.width))) {
+        continue
+      }
+
+      for across in turning.offsets() {
+        for down in tube.offsets() {
+          point = Point { x: turn.from.x + across, y: piece.from.y + down }
+          if turn.covers(turning.width, point) { @expect_innermost_on_top(point) }
+        }
+      }
+    }
+  }
+}
+
+test "a pipe is painted over its carriers, and a turn over all that it crosses" (seed: u64) {
+  tangle(seed).expect_painting()
+}
