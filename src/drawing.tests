@@ -3,6 +3,8 @@ import ./canvas { Area, Canvas, Piece, Point, Shape, Stroke }
 import ./closing { Closing }
 import ./parser
 import ./picture
+import ./report
+import ./svg
 import ./tunnels { Network }
 import ./worlds { Style }
 
@@ -232,4 +234,164 @@ fn Scene.expect_crossings(self, turning: Tube, turn: Piece) {
 
 test "a pipe is painted over its carriers, and a turn over all that it crosses" (seed: u64) {
   tangle(seed).expect_painting()
+}
+
+data Label { words: Text, area: Area }
+
+fn labels_among(shapes: [Shape]) -> List<Label> {
+  shapes.filter_map(shape => if shape.form is :words(words, area) {
+    Label { words, area }
+  } else {
+    none
+  })
+}
+
+// A pipe's name, its port if it's a forward, and where it comes out.
+fn Scene.labels(self, at: Int) -> List<Label> {
+  labels_among(@canvas.shapes.filter(shape => shape.group == at))
+}
+
+// Whether this part of a pipe, or of its signs, shows at the point.
+fn Scene.shows(self, at: Int, point: Point) -> Bool { @surface_at(point).group == at }
+
+fn Tube.meets(self, area: Area) -> Bool {
+  @line.any(piece => if piece.center is none {
+    piece.area(@width).meets(area)
+  } else {
+    area.corners().any(corner => piece.covers(@width, corner))
+  })
+}
+
+// A sign is just beyond its pipe's mouth, in the same column, and on no pipe.
+fn Scene.expect_sign(self, at: Int, sign: Label, mouth: Point) {
+  area = sign.area
+  expect min((area.left - mouth.x).abs(), (area.right - mouth.x).abs()) < 16.0
+  expect max((area.top - mouth.y).abs(), (area.bottom - mouth.y).abs()) < @tubes[at].width / 2.0
+  expect not @tubes.any(tube => tube.meets(area))
+  is_forward = @network.tunnels[at].source is :forward(_)
+  for corner in area.corners() {
+    expect @host_at(corner) == @host_at(mouth)
+    expect if is_forward { @shows(at, corner) } else { @surface_at(corner).group is none }
+  }
+}
+
+fn Scene.expect_labels(self) {
+  for at, tunnel in @network.tunnels {
+    tube = @tubes[at]
+    labels = @labels(at)
+    expect labels.size == if tunnel.source is :session(_) { 2 } else { 3 }
+    expect labels[0].words.starts_with(@network.name(tunnel))
+    expect labels[0].area.corners()
+      .all(corner => @shows(at, corner) and tube.line[0].covers(tube.bore, corner))
+    if labels.size == 3 { @expect_sign(at, labels[1], tube.start()) }
+    @expect_sign(at, labels[labels.size - 1], tube.end())
+  }
+
+  everything = labels_among(@canvas.shapes)
+  for at, label in everything {
+    expect label.area.corners().all(corner => @canvas.view.has(corner))
+    expect not everything[..at].any(other => other.area.meets(label.area))
+  }
+}
+
+fn Scene.expect_arrows(self) {
+  for at, tube in @tubes {
+    [_, _, arrows] = strokes_in(@canvas, at) else panic("a pipe has walls, a bore and arrows")
+    expect not arrows.pieces.is_empty()
+    for arrow in arrows.pieces.chunks(2) {
+      (tail, tip) = (arrow[0].from, arrow[0].to)
+      expect [tail, tip, arrow[1].to].all(point => @shows(at, point))
+      expect not @labels(at).any(label => label.area.has(tail) or label.area.has(tip))
+      under = tube.line.first_where(piece => piece.covers(tube.bore, tip))
+      expect under is some(piece) and (piece.to.x - piece.from.x) * (tip.x - tail.x) > 0.0
+    }
+  }
+}
+
+// Which of the three meanings of color a pipe has.
+fn Scene.color(self, at: Int) -> Str {
+  walls = @canvas.shapes.first_where(shape => shape.group == at)?.color
+  if walls == svg.red.strong or svg.session_reds.any(paint => walls == paint.strong) {
+    return "red"
+  }
+
+  if walls == svg.orange.strong { "orange" } else { "calm" }
+}
+
+fn Scene.expect_meanings(self) {
+  listed = @network.listed
+  for at, tunnel in @network.tunnels {
+    is_broken = @network.fault(tunnel) is not none
+    expect strokes_in(@canvas, at)[0].is_dashed == is_broken
+    expect @color(at) == match @chosen.effects[at] {
+      some(:closes | :drops) => "red"
+      some(:dead_end) => "orange"
+      none => if is_broken and @chosen.session is none { "red" } else { "calm" }
+    }
+
+    labels = @labels(at).map(label => copy label.words)
+    end = labels[labels.size - 1]
+    expect match (tunnel.source, tunnel.outcome) {
+      (:session(_), some(:reaches(socket))) => end == "sshd :{socket.port}"
+      (_, some(:reaches(socket))) => end == "{listed.host_name(socket.host)}:{socket.port}"
+      (_, some(:proxy(_))) => end == "SOCKS: anywhere"
+      (_, some(:circles)) => end.starts_with("loop to ")
+      (_, none) => end == "nowhere"
+    }
+
+    if tunnel.source is :forward(id) {
+      forward = listed.forwards[id]
+      expect labels[1] == match forward.interface {
+        :all => "*:{forward.port}"
+        :loopback(ip) | :outside(some(ip)) if ip is :v4(_) => "{ip}:{forward.port}"
+        :loopback(ip) | :outside(some(ip)) => "[{ip}]:{forward.port}"
+        else => ":{forward.port}"
+      }
+    }
+  }
+}
+
+test "a name is on its own pipe, a sign is at its mouth, and no words are hidden" (
+  seed: u64,
+  is_closing: Bool,
+) {
+  tangle(seed, if is_closing { "s0" } else { none }).expect_labels()
+}
+
+test "an arrow is on its own pipe, and points the way that it runs" (seed: u64) {
+  tangle(seed).expect_arrows()
+}
+
+test "signs, dashes and colors say what the tables do" (seed: u64, is_closing: Bool) {
+  tangle(seed, if is_closing { "s0" } else { none }).expect_meanings()
+}
+
+test "the picture ends with the tables that `list` prints" (seed: u64) {
+  scene = tangle(seed, "s0")
+  printed = report.text(scene.network, scene.chosen).words().list()
+  drawn = labels_among(scene.canvas.shapes).map(label => copy label.words).join(" ")
+  expect drawn.ends_with(printed.join(" "))
+}
+
+const office: Str = embed "../examples/office.tunnels"
+const worse_day: Str = embed "../examples/tangle.tunnels"
+
+// Each session goes out through the one before and comes back through it, so turns nest deeply.
+const doubling = """
+  host a
+  host b
+  session edge from a to b -R 1:b:22
+  session s1 from a to localhost:1 via edge -R 2:b:22
+  session s2 from a to localhost:2 via s1 -R 3:b:22
+  session s3 from a to localhost:3 via s2 -L 4:a:80 -R 5:localhost:4
+  """
+
+test "the examples, and a list that's deeper than chance makes, are drawn right" {
+  scene = scene_of(each(office, worse_day, doubling), if each(false, true) { "edge" } else { none })
+  scene.expect_nesting()
+  scene.expect_ends()
+  scene.expect_painting()
+  scene.expect_labels()
+  scene.expect_arrows()
+  scene.expect_meanings()
 }
