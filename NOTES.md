@@ -5,7 +5,8 @@
   to the session that opens first, flags the clash, and shows where each would lead.
 - **In what order were the sessions opened?** The program assumes the order of the list, except that
   a session waits for any that it travels through. That only matters for duplicates, and for two
-  sessions that each dial a port that the other's `-R` could open.
+  sessions that each dial a port that the other's `-R` could open. No other order is tried for those,
+  so they may be flagged as a loop until they're listed in the order that they were opened.
 - **Does a session die with the shell that it was typed in?** The program assumes not. A session
   drops only if its traffic travels through the one that closes.
 - **Can something that isn't up drop?** The program says no. `--close` never marks a session that

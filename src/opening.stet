@@ -4,6 +4,7 @@
 // wherever its session ends, so neither can be read from the list alone.
 part proofs/following, proofs/settling, proofs/binding
 
+import graph
 import ./address { HostId, Port, Socket }
 import ./inventory { Forward, ForwardId, Inventory, SessionId }
 import ./listeners { Listener, Listeners }
@@ -205,26 +206,56 @@ pub spec fn Opening.has_right_listeners(self, listed: Inventory) -> Bool {
 }
 
 // A session took a port for an SSH server's, and then a -R forward opened that port.
-type TooEarly { session: SessionId, listener: Listener }
+type TooEarly { session: SessionId, sighting: Sighting }
+
+// Where a -R forward listened, which is only right if these sessions ended in the right places.
+data Sighting { listener: Listener, relies_on: Set<SessionId> }
+
+type Link = session(SessionId) | forward(ForwardId)
+
+// An open session, and all those that its traffic travels through.
+fn Opening.sessions_behind(self, listed: Inventory, id: SessionId) -> Set<SessionId> {
+  links = graph.reachable([Link.session(id)], link => {
+    (carrier, dialed): (SessionId?, Socket?) = match link {
+      :session(each) => {
+        session = listed.sessions[each]
+        (session.via, @dialer(listed, each).map(dialer => session.target.seen_from(dialer)))
+      }
+      :forward(each) => {
+        forward = listed.forwards[each]
+        (forward.session, @ends(listed, forward.session)?.destination(forward))
+      }
+    }
+
+    var next = List<Link>()
+    if carrier is some(session) { next.push(:session(session)) }
+    if dialed is some(socket) and @listeners.find(socket) is some(listener) {
+      next.push(:forward(listener.forward))
+    }
+
+    next
+  })
+
+  Set.of(links.filter_map(link => if link is :session(session) { session } else { none }))
+}
 
 // Opens the sessions in the order of the list, except that each waits for those that it needs.
 pub fn open_all(listed: Inventory) -> Opening {
   claim result.is_settled(listed)
   claim result.has_right_listeners(listed)
 
-  var sightings = List<Listener>(), mistakes = Set<(SessionId, ForwardId)>()
+  var sightings = List<Sighting>(), mistakes = Set<(SessionId, ForwardId)>()
 
   // This ends because every round adds a sighting, and only a new mistake removes any.
   loop {
-    return try_opening(listed, sightings) catch early {
-      if not mistakes.has((early.session, early.listener.forward)) {
-        mistakes.add((early.session, early.listener.forward))
-
-        // That session ended in the wrong place, so its own -R forwards were seen in the wrong one.
-        sightings.retain(seen => listed.forwards[seen.forward].session != early.session)
+    return try_opening(listed, sightings.map(seen => seen.listener)) catch early {
+      mistake = (early.session, early.sighting.listener.forward)
+      if not mistakes.has(mistake) {
+        mistakes.add(mistake)
+        sightings.retain(seen => not seen.relies_on.has(early.session))
       }
 
-      sightings.push(early.listener)
+      sightings.push(early.sighting)
       continue
     }
   }
@@ -385,7 +416,9 @@ fn Opening.listen(
       @rivals[forward_id] = rival.forward
     } else if @dialed.get((socket.host, socket.port)) is some(callers) {
       for (session, dialed) in callers {
-        if dialed.overlaps(socket) { fail TooEarly { session, listener } }
+        if not dialed.overlaps(socket) { continue }
+        sighting = Sighting { listener, relies_on: @sessions_behind(listed, id) }
+        fail TooEarly { session, sighting }
       }
     }
   }

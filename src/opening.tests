@@ -62,6 +62,17 @@ test "a -R forward that was first seen on the wrong machine is forgotten" {
     == "gate:2222, pi:22, gate:22"
 }
 
+test "so is one whose session only went through a session that ended in the wrong place" {
+  child = each("to localhost via visit", "to localhost:2200")
+  expect fates("""
+    session edge from laptop to gate:2222
+    session visit from laptop to gate:2223 -L 2200:localhost:22
+    session child from laptop {child} -R *:2222:app:22
+    session relay from laptop to gate via edge -R *:2223:pi:22
+    """)
+    == "gate:2222, pi:22, pi:22, gate:22"
+}
+
 test "a session that depends on itself never opens" {
   expect fates("session a from laptop to gate via a") == "waits for a"
   expect fates("session a from laptop to localhost:2222 -L 2222:app:22") == "waits for a"
