@@ -130,3 +130,20 @@ test "a host that's named by its address isn't given it twice" with scenarios {
     ).stdout == "SESSION  ENDS AT      THROUGH  FROM\ns        10.0.0.9:22  -        a\n"
   })
 }
+
+test "pipes that are too thick to draw exit with 2, and can still be listed" with scenarios {
+  var input = "host a\nhost b\nsession s0 from a to b -R 1000:b:22\n"
+  for level in 1..=30 {
+    input.add("session s{level} from a to localhost:{999 + level} via s{level - 1}")
+    input.add(" -R {1000 + level}:b:22\n")
+  }
+
+  with_tool(() => {
+    expect run_command("draw -", input: input) == CommandResult {
+      exit_code: 2,
+      stderr: "tunnels: the pipes are too thick to draw, but `list` can still trace them\n",
+    }
+
+    expect run_command("list -", input: input).exit_code == 0
+  })
+}
