@@ -29,8 +29,6 @@ pub proof fn held_apart(listeners: Listeners, one: Listener, other: Listener) {
 pub proof fn finds_itself(listeners: Listeners, listener: Listener) {
   require listeners.holds(listener)
   claim listeners.find(listener.socket) == listener
-
-  if listeners.find(listener.socket) is some(found) { held_apart(listeners, found, listener) }
 }
 
 // Returns the listener that a connection to this socket would reach.

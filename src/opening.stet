@@ -125,7 +125,6 @@ pub fn Opening.follow(self, listed: Inventory, start: Socket) -> Outcome {
         and (next == socket or @is_held_by(entered, next))
     }
 
-    invariant is_new.size == listed.forwards.size
     invariant every at, flag in is_new { flag or entered.has(ForwardId(at)) }
     decreases is_new.count(flag => flag)
 
@@ -294,14 +293,7 @@ fn forwards_by_session(listed: Inventory) -> SideTable<SessionId, List<ForwardId
   }
 
   var forwards = SideTable<SessionId, List<ForwardId>>.filled(listed.sessions, [])
-  for id: ForwardId, forward in listed.forwards {
-    invariant forwards.items.size == listed.sessions.size
-    invariant every session: SessionId {
-      if forwards.get(session) is some(ids) { are_forwards_of(listed, session, ids, Int(id)) }
-    }
-
-    forwards[forward.session].push(id)
-  }
+  for id: ForwardId, forward in listed.forwards { forwards[forward.session].push(id) }
 
   forwards
 }

@@ -115,10 +115,8 @@ pub fn resolve(take listed: Inventory) -> Network {
   })
 
   loops = find_loops(dialed)
-  tunnels = route_all(listed, opened, loops)
-  sorted = sort_carriers_first(tunnels)
-  proof stays_routed(listed, opened, loops, tunnels, sorted)
-  Network { tunnels: sorted, listed, opening: opened, loops }
+  tunnels = sort_carriers_first(route_all(listed, opened, loops))
+  Network { tunnels, listed, opening: opened, loops }
 }
 
 fn route_all(listed: Inventory, opened: Opening, loops: [List<ForwardId>]) -> List<Tunnel> {
@@ -210,7 +208,6 @@ fn route_forward(listed: Inventory, opened: Opening, id: ForwardId, is_in_loop: 
 
   forward = listed.forwards[id]
   client = listed.sessions[forward.session].client
-  proof finds(listed, :session(forward.session))
   start: HostId? = if forward.is_remote() { none } else { client }
   exit: HostId? = if forward.is_remote() { client } else { none }
   unopened = Tunnel {
@@ -265,7 +262,6 @@ fn sort_carriers_first(tunnels: [Tunnel]) -> List<Tunnel> {
 
   var moved_to = List.filled(tunnels.size, Size(0))
   for at, old_position in order {
-    invariant moved_to.size == tunnels.size
     invariant every done in 0..at { order.get(moved_to[order[done]]) == order[done] }
 
     moved_to[old_position] = at

@@ -140,28 +140,6 @@ pub proof fn leads_on(opening: Opening, listed: Inventory, start: Socket, outcom
       }
     } by {
       one_more_step(opening, listed, start, next, max(steps.count, 0))
-      stops_there(opening, listed, start, Steps { count: max(steps.count, 0) + 1 }, outcome)
     }
-
-    if outcome is :circles {
-      prove every steps: Steps { opening.after(listed, start, steps.count) is not none } by {
-        fewer = Steps { count: max(steps.count - 1, 0) }
-        prove opening.after(listed, next, fewer.count) is not none
-        one_more_step(opening, listed, start, next, fewer.count)
-      }
-    }
-  } else {
-    stops_there(opening, listed, start, Steps { count: 0 }, outcome)
   }
-}
-
-proof fn stops_there(
-  opening: Opening,
-  listed: Inventory,
-  start: Socket,
-  steps: Steps,
-  outcome: Outcome,
-) {
-  require opening.stops(listed, start, steps.count, outcome)
-  claim opening.leads_to(listed, start, outcome)
 }

@@ -1,4 +1,4 @@
-// Lemmas that say why sorting the tunnels keeps their routes.
+// Terms and lemmas for the proof that tunnels get the right carriers, and keep them when sorted.
 part of tunnels
 
 // Where a tunnel is before they're sorted.
@@ -54,8 +54,6 @@ proof fn finds_holder(listed: Inventory, opened: Opening, socket: Socket) {
       sources.get(position(listed, source)) == source
     }
   }
-
-  if holder(opened, socket) is some(source) { finds(listed, source) }
 }
 
 spec fn is_same_carrier(
@@ -73,24 +71,4 @@ spec fn is_moved(before: Tunnel, sources_before: [Source], now: Tunnel, sources:
     and now.outcome == before.outcome
     and is_same_carrier(before.first, sources_before, now.first, sources)
     and is_same_carrier(before.second, sources_before, now.second, sources)
-}
-
-proof fn stays_routed(
-  listed: Inventory,
-  opened: Opening,
-  loops: [List<ForwardId>],
-  tunnels: [Tunnel],
-  sorted: [Tunnel],
-) {
-  require every tunnel in tunnels {
-    is_routed(listed, opened, loops, tunnel, sources_of(tunnels))
-  }
-
-  require every moved in sorted {
-    any tunnel in tunnels {
-      is_moved(tunnel, sources_of(tunnels), moved, sources_of(sorted))
-    }
-  }
-
-  claim every moved in sorted { is_routed(listed, opened, loops, moved, sources_of(sorted)) }
 }

@@ -48,7 +48,6 @@ proof fn keeps_end(
   claim now.ends_at(listed, id, server)
 
   if before.arrival(listed, id) is some(start) {
-    prove now.arrival(listed, id) == start
     prove every steps: Steps {
       if before.after(listed, start, steps.count) == server {
         now.after(listed, start, steps.count) == server
