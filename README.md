@@ -57,26 +57,48 @@ way that connections are made. A pipe only touches a host where it starts, ends,
 leaves another pipe, and it passes over the rest. A dashed pipe doesn't work.
 
 With `--close`, what would drop is red. A port that would go on listening but lead nowhere is orange.
+What never opens, or didn't get its port, has nothing to lose and isn't marked.
 
 ## What's proved, and what's tested
 
-Proved, for every input:
-- A forward to `localhost` dials the session's server for `-L`, and its client for `-R`.
-- No two forwards hold overlapping addresses on one port of one machine, and a forward is refused a
-  port only if another holds it. An address overlaps itself and `*`. The rest of what overlaps is
-  only tested.
-- Following a connection never stops at a port that a forward holds.
-- Given the routes, closing a session marks each tunnel that's inside it at any depth, and no other.
+The proofs start from the list once it's been read, and stop before it's turned into text or SVG.
+
+Proved, for every list:
+- A connection to a working port comes out where it's said to lead, however many forwards it passes.
+  A port is said to loop only if a connection to it never comes out. Following one always ends.
+- An open session ends where its own connection comes out, with all the other open sessions there.
+- `localhost` is the session's server for `-L`, and its client for `-R`. For a session it's the
+  client, or with `via`, the machine where that session ends.
+- Each forward of an open session has its port on the right machine, or is marked `port taken`
+  because another forward holds it. No other port is held, and two forwards whose addresses overlap
+  on one port are never both working.
+- Every session and forward has a route. A forward is carried by its session, an open session by the
+  one that it goes `via`, and both by the forward whose port they dial, unless the dialer was found
+  to be in a loop.
+- Closing a session marks all that's up and is carried by it at any depth, and nothing else. Such a
+  port drops if its own session does, and otherwise listens but leads nowhere.
 - The lanes that a pipe sets aside for its contents lie within its walls and clear of one another.
-  That the contents are drawn in those lanes is only tested.
+
+Those proofs take some things as they find them, which are only tested:
+- Which addresses overlap. It's proved just that an address overlaps itself and `*`, that different
+  machines or ports never overlap, and that loopback can't be reached from outside.
+- Which sessions open, and which of two duplicates has the port. The proofs would still hold if too
+  many sessions were said never to open. That the search for an order ends isn't proved either.
+- Which forwards are in a loop, as opposed to leading into one.
+
+Checked on every run: no tunnel is among its own carriers, and carriers are handled first. The
+program would stop rather than go on without that.
 
 Only tested:
-- Reading the list, finding where sessions end, and the routes. The tables are compared with a
-  separate model that opens random sessions one by one.
+- Reading the list, and the tables. They're compared with a separate model that opens random
+  sessions one by one, with IP addresses, second names and sessions that never open, and with each
+  session closed in turn.
 - That duplicates and loops are reported, on examples and on random tangles.
-- That a pipe is inside another only where it's carried. The tests measure every pair of pipes in
-  random layouts.
-- The order of the hosts, and the SVG itself.
+- The picture. The tests read the SVG of random tangles back, and measure that a pipe is inside
+  another only where it's carried, that it fits, and that it's painted on top. They also check where
+  the labels and arrows are, and what the signs, dashes and colors say. They take the width of text
+  from a monospace font, and don't run a viewer.
+- The order of the hosts.
 
 It draws 10,000 ports, or 1,000 jumps inside one another, in under a second. Reverse tunnels are
 slower if they're listed after the sessions that use them: 500 of those take 3 seconds.
