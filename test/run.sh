@@ -37,6 +37,11 @@ expect_exit 1 "$PROGRAM" draw - < in
 expect_text err '-:4: duplicate listener'
 python3 -c 'import xml.dom.minidom; xml.dom.minidom.parse("out")'
 
+# The list isn't overwritten when it comes by standard input.
+cp in kept
+expect_exit 2 "$PROGRAM" draw - -o in < in
+cmp in kept
+
 expect_exit 2 "$PROGRAM" list missing
 expect_text err 'no such file or folder'
 
