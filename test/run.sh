@@ -37,10 +37,24 @@ expect_exit 1 "$PROGRAM" draw - < in
 expect_text err '-:4: duplicate listener'
 python3 -c 'import xml.dom.minidom; xml.dom.minidom.parse("out")'
 
-# The list isn't overwritten when it comes by standard input.
+# The list is never overwritten, however it's read and whichever of its names --out has.
 cp in kept
-expect_exit 2 "$PROGRAM" draw - -o in < in
-cmp in kept
+ln -s in soft
+ln in hard
+for command in draw list; do
+  for source in in soft hard /dev/stdin -; do
+    for name in in ./in soft hard; do
+      expect_exit 2 "$PROGRAM" $command $source -o $name < in
+      expect_text err 'would overwrite the list'
+      cmp $name kept
+    done
+
+    # Another file is replaced, even if it has the same contents.
+    cp in other
+    expect_exit 1 "$PROGRAM" $command $source -o other < in
+    expect_text other 'port taken'
+  done
+done
 
 expect_exit 2 "$PROGRAM" list missing
 expect_text err 'no such file or folder'
