@@ -35,4 +35,4 @@
 - Host names match whatever their case, and session names match exactly.
 - A host that no tunnel touches isn't drawn.
 - `draw` refuses a pipe over 2^24 pixels thick, which viewers can't place exactly, and exits with 2.
-- `--out` never overwrites the list.
+- `--out` never overwrites the list, even one that's read by `- < FILE`. It can't see through a pipe.

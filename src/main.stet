@@ -44,17 +44,29 @@ fn write(out: cli.File?, contents: Str) {
   io.save_or_print(out?.path(), add => add(contents)) catch e { fail Failure.lost_output("{e}") }
 }
 
+// The file that has the list, which may be behind standard input. Ask before that has been read.
+fn list_file(file: cli.FileOrDash) -> io.Stat? {
+  if file.path() is some(path) {
+    return io.stat(path) catch e { fail Failure.bad_input("{e}") }
+  }
+
+  if Stdin.stat_file() is :ok(redirected) { redirected } else { none }
+}
+
 fn check_output(file: cli.FileOrDash, out: cli.File?) {
-  (some(input), some(output)) = (file.path(), out) else return
-  is_same = io.is_same_file(input, output.path()) catch e { fail Failure.lost_output("{e}") }
-  if is_same { fail Failure.bad_input("--out would overwrite the list") }
+  output = out else return
+  input = list_file(file) else return
+  existing = io.stat(output.path()) catch e { fail Failure.lost_output("{e}") }
+  if existing is some(found) and found.is_same_file(input) {
+    fail Failure.bad_input("--out would overwrite the list")
+  }
 }
 
 // Returns the exit code, which is 1 if anything was flagged.
 fn run(command: Command) -> u8 {
   (:draw(file, options) | :list(file, options)) = command
-  network = read_network(file)
   check_output(file, options.out)
+  network = read_network(file)
   chosen = choose_closing(network, options.close)
   contents = match command {
     :list(_, _) => report.text(network, chosen)
