@@ -16,6 +16,10 @@ test "one port number on two machines, or on two addresses, isn't a duplicate" {
     .is_empty()
 }
 
+test "0.0.0.0 and :: aren't duplicates, since each is for one version of IP" {
+  expect flagged("session a from laptop to gate -L 0.0.0.0:1:app:9 -L [::]:1:app:9").is_empty()
+}
+
 test "a -R forward and a -L forward can want the same port" {
   expect flagged("""
     session a from laptop to gate -R 1:app:9

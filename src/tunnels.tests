@@ -42,6 +42,14 @@ test "a tunnel that dials a listener goes on inside that forward" {
   expect resolved.route("shell") == "laptop>laptop [-L 1:localhost:2]"
 }
 
+test "a connection over IPv6 doesn't go into a forward that's on 0.0.0.0" {
+  resolved = network("""
+    session edge from laptop to gate -L 1:[::1]:5432
+    session home from db to gate -R 0.0.0.0:5432:localhost:5432
+    """)
+  expect resolved.route("-L 1:[::1]:5432") == "[edge] gate>gate"
+}
+
 test "a loop of forwards is cut, and what leads into it isn't part of it" {
   resolved = network("""
     session edge from laptop to gate -L 3:localhost:2 -L 1:localhost:2 -R 2:localhost:1
