@@ -66,3 +66,14 @@ pub fn Socket.overlaps(self, other: Socket) -> Bool {
 }
 
 pub proof fn overlap_is_mutual(a: Socket, b: Socket) { claim a.overlaps(b) == b.overlaps(a) }
+
+// Whether a kernel gives a listener on `bound` the connections to `ip`, or keeps another listener
+// off it. 0.0.0.0 has every IPv4 address, and :: has only IPv6 ones, because ssh asks for that.
+spec fn has_address(bound: Addr, ip: Addr) -> Bool {
+  bound == ip or (bound == :v4(0) and ip is :v4(_)) or (bound == :v6(0, 0) and ip is :v6(_, _))
+}
+
+// Two IP addresses overlap if one has the other, and never otherwise.
+pub proof fn addresses_overlap_exactly(a: Addr, b: Addr) {
+  claim Interface.of(a).overlaps(Interface.of(b)) == (has_address(a, b) or has_address(b, a))
+}

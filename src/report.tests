@@ -26,6 +26,8 @@ data Model {
 fn covered_by(address: Str) -> List<Text> {
   match address {
     "*" => covered_by("name") + covered_by("localhost") + ["127.0.0.2"]
+    "0.0.0.0" => covered_by("*").filter(ip => ip.contains("."))
+    "::" => covered_by("*").filter(ip => ip.contains(":"))
     "name" => worlds.machines.flat_map(machine => [worlds.ipv4(machine), worlds.ipv6(machine)])
     "localhost" => ["127.0.0.1", "::1"]
     else => [address]

@@ -46,7 +46,7 @@ fn ip_addresses(machine: Str) -> List<Address> {
 
 fn some_own_address(edit rng: Rng, style: Style) -> Address {
   if style == :plain { return spelled("localhost", "localhost") }
-  pick(edit rng, loopback_addresses() + [spelled("0.0.0.0", "localhost")])
+  pick(edit rng, loopback_addresses() + [spelled("0.0.0.0", "127.0.0.1"), spelled("[::]", "::1")])
 }
 
 fn some_address_of(edit rng: Rng, style: Style, machine: Str) -> Address {
@@ -72,7 +72,7 @@ fn some_bind_address(edit rng: Rng, style: Style) -> Address {
   if style == :plain { return usual }
 
   chosen = match rng.below(6) {
-    0 => spelled(pick(edit rng, ["", "0.0.0.0", "[::]"].map(each => "{each}")), "*")
+    0 => pick(edit rng, [spelled("", "*"), spelled("0.0.0.0", "0.0.0.0"), spelled("[::]", "::")])
     1 | 2 => pick(edit rng, loopback_addresses())
     3 | 4 => pick(edit rng, machines.flat_map(machine => ip_addresses(machine)))
     else => return usual
