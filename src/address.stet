@@ -6,8 +6,9 @@ pub type Port = Int where 1 <= it <= 65535
 
 // Which of a machine's addresses is meant.
 pub type Interface =
-  | all        // `*`, for a listener
-  | localhost  // both 127.0.0.1 and ::1
+  | all             // `*`, for a listener
+  | wildcard(Addr)  // 0.0.0.0 or ::, for a listener on every address of that version of IP
+  | localhost       // both 127.0.0.1 and ::1
   | loopback(Addr)
   | outside(Addr?)  // none if the machine was called by name, which could mean any of them
 
@@ -32,7 +33,7 @@ pub fn Target.seen_from(self, dialer: HostId) -> Socket {
 
 pub fn Interface.of(ip: Addr) -> Interface {
   match ip {
-    :v4(0) | :v6(0, 0) => :all
+    :v4(0) | :v6(0, 0) => :wildcard(ip)
     _ if ip.scope() == :loopback => :loopback(ip)
     else => :outside(ip)
   }
@@ -40,11 +41,26 @@ pub fn Interface.of(ip: Addr) -> Interface {
 
 pub fn Interface.is_loopback(self) -> Bool { self is :localhost | :loopback(_) }
 
-fn is_localhost(ip: Addr) -> Bool { ip is :v4(0x7f00_0001) | :v6(0, 1) }
+pub const localhost_v4: Addr = :v4(0x7f00_0001)
+pub const localhost_v6: Addr = :v6(0, 1)
+
+fn is_localhost(ip: Addr) -> Bool { ip == localhost_v4 or ip == localhost_v6 }
+
+// The IP address, if just one was written.
+pub fn Interface.ip(self) -> Addr? {
+  match self {
+    :wildcard(ip) | :loopback(ip) | :outside(some(ip)) => ip
+    :all | :localhost | :outside(none) => none
+  }
+}
 
 fn Interface.overlaps(self, other: Interface) -> Bool {
   match (self, other) {
     (:all, _) | (_, :all) | (:localhost, :localhost) => true
+    (:wildcard(_), _) | (_, :wildcard(_)) => {
+      (some(a), some(b)) = (@ip(), other.ip()) else return true
+      (a is :v4(_)) == (b is :v4(_))
+    }
     (:localhost, :loopback(ip)) | (:loopback(ip), :localhost) => is_localhost(ip)
     (:loopback(a), :loopback(b)) | (:outside(some(a)), :outside(some(b))) => a == b
     (:outside(_), :outside(_)) => true

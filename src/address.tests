@@ -8,8 +8,15 @@ test "localhost is 127.0.0.1 and ::1, and no other loopback address" {
   expect not ip("127.0.0.1").overlaps(ip("::1"))
 }
 
-test "a wildcard overlaps every address" {
-  expect ip(each("0.0.0.0", "::")).overlaps(ip(each("127.0.0.2", "10.0.0.1", "::1")))
+test "* overlaps every address, and 0.0.0.0 and :: those of their own version" {
+  other = each("127.0.0.2", "10.0.0.1", "::1")
+  expect Interface.all.overlaps(ip(other))
+  expect ip("0.0.0.0").overlaps(ip(other)) == (other != "::1")
+  expect ip("::").overlaps(ip(other)) == (other == "::1")
+}
+
+test "a name may stand for an address of either version" {
+  expect ip(each("0.0.0.0", "::")).overlaps(each(Interface.localhost, Interface.outside(none)))
 }
 
 test "a machine's name overlaps any of its outside addresses" {

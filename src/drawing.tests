@@ -343,6 +343,8 @@ fn Scene.expect_meanings(self) {
       forward = listed.forwards[id]
       expect labels[1] == match forward.interface {
         :all => "*:{forward.port}"
+        :wildcard(:v4(_)) => "0.0.0.0:{forward.port}"
+        :wildcard(:v6(_, _)) => "[::]:{forward.port}"
         :loopback(ip) | :outside(some(ip)) if ip is :v4(_) => "{ip}:{forward.port}"
         :loopback(ip) | :outside(some(ip)) => "[{ip}]:{forward.port}"
         else => ":{forward.port}"

@@ -48,7 +48,7 @@ pub fn Inventory.socket_name(self, socket: Socket) -> Text {
   match socket.interface {
     :all => "{name} (*)"
     :outside(some(ip)) if addr.parse(@host_name(socket.host)) == ip => name
-    :loopback(ip) | :outside(some(ip)) => "{name} ({ip})"
+    :wildcard(ip) | :loopback(ip) | :outside(some(ip)) => "{name} ({ip})"
     :localhost | :outside(none) => name
   }
 }

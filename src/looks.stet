@@ -85,11 +85,9 @@ fn destination(tunnel: Tunnel) -> HostId? {
 fn start_label(network: Network, tunnel: Tunnel) -> Text {
   :forward(id) = tunnel.source else return ""
   forward = network.listed.forwards[id]
-  match forward.interface {
-    :all => "*:{forward.port}"
-    :loopback(ip) | :outside(some(ip)) => addr.join_host_port("{ip}", u16(forward.port))
-    :localhost | :outside(none) => ":{forward.port}"
-  }
+  if forward.interface == :all { return "*:{forward.port}" }
+  ip = forward.interface.ip() else return ":{forward.port}"
+  addr.join_host_port("{ip}", u16(forward.port))
 }
 
 fn end_label(network: Network, tunnel: Tunnel) -> Text {

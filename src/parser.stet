@@ -100,9 +100,12 @@ fn Parser.read_port(self, text: Str) -> Port {
 fn Parser.read_target(self, name: Str, port: Port) -> Target {
   interface = interface_of(canonical(name))
   match interface {
-    :all => :own(:localhost, port)  // Dialing 0.0.0.0 reaches the machine itself.
+    // Dialing 0.0.0.0 reaches 127.0.0.1, and dialing :: reaches ::1.
+    :wildcard(:v4(_)) => :own(:loopback(address.localhost_v4), port)
+    :wildcard(:v6(_, _)) => :own(:loopback(address.localhost_v6), port)
     :localhost | :loopback(_) => :own(interface, port)
     :outside(_) => :named(Socket { host: @find_host(name), interface, port })
+    :all => panic("only a listener's address is read as *")
   }
 }
 

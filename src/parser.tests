@@ -36,7 +36,8 @@ test "every spelling of localhost is left to be resolved later" {
 
 test "a listener is on localhost unless it has an address" {
   expect forward(each("-D 1", "-L 1:db:2", "-R localhost:1:db:2")).interface == :localhost
-  expect forward(each("-D *:1", "-L :1:db:2", "-R 0.0.0.0:1:db:2")).interface == :all
+  expect forward(each("-D *:1", "-L :1:db:2")).interface == :all
+  expect forward("-R 0.0.0.0:1:db:2").interface == :wildcard(:v4(0))
   expect forward(each("-D [::1]:1", "-L 127.0.0.2:1:db:2")).interface is :loopback(_)
 }
 
