@@ -39,6 +39,14 @@ test "a session finds a reverse tunnel that's listed after it" {
     == "gate:22, pi:22, gate:22"
 }
 
+test "a session's own -R forward doesn't take the port of the reverse tunnel that it dials" {
+  expect fates("""
+    session visit from laptop to gate:2222 -R 2222:localhost:22
+    session home from pi to gate -R *:2222:localhost:22
+    """)
+    == "pi:22, gate:22"
+}
+
 test "a connection from outside misses a listener that's only on loopback" {
   visit = "session visit from laptop to gate:2222\n"
   expect fates("{visit}session home from pi to gate -R 2222:localhost:22") == "gate:2222, gate:22"
