@@ -1,5 +1,5 @@
 // Compares the tables with a model of four machines, on which sessions are opened one by one.
-import random
+import random { Rng }
 import ./closing
 import ./parser
 import ./tunnels
@@ -141,10 +141,33 @@ fn Model.sticking(self, made: MadeSession, trip: Trip?) -> Model? {
   Model { ..self, listed: @listed + [made], stuck: @stuck + [Stuck { made, trip }] }
 }
 
+// A session that might be opened next. If it may stick, it may go via itself.
+fn Model.some_session(
+  self,
+  edit rng: Rng,
+  style: Style,
+  top_port: Int,
+  forwards: [MadeForward],
+  may_stick: Bool = false,
+) -> MadeSession {
+  name = "s{@listed.size}"
+  client = worlds.pick(edit rng, worlds.machines)
+  dial = worlds.some_dial(edit rng, style, top_port)
+  var jumps = @listed.filter(made => made.client == client).map(made => made.name)
+  if may_stick and rng.below(4) == 0 { jumps.push(name) }
+  via: Text? = if jumps.is_empty() or rng.below(2) == 0 {
+    none
+  } else {
+    worlds.pick(edit rng, jumps)
+  }
+
+  MadeSession { name, client, dial, via, forwards }
+}
+
 // In a tidy history, no port number is used twice and every SSH server is on port 22.
 fn history(seed: u64, style: Style, is_tidy: Bool, may_stick: Bool) -> Model {
   var rng = random.new(seed), model = Model {}
-  for attempt in 0..60 {
+  for _ in 0..60 {
     if model.listed.size == 7 { break }
     ports_used = model.listed.sum(made => made.forwards.size)
     top_port = if is_tidy { 102 + ports_used } else { 104 }
@@ -154,18 +177,8 @@ fn history(seed: u64, style: Style, is_tidy: Bool, may_stick: Bool) -> Model {
       forwards.push(worlds.some_forward(edit rng, style, port, top_port))
     }
 
-    name = "s{attempt}"
-    client = worlds.pick(edit rng, worlds.machines)
-    dial = worlds.some_dial(edit rng, style, top_port)
-    var jumps = model.listed.filter(made => made.client == client).map(made => made.name)
-    if may_stick and rng.below(4) == 0 { jumps.push(name) }
-    via: Text? = if jumps.is_empty() or rng.below(2) == 0 {
-      none
-    } else {
-      worlds.pick(edit rng, jumps)
-    }
-
-    next = model.adding(MadeSession { name, client, dial, via, forwards }) else continue
+    made = model.some_session(edit rng, style, top_port, forwards, may_stick)
+    next = model.adding(made) else continue
     if is_tidy and next.sessions.any(each => each.trip.port != 22) { continue }
     if may_stick or next.stuck.is_empty() { model = next }
   }
@@ -272,5 +285,35 @@ test "if no port number is used twice, the order of the list doesn't matter" (se
   rng.shuffle(edit sessions)
   for closed in sessions {
     expect program_rows(sessions, closed.name) == model.rows(closed.name)
+  }
+}
+
+// Three sessions that go through one another, each of which forwards port 101 to an SSH server.
+// None is a duplicate, and every server is on port 22.
+fn habitual_history(seed: u64) -> Model {
+  var rng = random.new(seed), model = Model {}
+  for _ in 0..200 {
+    if model.listed.size == 3 { break }
+    var forward = worlds.some_forward(edit rng, :plain, 101, 101)
+    forward.dial.port = 22
+    if rng.below(2) == 0 { forward.flag = "-R" }
+    next = model.adding(model.some_session(edit rng, :plain, 101, [forward])) else continue
+    trip = next.sessions.last()?.trip else continue
+    if not next.stuck.is_empty() or next.bound.any(each => each.rival is not none) { continue }
+    if trip.port == 22 and (model.listed.is_empty() or not trip.through.is_empty()) { model = next }
+  }
+
+  model
+}
+
+test "the order of three sessions doesn't matter if they use one port number everywhere" (
+  seed: u64,
+) {
+  model = habitual_history(seed)
+  for first in 0..model.listed.size {
+    sessions = model.listed[first..] + model.listed[..first]
+    for order in [sessions, sessions.reversed()] {
+      expect program_rows(order, order[0].name) == model.rows(order[0].name)
+    }
   }
 }
