@@ -204,10 +204,11 @@ pub spec fn Opening.has_right_listeners(self, listed: Inventory) -> Bool {
     }
 }
 
-// A session took a port for an SSH server's, and then a -R forward opened that port.
+// A session took a port for an SSH server's, and then a -R forward asked for that port.
 type TooEarly { session: SessionId, sighting: Sighting }
 
-// Where a -R forward listened, which is only right if these sessions ended in the right places.
+// Where a -R forward asked to listen, which is only right if these sessions ended in the right
+// places.
 data Sighting { listener: Listener, relies_on: Set<SessionId> }
 
 type Link = session(SessionId) | forward(ForwardId)
@@ -298,7 +299,7 @@ fn forwards_by_session(listed: Inventory) -> SideTable<SessionId, List<ForwardId
   forwards
 }
 
-// `sightings` says where -R forwards listened in earlier rounds.
+// `sightings` says where -R forwards asked to listen in earlier rounds.
 fn try_opening(listed: Inventory, sightings: [Listener]) -> Opening {
   claim if succeeds { result.is_settled(listed) }
   claim if succeeds { result.has_right_listeners(listed) }
@@ -404,14 +405,16 @@ fn Opening.listen(
     forward = listed.forwards[forward_id]
     socket = forward.socket_on(ends.entrance(forward))
     listener = Listener { forward: forward_id, socket }
-    if @listeners.bind(listener) is some(rival) {
-      @rivals[forward_id] = rival.forward
-    } else if @dialed.get((socket.host, socket.port)) is some(callers) {
-      for (session, dialed) in callers {
-        if not dialed.overlaps(socket) { continue }
-        sighting = Sighting { listener, relies_on: @sessions_behind(listed, id) }
-        fail TooEarly { session, sighting }
-      }
-    }
+    if @listeners.bind(listener) is some(rival) { @rivals[forward_id] = rival.forward }
+
+    callers = @dialed.get((socket.host, socket.port)) else continue
+    early = callers.filter(((_, dialed)) => dialed.overlaps(socket))
+    (session, _) = early.first() else continue
+    relies_on = @sessions_behind(listed, id)
+
+    // If the port was taken, that may be the caller's doing, so it still has to wait. But there's
+    // no point if this forward itself needs the server that was reached there.
+    if @rivals.has(forward_id) and early.any(((caller, _)) => relies_on.has(caller)) { continue }
+    fail TooEarly { session, sighting: Sighting { listener, relies_on } }
   }
 }

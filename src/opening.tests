@@ -47,6 +47,15 @@ test "a session's own -R forward doesn't take the port of the reverse tunnel tha
     == "pi:22, gate:22"
 }
 
+test "nobody waits for a duplicate that needs the SSH server on its own port" {
+  expect fates("session a from laptop to gate:2222 -R 2222:app:22 -R *:2222:pi:22") == "gate:2222"
+  expect fates("""
+    session a from laptop to gate:2222 -R 2222:app:22
+    session b from laptop to gate:2222 -R *:2222:pi:22
+    """)
+    == "gate:2222, gate:2222"
+}
+
 test "a connection from outside misses a listener that's only on loopback" {
   visit = "session visit from laptop to gate:2222\n"
   expect fates("{visit}session home from pi to gate -R 2222:localhost:22") == "gate:2222, gate:22"
