@@ -147,3 +147,21 @@ test "pipes that are too thick to draw exit with 2, and can still be listed" wit
     expect run_command("list -", input: input).exit_code == 0
   })
 }
+
+test "a listener that clashes with two others is flagged against both" with scenarios {
+  input = """
+    host me
+    host db
+    session s from me to db
+      -L 127.0.0.1:1:db:7
+      -L 127.0.0.2:1:db:8
+      -L *:1:db:9
+    """
+  with_tool(() => {
+    printed = run_command("list -", input: input)
+    expect printed.stdout.count("duplicate") == 3
+    expect printed.stderr
+      == "-:6: duplicate listener: -L *:1:db:9 wants me:1 (*), "
+        + "and so does -L 127.0.0.1:1:db:7 on line 4, and so does -L 127.0.0.2:1:db:8 on line 5\n"
+  })
+}
