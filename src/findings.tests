@@ -82,7 +82,7 @@ test "dialing a loopback listener from outside is flagged" {
     ]
 }
 
-data Wish { socket: Socket, is_working: Bool, is_flagged: Bool }
+data Wish { socket: Socket, line: Int, is_working: Bool, is_flagged: Bool }
 
 test "in any tangle, one of every two listeners on a port is flagged and isn't working" (
   seed: u64,
@@ -93,6 +93,7 @@ test "in any tangle, one of every two listeners on a port is flagged and isn't w
     :forward(id) = tunnel.source else return none
     Wish {
       socket: network.listed.forwards[id].socket_on(try tunnel.start),
+      line: network.line(tunnel),
       is_working: network.fault(tunnel) is none,
       is_flagged: found.any(finding => finding.line == network.line(tunnel)),
     }
@@ -105,6 +106,14 @@ test "in any tangle, one of every two listeners on a port is flagged and isn't w
     )
     expect listener.is_flagged == rivals.any(rival => not rival.is_flagged)
     expect not (listener.is_flagged and listener.is_working)
+
+    // Its message has the line of each rival that has no message of its own.
+    finding = found.first_where(each => each.line == listener.line) else continue
+    named = finding.message.split_text(" on line ")
+      .list()[1..]
+      .filter_map(rest => rest.cut(',').0.to_int())
+    expect named.sorted()
+      == rivals.filter(rival => not rival.is_flagged).map(rival => rival.line).sorted()
   }
 }
 

@@ -213,7 +213,9 @@ fn Model.rows(self, closed: Str) -> List<Text> {
   }
 
   for at, listener in listeners {
-    is_duplicate = listener.rival is not none or listeners.any(each => each.rival == at)
+    is_duplicate = (listeners[..at] + listeners[at + 1..]).any(
+      other => other.is_on(listener.host, listener.forward.address.meaning, listener.forward.port)
+    )
     rows.push(
       if at < @bound.size {
         @port_row(listener, is_duplicate, closed)
