@@ -1,7 +1,7 @@
 // What's wrong with a network: duplicate listeners, loops, and what follows from them.
 import graph { Graph }
 import ./address { Socket }
-import ./inventory { SessionId }
+import ./inventory { ForwardId, SessionId }
 import ./tunnels { Network }
 
 pub data Finding { line: Int, message: Text }
@@ -56,15 +56,19 @@ fn forward_loops(network: Network) -> List<Finding> {
 }
 
 fn duplicates(network: Network) -> List<Finding> {
-  network.opening.rivals.map((loser, holder) => {
-    forward = network.listed.forwards[loser]
-    rival = network.listed.forwards[holder]
+  network.clashes().map(clash => {
+    forward = network.listed.forwards[clash.loser]
+    rivals = clash.holders.map(id => "and so does {cite(network, id)}").join(", ")
     Finding {
       line: forward.line,
-      message: "duplicate listener: {forward.text} wants {network.listener_name(loser)}, "
-        + "and so does {rival.text} on line {rival.line}",
+      message: "duplicate listener: {forward.text} wants {network.listener_name(clash.loser)}, {rivals}",
     }
   })
+}
+
+fn cite(network: Network, id: ForwardId) -> Text {
+  forward = network.listed.forwards[id]
+  "{forward.text} on line {forward.line}"
 }
 
 // Dialing a machine by name, for a port that it only forwards on loopback, is an easy mistake.
@@ -73,12 +77,11 @@ fn near_misses(network: Network) -> List<Finding> {
     socket = try network.dialed(tunnel)
     listeners = network.opening.listeners
     if socket.interface.is_loopback() or listeners.find(socket) is not none { return none }
-    missed =
-      network.listed.forwards[(try listeners.find(Socket { ..socket, interface: :all })).forward]
+    missed = try listeners.find(Socket { ..socket, interface: :all })
     Finding {
       line: network.line(tunnel),
       message: "{network.name(tunnel)} dials {network.listed.socket_name(socket)}, "
-        + "but misses {missed.text} on line {missed.line}, which doesn't listen on that address",
+        + "but misses {cite(network, missed.forward)}, which doesn't listen on that address",
     }
   })
 }

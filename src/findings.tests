@@ -1,4 +1,3 @@
-import ./inventory { ForwardId }
 import ./parser
 import ./worlds
 

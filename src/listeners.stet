@@ -44,6 +44,12 @@ pub fn Listeners.find(self, socket: Socket) -> Listener? {
   held.first_where(listener => listener.socket.overlaps(socket))
 }
 
+// Returns all the listeners that overlap this socket, beginning with the one that `find` does.
+pub fn Listeners.find_all(self, socket: Socket) -> List<Listener> {
+  held = @by_port.get((socket.host, socket.port)) else return []
+  held.filter(listener => listener.socket.overlaps(socket))
+}
+
 // Gives the listener its port, or else returns the rival that already has it.
 pub fn Listeners.bind(edit self, listener: Listener) -> Listener? {
   claim result == (old self).find(listener.socket)

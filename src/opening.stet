@@ -52,6 +52,7 @@ pub type Opening {
   pub readonly fates: SideTable<SessionId, Fate>,
   pub readonly listeners: Listeners,
   pub readonly rivals: Map<ForwardId, ForwardId> = Map(),  // who holds the port that each wanted
+  pub readonly wanted: Listeners = Listeners.new(),  // with those of sessions that never open
   dialed: Map<(HostId, Port), List<(SessionId, Socket)>> = Map(),  // the SSH servers in use
 }
 
@@ -345,6 +346,7 @@ fn try_opening(listed: Inventory, sightings: [Listener]) -> Opening {
     if wanted.bind(listener) is some(rival) { opening.rivals[listener.forward] = rival.forward }
   }
 
+  opening.wanted = wanted
   proof stays_settled(opened, opening, listed)
   opening
 }

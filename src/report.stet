@@ -13,7 +13,7 @@ pub fn tables(network: Network, closing: Closing) -> List<Table> {
   var ports = Table { headings: ["LISTENS ON", "COMES OUT AT", "THROUGH", "RULE"], rows: [] }
   var sessions = Table { headings: ["SESSION", "ENDS AT", "THROUGH", "FROM"], rows: [] }
   through = sessions_needed(network)
-  contested = Set.of(network.opening.rivals.values())
+  contested = Set.of(network.clashes().flat_map(clash => [clash.loser] + clash.holders))
   for at, tunnel in network.tunnels {
     names = through[at].keys().map(session => network.name(network.tunnels[session]))
     way = if names.is_empty() { "-" } else { names.join(" > ") }
@@ -52,10 +52,7 @@ fn notes_on(
   effect: Effect?,
 ) -> List<Text> {
   var notes = List<Text>()
-  if tunnel.source is :forward(id) and (contested.has(id) or network.opening.rivals.has(id)) {
-    notes.push("duplicate")
-  }
-
+  if tunnel.source is :forward(id) and contested.has(id) { notes.push("duplicate") }
   if network.fault(tunnel) is some(fault) { notes.push(fault.label) }
   if effect is some(found) { notes.push(found.label) }
   notes

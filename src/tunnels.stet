@@ -296,16 +296,30 @@ pub fn Network.line(self, tunnel: Tunnel) -> Int {
   }
 }
 
-// The socket that a forward listens on, as in "laptop:5432".
-pub fn Network.listener_name(self, id: ForwardId) -> Text {
+// The socket that a forward asks for, which is none for a -R forward whose session never opens.
+fn Network.socket(self, id: ForwardId) -> Socket? {
   forward = @listed.forwards[id]
-  host = match @opening.ends(@listed, forward.session) {
-    some(ends) => ends.entrance(forward)
-    none if forward.is_remote() => return "?:{forward.port}"
-    none => @listed.sessions[forward.session].client
+  match @opening.ends(@listed, forward.session) {
+    some(ends) => forward.socket_on(ends.entrance(forward))
+    none if forward.is_remote() => none
+    none => forward.socket_on(@listed.sessions[forward.session].client)
   }
+}
 
-  @listed.socket_name(forward.socket_on(host))
+// The same, spelled as in "laptop:5432".
+pub fn Network.listener_name(self, id: ForwardId) -> Text {
+  socket = @socket(id) else return "?:{@listed.forwards[id].port}"
+  @listed.socket_name(socket)
+}
+
+// A forward that doesn't get its port, and all those that have some part of what it wanted.
+pub data Clash { loser: ForwardId, holders: List<ForwardId> }
+
+pub fn Network.clashes(self) -> List<Clash> {
+  @opening.rivals.map((loser, _) => {
+    socket = @socket(loser) else panic("a duplicate is on a known machine")
+    Clash { loser, holders: @opening.wanted.find_all(socket).map(holder => holder.forward) }
+  })
 }
 
 // Where a tunnel's own connection arrives, before any listener there passes it on.
