@@ -81,6 +81,18 @@ test "dialing a loopback listener from outside is flagged" {
     ]
 }
 
+test "dialing a name that two listeners answer to is flagged" {
+  expect flagged("""
+    session a from gate to app -L 127.0.0.1:1:localhost:9
+    session b from gate to laptop -L [::1]:1:localhost:9
+    session c from laptop to gate -L 2:localhost:1
+    """)
+    == [
+      "3: -L 2:localhost:1 dials gate:1, which is shown as -L 127.0.0.1:1:localhost:9 on line 1, "
+        + "but could be -L [::1]:1:localhost:9 on line 2",
+    ]
+}
+
 data Wish { socket: Socket, line: Int, is_working: Bool, is_flagged: Bool }
 
 test "in any tangle, one of every two listeners on a port is flagged and isn't working" (
