@@ -93,6 +93,35 @@ test "dialing a name that two listeners answer to is flagged" {
     ]
 }
 
+const addresses: List<Text> = [
+  "localhost", "127.0.0.1", "127.0.0.2", "[::1]", "0.0.0.0", "[::]", "10.0.0.1", "10.0.0.2",
+  "[fd00::1]",
+]
+
+test "where a connection leads depends on the order of two listeners only if that's flagged" {
+  one = "session one from gate to app -L {each(addresses + ["*"])}:1:localhost:7\n"
+  two = "session two from app to gate -R {each(addresses + ["*"])}:1:localhost:8\n"
+  target = "{each(addresses + ["gate"])}:1"
+  start = """
+    host laptop
+    host app
+    host gate 10.0.0.1 10.0.0.2 fd00::1
+    session edge from laptop to gate
+    {each("-L 2:{target}", "session inner from laptop to {target} via edge")}
+
+    """
+  networks = [one + two, two + one].map(rest => tunnels.resolve(parser.parse(start + rest)))
+  outcomes = networks.map(
+    network => network.tunnels.first_where(tunnel => network.line(tunnel) == 5)?.outcome
+  )
+  for network in networks {
+    found = find(network)
+    if found.any(finding => finding.message.starts_with("duplicate")) { continue }
+    is_in_doubt = found.any(finding => finding.line == 5 and finding.message.contains("could be"))
+    expect is_in_doubt == (outcomes[0] != outcomes[1])
+  }
+}
+
 data Wish { socket: Socket, line: Int, is_working: Bool, is_flagged: Bool }
 
 test "in any tangle, one of every two listeners on a port is flagged and isn't working" (
