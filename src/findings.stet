@@ -12,6 +12,7 @@ pub fn find(network: Network) -> List<Finding> {
     + forward_loops(network)
     + duplicates(network)
     + near_misses(network)
+    + doubts(network)
   all.sorted_by(finding => finding.line)
 }
 
@@ -82,6 +83,23 @@ fn near_misses(network: Network) -> List<Finding> {
       line: network.line(tunnel),
       message: "{network.name(tunnel)} dials {network.listed.socket_name(socket)}, "
         + "but misses {cite(network, missed.forward)}, which doesn't listen on that address",
+    }
+  })
+}
+
+// A name stands for several addresses, and the list can't say which of their listeners it reaches.
+fn doubts(network: Network) -> List<Finding> {
+  network.tunnels.filter_map(tunnel => {
+    socket = try network.dialed(tunnel)
+    reached = network.opening.listeners.find_all(socket).map(listener => listener.forward)
+    shown = try reached.first()
+    other = try reached.first_where(
+      id => not network.listed.forwards[id].does_same_as(network.listed.forwards[shown])
+    )
+    Finding {
+      line: network.line(tunnel),
+      message: "{network.name(tunnel)} dials {network.listed.socket_name(socket)}, "
+        + "which is shown as {cite(network, shown)}, but could be {cite(network, other)}",
     }
   })
 }

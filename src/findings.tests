@@ -93,6 +93,12 @@ test "dialing a name that two listeners answer to is flagged" {
     ]
 }
 
+test "two listeners of one session are only in doubt if they lead to different places" {
+  start = "session a from laptop to gate -L 2:localhost:1 -R 0.0.0.0:1:app:9"
+  expect flagged("{start} -R [::]:1:app:9").is_empty()
+  expect flagged("{start} -R [::]:1:app:8").size == 1
+}
+
 const addresses: List<Text> = [
   "localhost", "127.0.0.1", "127.0.0.2", "[::1]", "0.0.0.0", "[::]", "10.0.0.1", "10.0.0.2",
   "[fd00::1]",
@@ -202,6 +208,7 @@ test "in any tangle, the forwards that are named in loops are those that lead ba
 
 test "in any tangle, something is flagged if anything doesn't work" (seed: u64) {
   network = tunnels.resolve(parser.parse(worlds.tangle(seed, each(worlds.Style.all))))
-  expect network.tunnels.any(tunnel => network.fault(tunnel) is not none)
-    == find(network).any(finding => not finding.message.contains("but misses"))
+  expect network.tunnels.any(tunnel => network.fault(tunnel) is not none) == find(network).any(
+    finding => not ["but misses", "but could be"].any(words => finding.message.contains(words))
+  )
 }

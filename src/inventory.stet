@@ -32,6 +32,11 @@ pub data Forward {
 
 pub fn Forward.is_remote(self) -> Bool { @rule is :remote(_) }
 
+// Whether it makes no difference which of the two a connection goes into.
+pub fn Forward.does_same_as(self, other: Forward) -> Bool {
+  @session == other.session and @rule == other.rule
+}
+
 pub fn Forward.socket_on(self, host: HostId) -> Socket {
   Socket { host, interface: @interface, port: @port }
 }
