@@ -165,3 +165,19 @@ test "a listener that clashes with two others is flagged against both" with scen
         + "and so does -L 127.0.0.1:1:db:7 on line 4, and so does -L 127.0.0.2:1:db:8 on line 5\n"
   })
 }
+
+test "a host that's named by an IPv6 address has brackets before a port" with scenarios {
+  input = "host a\nhost fd00::5\nsession s from a to [fd00::5] -L 1:localhost:5432 -R 2:a:80"
+  with_tool(() => {
+    expect run_command("list -", input: input).stdout == """
+      LISTENS ON   COMES OUT AT    THROUGH  RULE
+      a:1          [fd00::5]:5432  s        -L 1:localhost:5432
+      [fd00::5]:2  a:80            s        -R 2:a:80
+
+      SESSION  ENDS AT       THROUGH  FROM
+      s        [fd00::5]:22  -        a
+
+      """
+    expect not run_command("draw -", input: input).stdout.contains("fd00::5:")
+  })
+}
