@@ -47,9 +47,14 @@ pub fn Inventory.find_session(self, name: Str) -> SessionId? {
   SessionId(try @sessions.find_where(session => session.name == name))
 }
 
-// Spells a socket as in "db:5432", with its address if the name alone would mislead.
+// Spells a socket as in "db:5432" or "[fd00::5]:5432".
+pub fn Inventory.host_and_port(self, socket: Socket) -> Text {
+  addr.join_host_port(@host_name(socket.host), u16(socket.port))
+}
+
+// The same, with its address if the name alone would mislead.
 pub fn Inventory.socket_name(self, socket: Socket) -> Text {
-  name = "{@host_name(socket.host)}:{socket.port}"
+  name = @host_and_port(socket)
   match socket.interface {
     :all => "{name} (*)"
     :outside(some(ip)) if addr.parse(@host_name(socket.host)) == ip => name

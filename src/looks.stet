@@ -93,7 +93,7 @@ fn start_label(network: Network, tunnel: Tunnel) -> Text {
 fn end_label(network: Network, tunnel: Tunnel) -> Text {
   match tunnel.outcome {
     some(:reaches(socket)) if tunnel.source is :session(_) => "sshd :{socket.port}"
-    some(:reaches(socket)) => "{network.listed.host_name(socket.host)}:{socket.port}"
+    some(:reaches(socket)) => network.listed.host_and_port(socket)
     some(:proxy(_)) => "SOCKS: anywhere"
     some(:circles) => "loop to {loop_entrance(network, tunnel)}"
     none => "nowhere"
