@@ -50,6 +50,8 @@ is still made then, and the reasons go to standard error. It's 2 for a bad list 
   an error and not a new machine.
 - Hosts and sessions may come in any order. Of two listeners on one port, the one whose session is
   listed first is taken to have it, unless that session has to wait for one that's listed later.
+  If sessions dial ports that each other's `-R` could open, list them in the order you opened them,
+  or the answer may be wrong with no warning.
 
 ## Reading the picture
 
@@ -82,10 +84,13 @@ Proved, for every list:
 - The lanes that a pipe sets aside for its contents lie within its walls and clear of one another.
 
 Those proofs take some things as they find them, which are only tested:
-- Which addresses overlap. It's proved just that an address overlaps itself and `*`, that different
-  machines or ports never overlap, and that loopback can't be reached from outside.
-- Which sessions open, and which of two duplicates has the port. The proofs would still hold if too
-  many sessions were said never to open. That the search for an order ends isn't proved either.
+- Which addresses a name, such as `localhost`, stands for. It's proved just which IP addresses overlap,
+  that `*` overlaps them all, that different machines or ports never overlap, and that loopback can't
+  be reached from outside.
+- Which forward a connection enters if its name fits several. The proofs follow the first.
+- Which sessions open, in what order, and which of two duplicates has the port. The proofs would still
+  hold for the wrong order, or if too many sessions were said never to open. That the search for an
+  order ends isn't proved either.
 - Which forwards are in a loop, as opposed to leading into one.
 
 Checked on every run: no tunnel is among its own carriers, and carriers are handled first. The
@@ -95,12 +100,15 @@ Only tested:
 - Reading the list, and the tables. They're compared with a separate model that opens random
   sessions one by one, with IP addresses, second names and sessions that never open, and with each
   session closed in turn.
-- That duplicates and loops are reported, on examples and on random tangles.
+- That duplicates, loops and names that fit several forwards are reported.
+- Where a route starts, which way it runs, and the stretch that it travels alone.
 - The picture. The tests read the SVG of random tangles back, and measure that a pipe is inside
   another only where it's carried, that it fits, and that it's painted on top. They also check where
   the labels and arrows are, and what the signs, dashes and colors say. They take the width of text
   from a monospace font, and don't run a viewer.
 - The order of the hosts.
 
-It draws 10,000 ports, or 1,000 jumps inside one another, in under a second. Reverse tunnels are
-slower if they're listed after the sessions that use them: 500 of those take 3 seconds.
+It draws 10,000 ports on 50 hosts, or 1,000 jumps inside one another, in under a second. The picture
+grows with the pipes times the hosts, to about 100 MB for 2,000 sessions to 2,000 hosts. Reverse
+tunnels are slower if they're listed after the sessions that use them: 500 of those take 3 seconds,
+and each doubling takes eight times as long.
