@@ -1,31 +1,10 @@
 # Notes
 
 ## Open questions
-- **Which of two duplicate listeners really has the port?** A list can't say. The program gives it
-  to the session that opens first, flags the clash, and shows where each would lead.
-- **In what order were the sessions opened?** The program assumes the order of the list, except that
-  a session waits for any that it travels through. That can matter if anything is flagged, and for
-  sessions that each dial a port that another's `-R` could open. No other order is tried for those.
-  They may be called a loop or duplicates, or **get another order's destinations with no warning**.
-  These two end on gate and laptop as listed, and on pi and gate if the lines are swapped:
-
-      session visit from laptop to gate:2223 -R *:2222:localhost:22
-      session home from pi to gate:2222 -R *:2223:localhost:22
-
-  Listing them in the order that they were opened avoids it. Letting a `host` line give its SSH port
-  would settle it for any order.
 - **Should a listener's address be checked against its machine's?** It isn't, since a `host` line
   needn't have them all. So `-L 172.17.0.1:5432:…` on gate is taken to get what dials `gate:5432`,
   though that name may mean only another address. And a listener on another host's address is shown
   as working, though ssh couldn't bind it. Neither is flagged.
-- **Is a port broken if it leads to a forward whose session never opens?** The program says no. It's
-  shown as coming out at that forward's port, where something else may listen, and only the session
-  is flagged. It could be shown as leading nowhere.
-- **Does a session die with the shell that it was typed in?** The program assumes not. A session
-  drops only if its traffic travels through the one that closes.
-- **Can something that isn't up drop?** The program says no. `--close` never marks a session that
-  never opens, its forwards, or a forward whose port is taken, though the chosen session always says
-  `closes`. So if a duplicate's loser is the one that really has the port, list its session first.
 
 ## Rules that must always hold
 1. A port is never said to lead anywhere but where a connection to it finally comes out.
@@ -36,6 +15,15 @@
 6. A tunnel that depends on itself is flagged, and is never shown as working.
 
 ## Other rules
+- Sessions open in the order of the list, except that each waits for any that it travels through. No
+  other order is tried, even for sessions that dial ports that each other's `-R` could open.
+- Of two duplicate listeners, the one that opens first has the port. The other is still shown with
+  where it would lead.
+- A port that leads to a forward whose session never opens comes out at that forward's port. Only
+  the session is flagged.
+- A session outlives the shell that it was typed in. It drops only if its traffic travels through
+  the one that closes.
+- What isn't up can't drop, though the session that `--close` names always says `closes`.
 - A connection is followed only as far as the first forward of a loop, so the loop's other sessions
   aren't listed as carrying it.
 - A session that never opens holds no ports. Its `-R` forwards are on no known machine, shown as `?`.
