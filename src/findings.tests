@@ -38,6 +38,15 @@ test "a duplicate is flagged even if its session never opens" {
     ]
 }
 
+test "if its session never opens, a listener on the wrong address has no other fault" {
+  expect flagged("""
+    session a from laptop to gate via a -D 10.0.2.15:1 -R 10.0.2.15:1:app:9
+    session b from laptop to gate -L *:1:app:9
+    host db 10.0.2.15
+    """)
+    == ["1: session a depends on itself, so it can't open"]
+}
+
 test "a loop of sessions is flagged once, and apart from what hangs on it" {
   expect flagged("""
     session c from laptop to app via b

@@ -62,6 +62,16 @@ test "a connection from outside misses a listener that's only on loopback" {
   expect fates("{visit}session home from pi to gate -R *:2222:localhost:22") == "pi:22, gate:22"
 }
 
+test "a listener on another machine's address isn't entered or waited for" {
+  db = "host db 10.0.2.15\n"
+  expect fates("{db}session a from laptop to laptop:2222 -L 10.0.2.15:2222:app:22") == "laptop:2222"
+  expect fates("""
+    {db}session visit from laptop to gate:2222
+    session home from pi to gate -R 10.0.2.15:2222:localhost:22
+    """)
+    == "gate:2222, gate:22"
+}
+
 test "a -R forward on another machine's port of the same number isn't waited for" {
   expect fates("""
     session edge from laptop to gate:2222

@@ -69,3 +69,9 @@ test "what's flagged is spelled out in the picture, and its pipe is dashed" {
   expect pipe_in(picture, "-D 2 · port taken").contains(`stroke-dasharray="6 5"`)
   expect pipe_in(picture, "-L 2:").contains(`stroke-dasharray="none"`)
 }
+
+test "a listener on another machine's address is dashed, and the picture says whose it is" {
+  picture = drawn("{jump}\nhost db 10.0.2.15\nsession slip from me to app -D 10.0.2.15:4")
+  expect picture.contains(">Line 7: wrong address") and picture.contains("belongs to db<")
+  expect pipe_in(picture, "-D 10.0.2.15:4 · wrong address").contains(`stroke-dasharray="6 5"`)
+}
