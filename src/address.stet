@@ -10,9 +10,15 @@ pub type Interface =
   | wildcard(Addr)  // 0.0.0.0 or ::, for a listener on every address of that version of IP
   | localhost       // both 127.0.0.1 and ::1
   | loopback(Addr)
-  | outside(Addr?)  // none if the machine was called by name, which could mean any of them
+  | outside(Addr, owner: HostId?)  // the owner is the machine whose `host` line has it
+  | by_name  // for a connection to a machine's name, which could mean any outside address
 
 pub data Socket { host: HostId, interface: Interface, port: Port }
+
+// Whether a socket's address is on the `host` line of some other machine than its own.
+pub spec fn Socket.is_on_anothers_address(self) -> Bool {
+  @interface is :outside(_, some(owner)) and owner != @host
+}
 
 // What a session or a forward dials. `own` is localhost or a loopback address, which names no
 // machine until we know who dials it.
@@ -31,11 +37,11 @@ pub fn Target.seen_from(self, dialer: HostId) -> Socket {
   }
 }
 
-pub fn Interface.of(ip: Addr) -> Interface {
+pub fn Interface.of(ip: Addr, owner: HostId?) -> Interface {
   match ip {
     :v4(0) | :v6(0, 0) => :wildcard(ip)
     _ if ip.scope() == :loopback => :loopback(ip)
-    else => :outside(ip)
+    else => :outside(ip, owner)
   }
 }
 
@@ -49,8 +55,8 @@ fn is_localhost(ip: Addr) -> Bool { ip == localhost_v4 or ip == localhost_v6 }
 // The IP address, if just one was written.
 pub fn Interface.ip(self) -> Addr? {
   match self {
-    :wildcard(ip) | :loopback(ip) | :outside(some(ip)) => ip
-    :all | :localhost | :outside(none) => none
+    :wildcard(ip) | :loopback(ip) | :outside(ip, _) => ip
+    :all | :localhost | :by_name => none
   }
 }
 
@@ -62,8 +68,8 @@ fn Interface.overlaps(self, other: Interface) -> Bool {
       (a is :v4(_)) == (b is :v4(_))
     }
     (:localhost, :loopback(ip)) | (:loopback(ip), :localhost) => is_localhost(ip)
-    (:loopback(a), :loopback(b)) | (:outside(some(a)), :outside(some(b))) => a == b
-    (:outside(_), :outside(_)) => true
+    (:loopback(a), :loopback(b)) | (:outside(a, _), :outside(b, _)) => a == b
+    (:by_name, :by_name | :outside(_, _)) | (:outside(_, _), :by_name) => true
     else => false
   }
 }
@@ -76,7 +82,7 @@ pub fn Socket.overlaps(self, other: Socket) -> Bool {
   claim if @host != other.host or @port != other.port { not result }
 
   // Nothing from outside reaches a listener that's only on loopback.
-  claim if @interface.is_loopback() and other.interface is :outside(_) { not result }
+  claim if @interface.is_loopback() and other.interface is :outside(_, _) | :by_name { not result }
 
   @host == other.host and @port == other.port and @interface.overlaps(other.interface)
 }
@@ -90,6 +96,7 @@ spec fn has_address(bound: Addr, ip: Addr) -> Bool {
 }
 
 // Two IP addresses overlap if one has the other, and never otherwise.
-pub proof fn addresses_overlap_exactly(a: Addr, b: Addr) {
-  claim Interface.of(a).overlaps(Interface.of(b)) == (has_address(a, b) or has_address(b, a))
+pub proof fn addresses_overlap_exactly(a: Addr, a_owner: HostId?, b: Addr, b_owner: HostId?) {
+  claim Interface.of(a, a_owner).overlaps(Interface.of(b, b_owner))
+    == (has_address(a, b) or has_address(b, a))
 }

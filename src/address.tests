@@ -1,5 +1,5 @@
 fn ip(text: Str) -> Interface {
-  Interface.of(addr.parse(text) else panic("a test's address"))
+  Interface.of(addr.parse(text) else panic("a test's address"), none)
 }
 
 test "localhost is 127.0.0.1 and ::1, and no other loopback address" {
@@ -16,11 +16,11 @@ test "* overlaps every address, and 0.0.0.0 and :: those of their own version" {
 }
 
 test "a name may stand for an address of either version" {
-  expect ip(each("0.0.0.0", "::")).overlaps(each(Interface.localhost, Interface.outside(none)))
+  expect ip(each("0.0.0.0", "::")).overlaps(each(Interface.localhost, Interface.by_name))
 }
 
 test "a machine's name overlaps any of its outside addresses" {
-  expect Interface.outside(none).overlaps(ip("10.0.0.1"))
+  expect Interface.by_name.overlaps(ip("10.0.0.1"))
   expect ip("10.0.0.1").overlaps(ip("10.0.0.1"))
   expect not ip("10.0.0.1").overlaps(ip("10.0.0.2"))
 }

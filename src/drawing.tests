@@ -345,8 +345,8 @@ fn Scene.expect_meanings(self) {
         :all => "*:{forward.port}"
         :wildcard(:v4(_)) => "0.0.0.0:{forward.port}"
         :wildcard(:v6(_, _)) => "[::]:{forward.port}"
-        :loopback(ip) | :outside(some(ip)) if ip is :v4(_) => "{ip}:{forward.port}"
-        :loopback(ip) | :outside(some(ip)) => "[{ip}]:{forward.port}"
+        :loopback(ip) | :outside(ip, _) if ip is :v4(_) => "{ip}:{forward.port}"
+        :loopback(ip) | :outside(ip, _) => "[{ip}]:{forward.port}"
         else => ":{forward.port}"
       }
     }

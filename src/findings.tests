@@ -1,4 +1,5 @@
 import ./parser
+import ./tunnels { Tunnel }
 import ./worlds
 
 // The hosts come last, so that the first session is on line 1.
@@ -137,6 +138,29 @@ test "where a connection leads depends on the order of two listeners only if tha
   }
 }
 
+// Returns the address on a forward's line, and the machine that has it, if it's the wrong one.
+fn Network.slip(self, tunnel: Tunnel) -> (Text, Text)? {
+  :forward(id) = tunnel.source else return none
+  ip = "{try @listed.forwards[id].interface.ip()}"
+  owner = try worlds.machines.first_where(machine => worlds.host_addresses(machine).has(ip))
+  if owner == @listed.host_name(try tunnel.start) { none } else { (ip, owner) }
+}
+
+test "in any tangle, just the listeners on another machine's address are flagged for it" (
+  seed: u64,
+) {
+  network = tunnels.resolve(parser.parse(worlds.tangle(seed, :with_addresses)))
+  found = find(network).filter(finding => finding.message.starts_with("wrong address"))
+  for tunnel in network.tunnels {
+    messages = found.filter(finding => finding.line == network.line(tunnel))
+    if tunnel.outcome is not none and network.slip(tunnel) is some((ip, owner)) {
+      expect messages.size == 1 and messages[0].message.ends_with("{ip} belongs to {owner}")
+    } else {
+      expect messages.is_empty()
+    }
+  }
+}
+
 data Wish { socket: Socket, line: Int, is_working: Bool, is_flagged: Bool }
 
 test "in any tangle, one of every two listeners on a port is flagged and isn't working" (
@@ -146,6 +170,7 @@ test "in any tangle, one of every two listeners on a port is flagged and isn't w
   found = find(network).filter(finding => finding.message.starts_with("duplicate"))
   listeners = network.tunnels.filter_map(tunnel => {
     :forward(id) = tunnel.source else return none
+    if network.slip(tunnel) is not none { return none }
     Wish {
       socket: network.listed.forwards[id].socket_on(try tunnel.start),
       line: network.line(tunnel),

@@ -57,8 +57,8 @@ pub fn Inventory.socket_name(self, socket: Socket) -> Text {
   name = @host_and_port(socket)
   match socket.interface {
     :all => "{name} (*)"
-    :outside(some(ip)) if addr.parse(@host_name(socket.host)) == ip => name
-    :wildcard(ip) | :loopback(ip) | :outside(some(ip)) => "{name} ({ip})"
-    :localhost | :outside(none) => name
+    :outside(ip, _) if addr.parse(@host_name(socket.host)) == ip => name
+    :wildcard(ip) | :loopback(ip) | :outside(ip, _) => "{name} ({ip})"
+    :localhost | :by_name => name
   }
 }

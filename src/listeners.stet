@@ -8,6 +8,10 @@ pub type Listeners { by_port: Map<(HostId, Port), List<Listener>> = Map() }
   claim every key, held in @by_port {
     every listener in held { key == (listener.socket.host, listener.socket.port) }
   }
+  // No machine can bind another's address.
+  claim every _, held in @by_port {
+    every listener in held { not listener.socket.is_on_anothers_address() }
+  }
   // No two forwards hold the same port.
   claim every _, held in @by_port {
     every later in 0..held.size {
@@ -88,5 +92,5 @@ test "a port goes to the first listener that asks, on each machine" {
   }) is none
 
   expect listeners.find(here) == first
-  expect listeners.find(Socket { ..here, interface: :outside(none) }) is none
+  expect listeners.find(Socket { ..here, interface: :by_name }) is none
 }

@@ -52,9 +52,10 @@ fn canonical(name: Str) -> Text {
 }
 
 // The interface that a canonical name or address stands for.
-fn interface_of(name: Str) -> Interface {
+fn Parser.interface_of(self, name: Str) -> Interface {
   if name == "localhost" { return :localhost }
-  if addr.parse(name) is some(ip) { Interface.of(ip) } else { :outside(none) }
+  ip = addr.parse(name) else return :by_name
+  Interface.of(ip, @host_ids.get("{ip}"))
 }
 
 fn is_host_name(name: Str) -> Bool {
@@ -68,7 +69,7 @@ fn Parser.declare_host(edit self, names: [Str]) {
   for name in names {
     if not is_host_name(name) { fail @error("`{name}` isn't a host name or an IP address") }
     key = canonical(name)
-    if interface_of(key) is not :outside(_) {
+    if @interface_of(key) is not :outside(_, _) | :by_name {
       fail @error("`{name}` can't name a host, since every machine has that address")
     }
 
@@ -98,21 +99,21 @@ fn Parser.read_port(self, text: Str) -> Port {
 }
 
 fn Parser.read_target(self, name: Str, port: Port) -> Target {
-  interface = interface_of(canonical(name))
+  interface = @interface_of(canonical(name))
   match interface {
     // Dialing 0.0.0.0 reaches 127.0.0.1, and dialing :: reaches ::1.
     :wildcard(:v4(_)) => :own(:loopback(address.localhost_v4), port)
     :wildcard(:v6(_, _)) => :own(:loopback(address.localhost_v6), port)
     :localhost | :loopback(_) => :own(interface, port)
-    :outside(_) => :named(Socket { host: @find_host(name), interface, port })
+    :outside(_, _) | :by_name => :named(Socket { host: @find_host(name), interface, port })
     :all => panic("only a listener's address is read as *")
   }
 }
 
 fn Parser.read_bind_address(self, name: Str) -> Interface {
   if name is "" | "*" { return :all }
-  interface = interface_of(canonical(name))
-  if interface is :outside(none) {
+  interface = @interface_of(canonical(name))
+  if interface is :by_name {
     fail @error("a listener's address has to be *, localhost or an IP address, and not `{name}`")
   }
 

@@ -41,6 +41,12 @@ test "a listener is on localhost unless it has an address" {
   expect forward(each("-D [::1]:1", "-L 127.0.0.2:1:db:2")).interface is :loopback(_)
 }
 
+test "every spelling of a listener's address finds the host line that has it" {
+  address = each("10.0.0.5", "10.0.0.5.", "[FD00:0::5]", "[::ffff:10.0.0.5]")
+  expect forward("-D {address}:1").interface is :outside(_, owner) and owner == HostId(1)
+  expect forward("-D {each("10.0.0.6", "[fd00::6]")}:1").interface is :outside(_, none)
+}
+
 test "mistakes in hosts" {
   expect complaint("host") == "3: expected `host NAME [OTHER NAMES AND ADDRESSES]`"
   expect complaint("host a:22") == "3: `a:22` isn't a host name or an IP address"

@@ -22,20 +22,27 @@ data Model {
   bound: List<Bound> = [],
 }
 
-// The IP addresses that an address stands for. NOTES.md lets any machine have any outside one.
+// The IP addresses that an address stands for.
 fn covered_by(address: Str) -> List<Text> {
   match address {
     "*" => covered_by("name") + covered_by("localhost") + ["127.0.0.2"]
     "0.0.0.0" => covered_by("*").filter(ip => ip.contains("."))
     "::" => covered_by("*").filter(ip => ip.contains(":"))
-    "name" => worlds.machines.flat_map(machine => [worlds.ipv4(machine), worlds.ipv6(machine)])
+    "name" => worlds.machines.flat_map(machine => worlds.host_addresses(machine))
     "localhost" => ["127.0.0.1", "::1"]
     else => [address]
   }
 }
 
+fn Bound.has_wrong_address(self) -> Bool {
+  worlds.machines.any(
+    machine => machine != @host and worlds.host_addresses(machine).has(@forward.address.meaning)
+  )
+}
+
 fn Bound.is_on(self, host: Str, address: Str, port: Int) -> Bool {
-  @host == host
+  not @has_wrong_address()
+    and @host == host
     and @forward.port == port
     and covered_by(@forward.address.meaning).any(ip => covered_by(address).has(ip))
 }
@@ -83,10 +90,12 @@ fn Model.travel(self, trip: Trip) -> Trip {
   @enter(listener, trip.through)
 }
 
-fn rival_among(listeners: [Bound], host: Str, forward: MadeForward) -> Int? {
-  listeners.find_where(
-    each => each.rival is none and each.is_on(host, forward.address.meaning, forward.port)
-  )
+fn Bound.clashes_with(self, other: Bound) -> Bool {
+  not @has_wrong_address() and other.is_on(@host, @forward.address.meaning, @forward.port)
+}
+
+fn Bound.rival_among(self, listeners: [Bound]) -> Int? {
+  listeners.find_where(each => each.rival is none and @clashes_with(each))
 }
 
 // The listeners that a session's client would have if it opened.
@@ -121,8 +130,8 @@ fn Model.adding(self, made: MadeSession) -> Model? {
   for forward in made.forwards {
     host = if forward.flag == "-R" { trip.host } else { made.client }
     exit = if forward.flag == "-R" { made.client } else { trip.host }
-    rival = rival_among(next.bound, host, forward)
-    listener = Bound { forward, host, exit, through: trip.through + [made.name], rival }
+    var listener = Bound { forward, host, exit, through: trip.through + [made.name], rival: none }
+    listener.rival = listener.rival_among(next.bound)
 
     // An SSH server that someone has reached already has this port.
     if next.sessions.any(each => listener.accepts(each.trip)) { return none }
@@ -208,14 +217,13 @@ fn Model.rows(self, closed: Str) -> List<Text> {
   // A session that never opens comes last in the line for a port.
   var listeners = copy @bound
   for wish in @wishes() {
-    rival = rival_among(listeners, wish.host, wish.forward)
+    rival = wish.rival_among(listeners)
     listeners.push(Bound { ..wish, rival })
   }
 
   for at, listener in listeners {
-    is_duplicate = (listeners[..at] + listeners[at + 1..]).any(
-      other => other.is_on(listener.host, listener.forward.address.meaning, listener.forward.port)
-    )
+    is_duplicate =
+      (listeners[..at] + listeners[at + 1..]).any(other => listener.clashes_with(other))
     rows.push(
       if at < @bound.size {
         @port_row(listener, is_duplicate, closed)
@@ -248,13 +256,15 @@ fn Model.port_row(self, listener: Bound, is_duplicate: Bool, closed: Str) -> Tex
   trip = @enter(listener, [])
   var notes = List<Text>()
   if is_duplicate { notes.push("duplicate") }
-  if listener.rival is not none {
+  if listener.has_wrong_address() {
+    notes.push("wrong address")
+  } else if listener.rival is not none {
     notes.push("port taken")
   } else if trip.ends == :never {
     notes.push("loops")
   }
 
-  if listener.rival is none and trip.through.has(closed) {
+  if listener.rival is none and not listener.has_wrong_address() and trip.through.has(closed) {
     notes.push(if listener.through.has(closed) { "drops" } else { "listens but leads nowhere" })
   }
 

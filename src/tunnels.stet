@@ -77,7 +77,8 @@ spec fn is_routed(
   match tunnel.source {
     :session(id) => {
       session = listed.sessions.get(Int(id)) else return false
-      some(:open(server)) = opened.fates.get(id) else return tunnel.outcome is none
+      some(:open(server)) = opened.fates.get(id)
+        else return tunnel.outcome is none and tunnel.first is none and tunnel.second is none
       jump: Source? = if session.via is some(via) { :session(via) } else { none }
       tunnel.outcome == :reaches(server)
         and is_position(tunnel.first, jump, sources)
@@ -377,6 +378,20 @@ pub proof fn duplicates_never_both_work(network: Network, one: Tunnel, other: Tu
   claim if network.working_listener(one) is some(mine)
       and network.working_listener(other) is some(theirs) {
     not mine.socket.overlaps(theirs.socket)
+  }
+}
+
+// A listener on another machine's address isn't shown as working. No connection goes into it, and
+// no tunnel is carried by it.
+pub proof fn a_wrong_address_never_works(network: Network, tunnel: Tunnel, id: ForwardId) {
+  require network.tunnels.has(tunnel), tunnel.source == :forward(id)
+  require network.opening.request(network.listed, id) is some(listener)
+    and listener.socket.is_on_anothers_address()
+  claim network.fault(tunnel) is not none
+  claim every dialed: Socket { holder(network.opening, dialed) != tunnel.source }
+  claim every other in network.tunnels {
+    not is_position(other.first, tunnel.source, sources_of(network.tunnels))
+      and not is_position(other.second, tunnel.source, sources_of(network.tunnels))
   }
 }
 

@@ -24,8 +24,10 @@ pub data MadeSession {
 
 pub fn pick<T: Copy + Owned>(edit rng: Rng, choices: [T]) -> T { choices[rng.below(choices.size)] }
 
-pub fn ipv4(machine: Str) -> Text { "10.0.0.{machine.bytes[0]}" }
-pub fn ipv6(machine: Str) -> Text { "fd00::{machine}" }
+fn ipv4(machine: Str) -> Text { "10.0.0.{machine.bytes[0]}" }
+fn ipv6(machine: Str) -> Text { "fd00::{machine}" }
+
+pub fn host_addresses(machine: Str) -> List<Text> { [ipv4(machine), ipv6(machine)] }
 
 fn spelled(spelling: Str, meaning: Str) -> Address { Address { spelling, meaning } }
 
