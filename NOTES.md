@@ -3,16 +3,18 @@
 ## Open questions
 - **Should a listener's address be checked against its machine's?** It isn't, since a `host` line
   needn't have them all. So `-L 172.17.0.1:5432:…` on gate is taken to get what dials `gate:5432`,
-  though that name may mean only another address. And a listener on another host's address is shown
-  as working, though ssh couldn't bind it. Neither is flagged.
+  though that name may mean only another address. That isn't flagged.
 
 ## Rules that must always hold
 1. A port is never said to lead anywhere but where a connection to it finally comes out.
 2. `localhost` means the machine where that tunnel comes out.
 3. A pipe is drawn inside another only along the stretch that really carries it, and it always fits.
 4. Closing a session marks everything that would drop, and nothing else.
-5. Two listeners on the same port are flagged, and are never both shown as working.
+5. Two listeners on the same port are flagged if both could be bound, and are never both shown as
+   working.
 6. A tunnel that depends on itself is flagged, and is never shown as working.
+7. A listener on another machine's address is always flagged, is never shown as working, and carries
+   nothing.
 
 ## Other rules
 - Sessions open in the order of the list, except that each waits for any that it travels through. No
@@ -28,7 +30,11 @@
   aren't listed as carrying it.
 - A session that never opens holds no ports. Its `-R` forwards are on no known machine, shown as `?`.
 - A session that dials a port that no listed forward holds has reached an SSH server on that port.
-- Every listed address is taken to be bound as asked, as if servers had `GatewayPorts clientspecified`.
+- A listener's address is taken to be bound as asked, unless it's another machine's, as if servers
+  had `GatewayPorts clientspecified`.
+- If its session never opens, a listener on another machine's address has only the note `never
+  opens`, and only the session gets a message. It's still nobody's duplicate.
+- What dials the port of a `wrong address` forward isn't flagged for missing it, since nothing listens.
 - A name or an address means one machine from everywhere. If two networks reuse one, list two hosts
   under different names.
 - A listener on an outside address is reached by dialing the machine's name, or that address if it's

@@ -43,6 +43,10 @@ is still made then, and the reasons go to standard error. It's 2 for a bad list 
   They go on their session's line or below it. An IPv6 address goes in brackets there.
 - A listener is only on loopback unless it has an address, such as `*`. Dialing it by its machine's
   name misses it, and that's flagged too. `0.0.0.0` is only for IPv4, and `[::]` only for IPv6.
+- A listener whose address is on another machine's `host` line is flagged as `wrong address`. For
+  `-R`, its own machine is the one where its session really ends. It's shown with where it would
+  lead, but it holds no port, so nothing goes into it and it's nobody's duplicate. Its session still
+  opens. An address that's on no `host` line is taken to be bound as asked.
 - A name such as `localhost` stands for several addresses. If different forwards listen on them, what
   dials it is shown going into the first, and is flagged.
 - `localhost` is the machine where the tunnel comes out: the server for `-L`, the client for `-R`,

@@ -20,6 +20,13 @@ pub spec fn Socket.is_on_anothers_address(self) -> Bool {
   @interface is :outside(_, some(owner)) and owner != @host
 }
 
+// Returns the machine that has this socket's address, if that isn't the socket's own. A listener
+// can't be bound there.
+pub fn Socket.other_owner(self) -> HostId? {
+  :outside(_, owner) = @interface else return none
+  if owner == @host { none } else { owner }
+}
+
 // What a session or a forward dials. `own` is localhost or a loopback address, which names no
 // machine until we know who dials it.
 pub type Target = own(Interface, Port) | named(Socket)

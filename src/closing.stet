@@ -36,6 +36,9 @@ pub fn close(network: Network, name: Str) -> Closing? {
 spec fn is_up(network: Network, tunnel: Tunnel) -> Bool {
   tunnel.outcome is not none
     and not (tunnel.source is :forward(id) and network.opening.rivals.has(id))
+    and not (tunnel.source is :forward(id)
+      and network.opening.request(network.listed, id) is some(listener)
+      and listener.socket.is_on_anothers_address())
 }
 
 // Whether a tunnel is the one at `closed`, or is up and is inside it at any depth for any part of

@@ -86,7 +86,7 @@ fn Network.loses_way_on(self, id: ForwardId, closed: Str) -> Bool {
 
 fn Network.expected_effect(self, tunnel: Tunnel, closed: Str) -> Effect? {
   if @name(tunnel) == closed { return :closes }
-  if @fault(tunnel) is some(:never_opens | :port_taken) { return none }
+  if @fault(tunnel) is some(:never_opens | :wrong_address | :port_taken) { return none }
   match tunnel.source {
     :session(id) if @loses_session(id, closed) => :drops
     :forward(id) if @loses_session(@listed.forwards[id].session, closed) => :drops

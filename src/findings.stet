@@ -1,4 +1,5 @@
-// What's wrong with a network: duplicate listeners, loops, and what follows from them.
+// What's wrong with a network: wrong addresses, duplicate listeners, loops, and what follows from
+// them.
 import graph { Graph }
 import ./address { Socket }
 import ./inventory { ForwardId, SessionId }
@@ -8,8 +9,15 @@ pub data Finding { line: Int, message: Text }
 
 // Returns the findings in the order of their lines.
 pub fn find(network: Network) -> List<Finding> {
+  claim every tunnel in network.tunnels {
+    if network.fault(tunnel) == :wrong_address {
+      any finding in result { finding.line == network.line(tunnel) }
+    }
+  }
+
   all = session_faults(network)
     + forward_loops(network)
+    + wrong_addresses(network)
     + duplicates(network)
     + near_misses(network)
     + doubts(network)
@@ -53,6 +61,20 @@ fn forward_loops(network: Network) -> List<Finding> {
     ports = round.map(id => network.listener_name(id)).join(" > ")
     forward = network.listed.forwards[members[first]]
     Finding { line: forward.line, message: "{forward.text} depends on itself: {ports}" }
+  })
+}
+
+fn wrong_addresses(network: Network) -> List<Finding> {
+  network.tunnels.filter_map(tunnel => {
+    if network.fault(tunnel) != :wrong_address { return none }
+    :forward(id) = tunnel.source else panic("only forwards listen")
+    some(Socket { host, interface: :outside(ip, some(owner)), .. }) =
+      network.socket(id) else panic("a wrong address has an owner")
+    Finding {
+      line: network.line(tunnel),
+      message: "wrong address: {network.name(tunnel)} would listen on {network.listed.host_name(host)}, "
+        + "but {ip} belongs to {network.listed.host_name(owner)}",
+    }
   })
 }
 

@@ -56,6 +56,7 @@ pub fn Listeners.find_all(self, socket: Socket) -> List<Listener> {
 
 // Gives the listener its port, or else returns the rival that already has it.
 pub fn Listeners.bind(edit self, listener: Listener) -> Listener? {
+  proved require not listener.socket.is_on_anothers_address()
   claim result == (old self).find(listener.socket)
   claim every other: Listener {
     @holds(other) == ((old self).holds(other) or (other == listener and result is none))

@@ -186,7 +186,12 @@ pub spec fn Opening.request(self, listed: Inventory, id: ForwardId) -> Listener?
 }
 
 // Whether the listener has its port, or else is on record as having lost it to another that does.
+// One on another machine's address does neither.
 pub spec fn Opening.answers(self, listener: Listener) -> Bool {
+  if listener.socket.is_on_anothers_address() {
+    return not @listeners.holds(listener) and not @rivals.has(listener.forward)
+  }
+
   match @rivals.get(listener.forward) {
     none => @listeners.holds(listener)
     some(rival) => rival != listener.forward
@@ -195,7 +200,8 @@ pub spec fn Opening.answers(self, listener: Listener) -> Bool {
   }
 }
 
-// The ports that are held are those that open sessions ask for, apart from duplicates.
+// The ports that are held are those that open sessions ask for, apart from duplicates and wrong
+// addresses.
 pub spec fn Opening.has_right_listeners(self, listed: Inventory) -> Bool {
   (every listener: Listener {
     if @listeners.holds(listener) { @request(listed, listener.forward) == listener }
@@ -274,13 +280,13 @@ fn expected_listeners(listed: Inventory, sightings: [Listener]) -> Expected {
   expected
 }
 
-// The -L and -D listeners, whose machine is known before any session opens.
+// The -L and -D listeners that can be bound, whose machine is known before any session opens.
 fn client_listeners(listed: Inventory) -> List<Listener> {
   var found = List<Listener>()
   for id: ForwardId, forward in listed.forwards {
     if forward.is_remote() { continue }
-    client = listed.sessions[forward.session].client
-    found.push(Listener { forward: id, socket: forward.socket_on(client) })
+    socket = forward.socket_on(listed.sessions[forward.session].client)
+    if socket.other_owner() is none { found.push(Listener { forward: id, socket }) }
   }
 
   found
@@ -406,6 +412,7 @@ fn Opening.listen(
 
     forward = listed.forwards[forward_id]
     socket = forward.socket_on(ends.entrance(forward))
+    if socket.other_owner() is not none { continue }
     listener = Listener { forward: forward_id, socket }
     if @listeners.bind(listener) is some(rival) { @rivals[forward_id] = rival.forward }
 

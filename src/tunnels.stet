@@ -298,7 +298,7 @@ pub fn Network.line(self, tunnel: Tunnel) -> Int {
 }
 
 // The socket that a forward asks for, which is none for a -R forward whose session never opens.
-fn Network.socket(self, id: ForwardId) -> Socket? {
+pub fn Network.socket(self, id: ForwardId) -> Socket? {
   forward = @listed.forwards[id]
   match @opening.ends(@listed, forward.session) {
     some(ends) => forward.socket_on(ends.entrance(forward))
@@ -338,13 +338,18 @@ pub fn Network.dialed(self, tunnel: Tunnel) -> Socket? {
 // Why a tunnel doesn't work.
 pub table Fault | label: Str {
   never_opens   | "never opens"
+  wrong_address | "wrong address"
   port_taken    | "port taken"
   loops         | "loops"
 }
 
 pub fn Network.fault(self, tunnel: Tunnel) -> Fault? {
   outcome = tunnel.outcome else return :never_opens
-  if tunnel.source is :forward(id) and @opening.rivals.has(id) { return :port_taken }
+  if tunnel.source is :forward(id) {
+    if @socket(id)?.other_owner() is not none { return :wrong_address }
+    if @opening.rivals.has(id) { return :port_taken }
+  }
+
   if outcome is :circles { :loops } else { none }
 }
 
@@ -381,13 +386,14 @@ pub proof fn duplicates_never_both_work(network: Network, one: Tunnel, other: Tu
   }
 }
 
-// A listener on another machine's address isn't shown as working. No connection goes into it, and
-// no tunnel is carried by it.
+// A listener on another machine's address is marked so, and loses its port to nobody. No connection
+// goes into it, and no tunnel is carried by it.
 pub proof fn a_wrong_address_never_works(network: Network, tunnel: Tunnel, id: ForwardId) {
   require network.tunnels.has(tunnel), tunnel.source == :forward(id)
   require network.opening.request(network.listed, id) is some(listener)
     and listener.socket.is_on_anothers_address()
-  claim network.fault(tunnel) is not none
+  claim network.fault(tunnel) == :wrong_address
+  claim not network.opening.rivals.has(id)
   claim every dialed: Socket { holder(network.opening, dialed) != tunnel.source }
   claim every other in network.tunnels {
     not is_position(other.first, tunnel.source, sources_of(network.tunnels))
@@ -403,6 +409,7 @@ pub proof fn a_fault_is_real(network: Network, tunnel: Tunnel, id: ForwardId) {
     some(listener) => match network.fault(tunnel) {
       none => true
       some(:never_opens) => false
+      some(:wrong_address) => listener.socket.is_on_anothers_address()
       some(:port_taken) =>
         network.opening.listeners.find(listener.socket) is some(rival) and rival.forward != id
       some(:loops) => network.opening.leads_to(network.listed, listener.socket, :circles)
