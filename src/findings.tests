@@ -138,6 +138,26 @@ test "where a connection leads depends on the order of two listeners only if tha
   }
 }
 
+test "a machine's name reaches its host line's addresses and the wildcards, and misses the rest" {
+  listed = each("", "10.0.0.1", "fd00::1", "10.0.0.2 10.0.0.1 fd00::1")
+  address = each(addresses + ["*"])
+  network = tunnels.resolve(parser.parse("""
+    {each("session in from app to gate -R", "session in from gate to app -L")} {address}:1:app:7
+    session edge from laptop to app
+    {each("-L 2:gate:1", "-R 2:Gate.Example:1", "session inner from laptop to gate:1 via edge")}
+    host gate gate.example {listed}
+    host laptop
+    host app
+    """))
+  reaches = address is "*" | "0.0.0.0" | "[::]"
+    or listed.words().has(address.trim_prefix("[").trim_suffix("]"))
+  dialer = network.tunnels.first_where(tunnel => network.line(tunnel) == 3)
+  expect dialer?.outcome is some(:reaches(socket))
+    and network.listed.socket_name(socket) == if reaches { "app:7" } else { "gate:1" }
+  expect find(network).map(finding => (finding.line, finding.message.contains("but misses")))
+    == if reaches { [] } else { [(3, true)] }
+}
+
 // Returns the address on a forward's line, and the machine that has it, if it's the wrong one.
 fn Network.slip(self, tunnel: Tunnel) -> (Text, Text)? {
   :forward(id) = tunnel.source else return none

@@ -44,6 +44,24 @@ pub fn Listeners.find(self, socket: Socket) -> Listener? {
     }
   }
 
+  // A machine's name never leads to a single address that its `host` line doesn't have.
+  claim if socket.interface == :by_name and result is some(found) {
+    match found.socket.interface {
+      :outside(_, owner) => owner == socket.host
+      :localhost | :loopback(_) => false
+      :all | :wildcard(_) | :by_name => true
+    }
+  }
+
+  // It does lead to a listener if there's one on a listed address, or on a wildcard.
+  claim every other: Listener {
+    if @holds(other)
+        and socket == Socket { ..other.socket, interface: :by_name }
+        and other.socket.interface is :all | :wildcard(_) | :outside(_, some(_)) {
+      result is not none
+    }
+  }
+
   held = try @by_port.get((socket.host, socket.port))
   held.first_where(listener => listener.socket.overlaps(socket))
 }

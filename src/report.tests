@@ -22,13 +22,16 @@ data Model {
   bound: List<Bound> = [],
 }
 
-// The IP addresses that an address stands for.
-fn covered_by(address: Str) -> List<Text> {
+// The IP addresses that an address stands for on this machine.
+fn covered_by(host: Str, address: Str) -> List<Text> {
   match address {
-    "*" => covered_by("name") + covered_by("localhost") + ["127.0.0.2"]
-    "0.0.0.0" => covered_by("*").filter(ip => ip.contains("."))
-    "::" => covered_by("*").filter(ip => ip.contains(":"))
-    "name" => worlds.machines.flat_map(machine => worlds.host_addresses(machine))
+    "*" => covered_by(host, "name")
+      + covered_by(host, "localhost")
+      + ["127.0.0.2"]
+      + worlds.unlisted
+    "0.0.0.0" => covered_by(host, "*").filter(ip => ip.contains("."))
+    "::" => covered_by(host, "*").filter(ip => ip.contains(":"))
+    "name" => worlds.host_addresses(host)
     "localhost" => ["127.0.0.1", "::1"]
     else => [address]
   }
@@ -44,7 +47,7 @@ fn Bound.is_on(self, host: Str, address: Str, port: Int) -> Bool {
   not @has_wrong_address()
     and @host == host
     and @forward.port == port
-    and covered_by(@forward.address.meaning).any(ip => covered_by(address).has(ip))
+    and covered_by(host, @forward.address.meaning).any(ip => covered_by(host, address).has(ip))
 }
 
 fn Bound.accepts(self, trip: Trip) -> Bool { @is_on(trip.host, trip.address, trip.port) }

@@ -29,6 +29,9 @@ fn ipv6(machine: Str) -> Text { "fd00::{machine}" }
 
 pub fn host_addresses(machine: Str) -> List<Text> { [ipv4(machine), ipv6(machine)] }
 
+// These are on no `host` line.
+pub const unlisted: List<Text> = ["172.17.0.1", "fd17::1"]
+
 fn spelled(spelling: Str, meaning: Str) -> Address { Address { spelling, meaning } }
 
 fn loopback_addresses() -> List<Address> {
@@ -73,10 +76,14 @@ fn some_bind_address(edit rng: Rng, style: Style) -> Address {
   usual = if rng.below(3) == 0 { spelled("*:", "*") } else { spelled("", "localhost") }
   if style == :plain { return usual }
 
-  chosen = match rng.below(6) {
+  chosen = match rng.below(7) {
     0 => pick(edit rng, [spelled("", "*"), spelled("0.0.0.0", "0.0.0.0"), spelled("[::]", "::")])
     1 | 2 => pick(edit rng, loopback_addresses())
     3 | 4 => pick(edit rng, machines.flat_map(machine => ip_addresses(machine)))
+    5 => pick(
+      edit rng,
+      unlisted.map(ip => spelled(if ip.contains(":") { "[{ip}]" } else { ip }, ip)),
+    )
     else => return usual
   }
 
