@@ -1,9 +1,10 @@
 # Notes
 
 ## Open questions
-- **Should a listener's address be checked against its machine's?** It isn't, since a `host` line
-  needn't have them all. So `-L 172.17.0.1:5432:…` on gate is taken to get what dials `gate:5432`,
-  though that name may mean only another address. That isn't flagged.
+- **What if several machines really have one address, as with Docker's 172.17.0.1?** It can be on
+  only one `host` line, and then a listener on it is `wrong address` on each of the others. Left off
+  every line, it's bound everywhere, but can't be dialed, and no name reaches it. The program does
+  just that for now. Letting `host` lines share an address would settle it.
 
 ## Rules that must always hold
 1. A port is never said to lead anywhere but where a connection to it finally comes out.
@@ -15,6 +16,8 @@
 6. A tunnel that depends on itself is flagged, and is never shown as working.
 7. A listener on another machine's address is always flagged, is never shown as working, and carries
    nothing.
+8. A connection made to a machine's name never goes into a listener on a single address that the
+   machine's `host` line doesn't have.
 
 ## Other rules
 - Sessions open in the order of the list, except that each waits for any that it travels through. No
@@ -37,8 +40,8 @@
 - What dials the port of a `wrong address` forward isn't flagged for missing it, since nothing listens.
 - A name or an address means one machine from everywhere. If two networks reuse one, list two hosts
   under different names.
-- A listener on an outside address is reached by dialing the machine's name, or that address if it's
-  on the machine's `host` line.
+- A listener on an outside address is reached by dialing that address only if it's on the machine's
+  `host` line, since any other is refused as an unknown host.
 - Dialing `0.0.0.0` reaches 127.0.0.1, and dialing `[::]` reaches ::1.
 - A duplicate's loser gets no part of its port, though ssh would still bind any address that's free,
   such as ::1 if the winner has only 127.0.0.1.

@@ -43,6 +43,11 @@ is still made then, and the reasons go to standard error. It's 2 for a bad list 
   They go on their session's line or below it. An IPv6 address goes in brackets there.
 - A listener is only on loopback unless it has an address, such as `*`. Dialing it by its machine's
   name misses it, and that's flagged too. `0.0.0.0` is only for IPv4, and `[::]` only for IPv6.
+- Dialing a machine by name reaches a listener on one outside address only if that address is on the
+  machine's `host` line. Otherwise it misses, and is flagged. The limit is that nothing is looked up:
+  each of a machine's names is taken to mean all the addresses on its line, and no others. If a name
+  really resolves to an address that's left off, add it. If it doesn't resolve to one that's there,
+  it's still shown reaching that address's listener, with no warning.
 - A listener whose address is on another machine's `host` line is flagged as `wrong address`. For
   `-R`, its own machine is the one where its session really ends. It's shown with where it would
   lead, but it holds no port, so nothing goes into it and it's nobody's duplicate. Its session still

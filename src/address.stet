@@ -11,7 +11,7 @@ pub type Interface =
   | localhost       // both 127.0.0.1 and ::1
   | loopback(Addr)
   | outside(Addr, owner: HostId?)  // the owner is the machine whose `host` line has it
-  | by_name  // for a connection to a machine's name, which could mean any outside address
+  | by_name  // for a connection to a machine's name, which means those on its `host` line
 
 pub data Socket { host: HostId, interface: Interface, port: Port }
 
@@ -69,14 +69,15 @@ pub fn Interface.ip(self) -> Addr? {
 
 fn Interface.overlaps(self, other: Interface) -> Bool {
   match (self, other) {
-    (:all, _) | (_, :all) | (:localhost, :localhost) => true
+    (:all, _) | (_, :all) | (:localhost, :localhost) | (:by_name, :by_name) => true
     (:wildcard(_), _) | (_, :wildcard(_)) => {
       (some(a), some(b)) = (@ip(), other.ip()) else return true
       (a is :v4(_)) == (b is :v4(_))
     }
     (:localhost, :loopback(ip)) | (:loopback(ip), :localhost) => is_localhost(ip)
     (:loopback(a), :loopback(b)) | (:outside(a, _), :outside(b, _)) => a == b
-    (:by_name, :by_name | :outside(_, _)) | (:outside(_, _), :by_name) => true
+    // No listener is bound on another machine's address, so any owner is the machine that's named.
+    (:by_name, :outside(_, owner)) | (:outside(_, owner), :by_name) => owner is not none
     else => false
   }
 }

@@ -1,5 +1,5 @@
-fn ip(text: Str) -> Interface {
-  Interface.of(addr.parse(text) else panic("a test's address"), none)
+fn ip(text: Str, owner: HostId? = none) -> Interface {
+  Interface.of(addr.parse(text) else panic("a test's address"), owner)
 }
 
 test "localhost is 127.0.0.1 and ::1, and no other loopback address" {
@@ -19,8 +19,9 @@ test "a name may stand for an address of either version" {
   expect ip(each("0.0.0.0", "::")).overlaps(each(Interface.localhost, Interface.by_name))
 }
 
-test "a machine's name overlaps any of its outside addresses" {
-  expect Interface.by_name.overlaps(ip("10.0.0.1"))
+test "a machine's name overlaps just the outside addresses that are on its host line" {
+  expect Interface.by_name.overlaps(ip("10.0.0.1", owner: HostId(0)))
+  expect not Interface.by_name.overlaps(ip("10.0.0.1"))
   expect ip("10.0.0.1").overlaps(ip("10.0.0.1"))
   expect not ip("10.0.0.1").overlaps(ip("10.0.0.2"))
 }

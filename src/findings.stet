@@ -94,7 +94,8 @@ fn cite(network: Network, id: ForwardId) -> Text {
   "{forward.text} on line {forward.line}"
 }
 
-// Dialing a machine by name, for a port that it only forwards on loopback, is an easy mistake.
+// Dialing a machine by name, for a port that it only forwards on loopback or on an address that its
+// `host` line lacks, is an easy mistake.
 fn near_misses(network: Network) -> List<Finding> {
   network.tunnels.filter_map(tunnel => {
     socket = try network.dialed(tunnel)
