@@ -16,6 +16,14 @@ awk 'BEGIN {
 "$PROGRAM" draw wide > out
 [ "$(grep -c '^<g><title>' out)" = 12001 ]
 
+# The same ports, all on an address of the jump host.
+sed 's/^host gate/& 10.0.0.1/; s/^-L /&10.0.0.1:/' wide > wrong
+code=0
+"$PROGRAM" list wrong --close edge > out 2> err || code=$?
+[ "$code" = 1 ]
+[ "$(grep -c 'wrong address$' out)" = 10000 ]
+[ "$(grep -c 'belongs to gate$' err)" = 10000 ]
+
 # 1,000 jumps inside one another, with the innermost listed first.
 awk 'BEGIN {
   for (s = 999; s > 0; s--) print "host h" s "\nsession s" s " from me to h" s " via s" s - 1
