@@ -2,8 +2,8 @@
 
 Which local port leads to which database? List your hosts, SSH sessions and forwarding rules, and
 `tunnels` draws them as pipes within pipes, with where each port finally comes out. It also shows
-what would drop if a session closed, and flags duplicate listeners and tunnels that depend on
-themselves. It only reads your list, and never connects to anything.
+what would drop if a session closed, and flags duplicate listeners, listeners on the wrong address and
+tunnels that depend on themselves. It only reads your list, and never connects to anything.
 
 ![Five sessions and eight ports, drawn as nested pipes](examples/office.svg)
 
@@ -83,8 +83,13 @@ Proved, for every list:
 - `localhost` is the session's server for `-L`, and its client for `-R`. For a session it's the
   client, or with `via`, the machine where that session ends.
 - Each forward of an open session has its port on the right machine, or is marked `port taken`
-  because another forward holds it. No other port is held, and two forwards whose addresses overlap
-  on one port are never both working.
+  because another forward holds it, or `wrong address`. No other port is held, and two forwards whose
+  addresses overlap on one port are never both working.
+- A forward of an open session is marked `wrong address` if its address is another machine's, and
+  never otherwise. Its line is then flagged, no connection goes into it, and it carries no tunnel.
+- A connection to a machine's name never goes into a listener on loopback, or on one address that
+  isn't that machine's. It does go into a listener if there's one on an address of that machine's, or
+  on `*`, `0.0.0.0` or `[::]`.
 - Every session and forward has a route. A forward is carried by its session, an open session by the
   one that it goes `via`, and both by the forward whose port they dial, unless the dialer was found
   to be in a loop.
@@ -93,7 +98,8 @@ Proved, for every list:
 - The lanes that a pipe sets aside for its contents lie within its walls and clear of one another.
 
 Those proofs take some things as they find them, which are only tested:
-- Which addresses a name, such as `localhost`, stands for. It's proved just which IP addresses overlap,
+- Whose an address is, which is looked up on the `host` lines as the list is read.
+- Which addresses `localhost` stands for. It's proved just which IP addresses overlap,
   that `*` overlaps them all, that different machines or ports never overlap, and that loopback can't
   be reached from outside.
 - Which forward a connection enters if its name fits several. The proofs follow the first.
@@ -109,7 +115,8 @@ Only tested:
 - Reading the list, and the tables. They're compared with a separate model that opens random
   sessions one by one, with IP addresses, second names and sessions that never open, and with each
   session closed in turn.
-- That duplicates, loops and names that fit several forwards are reported.
+- That duplicates, loops, missed listeners and names that fit several forwards are reported, and what
+  any message says. That a `wrong address` forward isn't called a duplicate.
 - Where a route starts, which way it runs, and the stretch that it travels alone.
 - The picture. The tests read the SVG of random tangles back, and measure that a pipe is inside
   another only where it's carried, that it fits, and that it's painted on top. They also check where
