@@ -1,10 +1,14 @@
 # Notes
 
 ## Open questions
-- **What if several machines really have one address, as with Docker's 172.17.0.1?** It can be on
-  only one `host` line, and then a listener on it is `wrong address` on each of the others. Left off
-  every line, it's bound everywhere, but can't be dialed, and no name reaches it. The program does
-  just that for now. Letting `host` lines share an address would settle it.
+- **Should quotation marks count when a line has them?** They're dropped, as the ticket asks, so a
+  value with a space in it becomes two words. `ssh -i "my key" -L 1:db:1 gate` is then a session to a
+  host called `key`, and `ssh gate -i "my key" -L 1:db:1` has its forward taken for the remote
+  command, with no warning. That's at odds with rule 10. pgrep's lines can't be helped, but for typed
+  ones, keeping a quoted value whole would settle it.
+- **Should pgrep's other lines be passed over?** With ControlPersist it also prints lines such as
+  `4400 ssh: /tmp/socket [mux]`. Those aren't commands, and may hold forwards that can't be seen, so
+  the list is refused.
 
 ## Rules that must always hold
 1. A port is never said to lead anywhere but where a connection to it finally comes out.
@@ -18,6 +22,11 @@
    nothing.
 8. A connection made to a machine's name never goes into a listener on a single address that the
    machine's `host` line doesn't have.
+9. A command gives the same ports, destinations, flags and nesting as the same connections written as
+   `host` and `session` lines.
+10. Helpers aside, every forward and jump in a command is shown, or the list is refused. None is read
+    from another option's value or the remote command.
+11. `--close` never shows one of a command's sessions going down while another stays up.
 
 ## Other rules
 - Sessions open in the order of the list, except that each waits for any that it travels through. No
@@ -27,7 +36,7 @@
 - A port that leads to a forward whose session never opens comes out at that forward's port. Only
   the session is flagged.
 - A session outlives the shell that it was typed in. It drops only if its traffic travels through
-  the one that closes.
+  the one that closes, or another session of its command closes or drops.
 - What isn't up can't drop, though the session that `--close` names always says `closes`.
 - A connection is followed only as far as the first forward of a loop, so the loop's other sessions
   aren't listed as carrying it.
@@ -39,9 +48,9 @@
   opens`, and only the session gets a message. It's still nobody's duplicate.
 - What dials the port of a `wrong address` forward isn't flagged for missing it, since nothing listens.
 - A name or an address means one machine from everywhere. If two networks reuse one, list two hosts
-  under different names.
+  under different names. An address belongs to one machine only, even Docker's 172.17.0.1.
 - A listener on an outside address is reached by dialing that address only if it's on the machine's
-  `host` line, since any other is refused as an unknown host.
+  `host` line. Any other is an unknown host to a `session`, and a new machine to a command.
 - Dialing `0.0.0.0` reaches 127.0.0.1, and dialing `[::]` reaches ::1.
 - A duplicate's loser gets no part of its port, though ssh would still bind any address that's free,
   such as ::1 if the winner has only 127.0.0.1.
@@ -51,3 +60,17 @@
 - A host that no tunnel touches isn't drawn.
 - `draw` refuses a pipe over 2^24 pixels thick, which viewers can't place exactly, and exits with 2.
 - `--out` never overwrites the list, even one that's read by `- < FILE`. It can't see through a pipe.
+- In a command, `#` begins a comment only at the start of a word, as in a shell.
+- A command is a helper from its `-W` on, and nothing else in it is checked. But an unknown option or
+  a ProxyCommand before the `-W` is refused, since the `-W` could be part of its value.
+- `-J none` counts as a list of jumps, so another `-J` or ProxyJump is refused.
+- A port after the first is passed over, even if it isn't a number.
+- `-o KEY = VALUE` is read as ssh reads it, and `-o KEY=` is refused as a missing value.
+- `-o RemoteCommand=ssh …` is refused like any remote command that runs ssh.
+- A destination may be an IPv6 address with or without brackets. A jump needs them.
+- A command's hosts appear in the order of its words, after the one that it runs on. Each is shown as
+  it was first spelled. `here` is a host only if a command runs on it or names it.
+- A `session` line's forwards need real `host` lines too. But a listener there is `wrong address` if a
+  command has made a host of its address.
+- `on localhost` is refused, since it names no one machine.
+- A jump whose command never opens is still shown open, and drops if `--close` names that command.
