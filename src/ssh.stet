@@ -1,0 +1,159 @@
+// Reads an ssh command's arguments as OpenSSH does. Its hosts, ports and forwards are left as text.
+
+pub data Command {
+  parts: List<Part> = [],  // in the order that they were written, with just one destination
+  port: Text? = none,
+  shares_ports: Bool = false,  // -g
+}
+
+// What may name a host.
+pub type Part = forward(flag: Text, spec: Text) | destination(host: Text)
+
+pub data BadCommand { message: Text }
+
+// The letters of the options that are read or passed over. Any other is refused.
+const plain_flags = "46AaCfgKkMNnqsTtvXxYy"
+const flags_with_values = "BbcDEeFIiLlmopRSw"
+
+// Each of these changes where a command connects or what it forwards.
+const refused_keys: List<Text> = [
+  "hostname",
+  "proxycommand",
+  "gatewayports",
+  "clearallforwardings",
+  "localforward",
+  "remoteforward",
+  "dynamicforward",
+]
+
+type Argument =
+  | flag(Text)
+  | option(flag: Text, value: Text)
+  | setting(key: Text, value: Text)  // -o
+  | destination(Text)
+  | remote(Text)  // a word of the remote command
+
+pub fn is_ssh(word: Str) -> Bool { word == "ssh" or word.ends_with("/ssh") }
+
+// `words` are those after `ssh`.
+pub fn read_command(words: [Str]) -> Command {
+  var command = Command {}
+  for argument in split_arguments(Words { rest: words }) { command.add(argument) }
+  if not command.parts.any(part => part is :destination(_)) {
+    fail BadCommand { message: "`ssh` needs a destination" }
+  }
+
+  command
+}
+
+fn Command.add(edit self, argument: Argument) {
+  match argument {
+    :flag("-g") => @shares_ports = true
+    :option(flag, spec) if flag is "-L" | "-R" | "-D" => @parts.push(:forward(flag, spec))
+    :option("-p", port) => @offer_port(port)
+    :setting(key, value) => match key.lower_ascii() {
+      "port" => @offer_port(value)
+      "remotecommand" => check_remote_word(value)
+      lower if refused_keys.has(lower) => fail refused_key(key)
+      else => {}
+    }
+    :destination(word) => @parts.push(:destination(without_user(word)))
+    :remote(word) => check_remote_word(word)
+    :flag(_) | :option(_, _) => {}
+  }
+}
+
+fn Command.offer_port(edit self, port: Str) {
+  if @port is none { @port = port }
+}
+
+fn refused_key(key: Str) -> BadCommand {
+  BadCommand { message: "`{key}` changes where connections go, and can't be traced" }
+}
+
+fn check_remote_word(word: Str) {
+  if is_ssh(word) {
+    fail BadCommand {
+      message: "the remote command runs `{word}`, so list that one by itself, under `on HOST`",
+    }
+  }
+}
+
+// A user's name may have an @ of its own.
+fn without_user(word: Str) -> Str {
+  (user, some(host)) = word.cut_last('@') else return word
+  if user.is_empty() or host.is_empty() {
+    fail BadCommand { message: "expected `[USER@]HOST`, but found `{word}`" }
+  }
+
+  host
+}
+
+// The words that haven't been read yet.
+type Words { rest: [Str] }
+
+fn Words.next(edit self) -> Str? {
+  [word, ..] = @rest else return none
+  @rest = @rest[1..]
+  word
+}
+
+fn Words.value_of(edit self, option: Str) -> Text { @next() else fail missing_value(option) }
+
+fn missing_value(option: Str) -> BadCommand { BadCommand { message: "`{option}` needs a value" } }
+
+// Tells the options and their values from the destination and the remote command.
+fn split_arguments(take words: Words) -> List<Argument> {
+  var found = List<Argument>(), has_destination = false, reads_options = true
+  while words.next() is some(word) {
+    if reads_options and word == "--" {
+      reads_options = false
+    } else if reads_options and word.starts_with("-") and word != "-" {
+      found.append(read_options(word, edit words))
+    } else if has_destination {
+      reads_options = false
+      found.push(:remote(word))
+    } else {
+      has_destination = true
+      found.push(:destination(word))
+    }
+  }
+
+  found
+}
+
+// Reads a word such as -fNL. The first option that needs a value takes what's left of the word, or
+// else the next one.
+fn read_options(word: Str, edit words: Words) -> List<Argument> {
+  var found = List<Argument>(), attached = word[1..]
+  for letter in word[1..].chars {
+    flag = "-{letter}"
+    attached = attached[letter.utf8_size()..]
+    if plain_flags.contains("{letter}") {
+      found.push(:flag(flag))
+    } else if flags_with_values.contains("{letter}") {
+      value = if attached.is_empty() { words.value_of(word) } else { attached }
+      found.push(if letter == 'o' { read_setting(value, edit words) } else { :option(flag, value) })
+      break
+    } else {
+      place = if word == flag { "" } else { " in `{word}`" }
+      fail BadCommand { message: "`{flag}`{place} isn't an option that can be read" }
+    }
+  }
+
+  found
+}
+
+// Reads KEY=VALUE. With its quotation marks gone, it may also be `KEY VALUE` or `KEY = VALUE`.
+fn read_setting(word: Str, edit words: Words) -> Argument {
+  (key, attached) = word.cut('=')
+  if key.is_empty() {
+    fail BadCommand { message: "expected `-o KEY=VALUE`, but found `{word}`" }
+  }
+
+  if attached == "" { fail missing_value(word) }
+  if attached is some(value) { return :setting(key, value) }
+
+  next = words.value_of(key)
+  :setting(key, if next == "=" { words.value_of(key) } else { next.trim_prefix("=") })
+}

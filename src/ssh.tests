@@ -1,0 +1,90 @@
+// What's read from a command's arguments, or why they're refused.
+fn reading(arguments: Str) -> Text {
+  command = read_command(arguments.words().list()) catch e { return e.message }
+  var found = command.parts.map(part => match part {
+    :forward(flag, spec) => "{flag} {spec}"
+    :destination(host) => "to {host}"
+  })
+
+  if command.port is some(port) { found.push("port {port}") }
+  if command.shares_ports { found.push("shared") }
+  found.join(", ")
+}
+
+test "options may be bundled, attached, and before or after the destination" {
+  expect reading(each("-f -N -L 1:db:2 gate", "-fNL 1:db:2 gate", "-fNL1:db:2 gate"))
+    == "-L 1:db:2, to gate"
+  expect reading("-D1 gate -vgR 2:db:3 -p2201") == "-D 1, to gate, -R 2:db:3, port 2201, shared"
+}
+
+test "a destination's user is dropped" {
+  expect reading(each("gate", "ann@gate", "ann@example.com@gate")) == "to gate"
+  word = each("@gate", "ann@")
+  expect reading(word) == "expected `[USER@]HOST`, but found `{word}`"
+}
+
+test "options stop at -- or at the remote command" {
+  expect reading(each("gate watch -D 1", "gate -- -D 1", "-- gate -D 1", "gate - -D 1 -Z"))
+    == "to gate"
+  expect reading("-l -- gate -D 1") == "to gate, -D 1"
+}
+
+test "the first port wins, however it's spelled" {
+  first = each("-p 1", "-o Port=1", "-oport 1", "-No PORT 1", "-o Port = 1", "-o Port =1")
+  expect reading("{first} gate {each("", "-p 2", "-o Port=2", "-p x")}") == "to gate, port 1"
+}
+
+test "each letter is read, passed over or refused, as the ticket lists them" {
+  letter = Char(u8(each(33..127)))
+  found = reading("-{letter} -D1 gate")
+  if "46AaCfKkMNnqsTtvXxYy".contains("{letter}") {
+    expect found == "-D 1, to gate"
+  } else if "BbcEeFIilmSw".contains("{letter}") {
+    expect found == "to gate"
+  } else if not "-LRDpgo".contains("{letter}") {
+    expect found == "`-{letter}` isn't an option that can be read"
+  }
+}
+
+test "an unknown option is named along with its word" {
+  expect reading("-fZN gate") == "`-Z` in `-fZN` isn't an option that can be read"
+  expect reading("gate -vé") == "`-é` in `-vé` isn't an option that can be read"
+  expect reading("--help") == "`--` in `--help` isn't an option that can be read"
+}
+
+test "nothing is read from another option's value" {
+  option = each("-i -L1:a:1", "-i-L1:a:1", "-lg", "-o User -D1", "-o SetEnv=A=-D1", "-i /bin/ssh")
+  expect reading("{option} gate") == "to gate"
+}
+
+test "a missing value or destination is refused" {
+  word = each("-L", "-fNi", "-o", "-p")
+  expect reading("gate {word}") == "`{word}` needs a value"
+  expect reading(each("gate -o User", "gate -o User =")) == "`User` needs a value"
+  expect reading("-o User= -D1 gate") == "`User=` needs a value"
+  expect reading("-o =Port=1 gate") == "expected `-o KEY=VALUE`, but found `=Port=1`"
+  expect reading(each("", "-N", "-l gate", "-o User gate", "--")) == "`ssh` needs a destination"
+}
+
+test "keys that change where connections go are refused, in any case" {
+  usual = each(
+    "HostName",
+    "ProxyCommand",
+    "GatewayPorts",
+    "ClearAllForwardings",
+    "LocalForward",
+    "RemoteForward",
+    "DynamicForward",
+  )
+  key = each(usual, usual.lower_ascii(), usual.upper_ascii())
+  expect reading(each("-o {key}=x gate", "gate -o{key} x"))
+    == "`{key}` changes where connections go, and can't be traced"
+}
+
+test "a remote command that runs ssh is refused, with advice" {
+  word = each("ssh", "/usr/bin/ssh")
+  expect reading(
+    each("gate {word} db", "gate sudo {word}", "-- gate {word}", "-o RemoteCommand={word} -D1 a b")
+  ) == "the remote command runs `{word}`, so list that one by itself, under `on HOST`"
+  expect reading("ssh ls .ssh /etc/ssh/ autossh") == "to ssh"
+}
