@@ -396,3 +396,104 @@ test "a session that misses a reverse tunnel's address doesn't drop with it" wit
     }
   })
 }
+
+test "a command's forwards aren't read from a value or the remote command" with scenarios {
+  input = """
+    ssh -i -L1:a:1 -o "Port 2200" -p 22 gate -L '5432:db:5432' watch -L 2:b:2 -J c
+    ssh -vD1080 -- gate -L 3:d:3
+    """
+  with_tool(() => {
+    expect run_command("list -", input: input) == CommandResult {
+      stdout: """
+        LISTENS ON  COMES OUT AT        THROUGH  RULE
+        here:1080   anywhere from gate  line2    -D 1080
+        here:5432   db:5432             line1    -L 5432:db:5432
+
+        SESSION  ENDS AT    THROUGH  FROM
+        line1    gate:2200  -        here
+        line2    gate:22    -        here
+
+        """,
+    }
+  })
+}
+
+test "commands mix with host and session lines" with scenarios {
+  input = """
+    host laptop
+    host gate gate.example.com
+    host orders 10.0.2.15
+    host stage-db
+    on laptop
+    ssh -gL 5432:10.0.2.15:5432 -L 127.0.0.1:6379:cache:6379 -R 9000:localhost:3000 me@Gate.Example.com
+    session stage from laptop to localhost via line6
+      -L 5432:stage-db:5432
+    """
+  with_tool(() => {
+    expect run_command("list -", input: input) == CommandResult {
+      exit_code: 1,
+      stdout: """
+        LISTENS ON               COMES OUT AT             THROUGH        RULE                          NOTE
+        laptop:5432 (*)          orders:5432 (10.0.2.15)  line6          -L 5432:10.0.2.15:5432        duplicate
+        laptop:5432              stage-db:5432            line6 > stage  -L 5432:stage-db:5432         duplicate, port taken
+        laptop:6379 (127.0.0.1)  cache:6379               line6          -L 127.0.0.1:6379:cache:6379
+        gate:9000                laptop:3000              line6          -R 9000:localhost:3000
+
+        SESSION  ENDS AT  THROUGH  FROM
+        line6    gate:22  -        laptop
+        stage    gate:22  line6    laptop
+
+        """,
+      stderr: "-:8: duplicate listener: -L 5432:stage-db:5432 wants laptop:5432, "
+        + "and so does -L 5432:10.0.2.15:5432 on line 6\n",
+    }
+  })
+}
+
+test "an address that a command dials is a machine, and nobody else's to listen on" with scenarios {
+  input = """
+    ssh -N -L 10.0.2.15:5432:10.0.2.15:5432 -L 192.168.1.4:8080:wiki:80 gate
+    """
+  with_tool(() => {
+    expect run_command("list -", input: input) == CommandResult {
+      exit_code: 1,
+      stdout: """
+        LISTENS ON               COMES OUT AT    THROUGH  RULE                              NOTE
+        here:5432 (10.0.2.15)    10.0.2.15:5432  line1    -L 10.0.2.15:5432:10.0.2.15:5432  wrong address
+        here:8080 (192.168.1.4)  wiki:80         line1    -L 192.168.1.4:8080:wiki:80
+
+        SESSION  ENDS AT  THROUGH  FROM
+        line1    gate:22  -        here
+
+        """,
+      stderr: "-:1: wrong address: -L 10.0.2.15:5432:10.0.2.15:5432 would listen on here, "
+        + "but 10.0.2.15 belongs to 10.0.2.15\n",
+    }
+  })
+}
+
+test "a command with a ProxyCommand is refused" with scenarios {
+  input = """
+    810 ssh -NL 8080:wiki:80 gate
+    811 ssh -o ProxyCommand=corkscrew proxy 3128 %h %p -NL 5432:localhost:5432 app
+    """
+  with_tool(() => {
+    expect run_command("list -", input: input) == CommandResult {
+      exit_code: 2,
+      stderr: "tunnels: -:2: `ProxyCommand` changes where connections go, and can't be traced\n",
+    }
+  })
+}
+
+test "a command that runs another ssh is refused" with scenarios {
+  input = """
+    ssh -t -L 5432:localhost:5432 gate "ssh -N -L 5432:db:5432 app"
+    """
+  with_tool(() => {
+    expect run_command("list -", input: input) == CommandResult {
+      exit_code: 2,
+      stderr: "tunnels: -:1: the remote command runs `ssh`, "
+        + "so list that one by itself, under `on HOST`\n",
+    }
+  })
+}

@@ -3,6 +3,7 @@ import addr
 import unicode
 import ./address { HostId, Interface, Port, Socket, Target }
 import ./inventory { Forward, Inventory, Rule, Session, SessionId }
+import ./ssh { Command }
 
 pub data BadLine { line: Int, message: Text }
 
@@ -12,30 +13,44 @@ const session_form = "expected `session NAME from HOST to HOST[:PORT] [via SESSI
 type Parser {
   inventory: Inventory = Inventory {},
   host_ids: Map<Text, HostId> = Map(),  // by the canonical form of each name and address
+  host_lines: Size = 0,                 // The hosts that commands and `on` make come after these.
   session_ids: Map<Text, SessionId> = Map(),
   line: Int = 0,
+  runs_on: Text = "here",
+  is_command: Bool = false,  // whether the nearest session, on this line or above it, is a command
 }
 
+type Line =
+  | skipped
+  | on(host: Text)
+  | command(name: Text, client: Text, Command)
+  | session(words: [Str])
+  | forwards(words: [Str])
+
 pub fn parse(text: Str) -> Inventory {
-  var parser = Parser {}
-  lines = text.trim_prefix("\u{feff}").lines().map(line => line.cut('#').0.words().list())
+  var parser = Parser {}, lines = List<Line>()
+  texts = text.trim_prefix("\u{feff}").lines()
+  words = texts.map(line => line.cut('#').0.words().list())
 
   // Names are collected first, so that a line can mention what's listed below it.
-  for index, words in lines {
+  for index, line in texts {
     parser.line = index + 1
-    match words {
-      ["host", ..] => parser.declare_host(words[1..])
-      ["session", name, ..] => parser.declare_session(name)
-      else => {}
-    }
+    lines.push(parser.declare(line, words[index]))
   }
 
-  for index, words in lines {
+  parser.host_lines = parser.inventory.hosts.size
+  for index, line in lines {
     parser.line = index + 1
-    match words {
-      [] | ["host", ..] => {}
-      ["session", ..] => parser.read_session(words)
-      else => parser.read_forwards(words)
+    parser.make_hosts(line)
+  }
+
+  for index, line in lines {
+    parser.line = index + 1
+    match line {
+      :skipped | :on(_) => {}
+      :command(name, client, command) => parser.read_command(name, client, command)
+      :session(rest) => parser.read_session(rest)
+      :forwards(rest) => parser.read_forwards(rest)
     }
   }
 
@@ -45,6 +60,52 @@ pub fn parse(text: Str) -> Inventory {
 }
 
 fn Parser.error(self, message: Str) -> BadLine { BadLine { line: @line, message } }
+
+// A command's line may be long, so its mistakes say which part they're in.
+fn BadLine.within(self, part: ssh.Part) -> BadLine {
+  BadLine { ..self, message: "in `{part.text()}`: {@message}" }
+}
+
+// Tells what kind of line this is, and declares the host or session that it names.
+fn Parser.declare(edit self, text: Str, words: [Str]) -> Line {
+  match words {
+    [] => {}
+    ["host", ..] => @declare_host(words[1..])
+    ["session", ..] => {
+      if words.get(1) is some(name) { @declare_session(name) }
+      return :session(words)
+    }
+    ["on", host] => {
+      @runs_on = host
+      return :on(host)
+    }
+    ["on", ..] => fail @error("expected `on HOST`")
+    ["-L" | "-R" | "-D", ..] => return :forwards(words)
+    else => return @declare_command(text) else :forwards(words)
+  }
+
+  :skipped
+}
+
+// Returns none if the line isn't a command.
+fn Parser.declare_command(edit self, text: Str) -> Line? {
+  words = command_words(text)
+  has_number = (try words.first()).bytes.all(byte => byte.is_digit())
+  (name, rest) = if has_number { (copy words[0], words[1..]) } else { ("line{@line}", words[..]) }
+  if not ssh.is_ssh(try rest.first()) { return none }
+
+  command = ssh.read_command(rest[1..].map(word => word[..])) catch e { fail @error(e.message) }
+  @declare_session(name)
+  :command(name, @runs_on, command)
+}
+
+// pgrep shows no quotation marks, so they're dropped. As in a shell, a # inside a word is no
+// comment, or all that follows a key's or a user's name with one would be lost.
+fn command_words(text: Str) -> List<Text> {
+  words = text.words().list()
+  end = words.find_where(word => word.starts_with("#")) else words.size
+  words[..end].map(word => word.replace("\"", "").replace("'", "")).filter(word => word != "")
+}
 
 // Gives every spelling of a name or an address the same text.
 fn canonical(name: Str) -> Text {
@@ -80,6 +141,37 @@ fn Parser.declare_host(edit self, names: [Str]) {
   }
 }
 
+// Gives each host that a command or `on` uses a `host` line of its own, unless it has one.
+fn Parser.make_hosts(edit self, line: Line) {
+  match line {
+    :on(host) => @make_host(host)
+    :command(_, client, command) => {
+      @make_host(client)
+      for part in command.parts {
+        host = dialed_host(part) else continue
+        if @interface_of(canonical(host)) is not :outside(_, _) | :by_name { continue }
+        @make_host(host) catch e { fail e.within(part) }
+      }
+    }
+    :skipped | :session(_) | :forwards(_) => {}
+  }
+}
+
+fn Parser.make_host(edit self, name: Str) {
+  if not @host_ids.has(canonical(name)) { @declare_host([name]) }
+}
+
+// This is none for a SOCKS proxy, and for a part that will be refused when it's read.
+fn dialed_host(part: ssh.Part) -> Str? {
+  match part {
+    :destination(host) => host
+    :forward(_, spec) => match try colon_fields(spec) {
+      [_, host, _] | [_, _, host, _] => host
+      else => none
+    }
+  }
+}
+
 fn Parser.declare_session(edit self, name: Str) {
   if not name.char_list().all(unicode.is_printable) {
     fail @error("a session's name has to be printable")
@@ -90,7 +182,11 @@ fn Parser.declare_session(edit self, name: Str) {
 }
 
 fn Parser.find_host(self, name: Str) -> HostId {
-  @host_ids.get(canonical(name)) else fail @error("no `host` line has the name `{name}`")
+  if @host_ids.get(canonical(name)) is some(id) and (@is_command or Int(id) < @host_lines) {
+    return id
+  }
+
+  fail @error("no `host` line has the name `{name}`")
 }
 
 fn Parser.read_port(self, text: Str) -> Port {
@@ -137,7 +233,23 @@ fn colon_fields(text: Str) -> List<Str>? {
   }
 }
 
+fn Parser.read_command(edit self, name: Str, client_name: Str, command: Command) {
+  @is_command = true
+  client = @find_host(client_name)
+  port = if command.port is some(text) { @read_port(text) } else { ssh_port }
+  target = @read_target(command.destination(), port)
+  @inventory.sessions.push(Session { name, line: @line, client, target, via: none })
+
+  for part in command.parts {
+    :forward(flag, spec) = part else continue
+    usual_address = if command.shares_ports and flag != "-R" { "*" } else { "localhost" }
+    forward = @read_forward(flag, spec, usual_address) catch e { fail e.within(part) }
+    @inventory.forwards.push(forward)
+  }
+}
+
 fn Parser.read_session(edit self, words: [Str]) {
+  @is_command = false
   [_, name, "from", client, "to", server, ..] = words else fail @error(session_form)
   var via: SessionId? = none, rest = words[6..]
   if rest is ["via", ..] {
@@ -165,7 +277,11 @@ fn Parser.read_forwards(edit self, words: [Str]) {
     }
 
     spec = pair.get(1) else fail @error(forward_form(flag))
-    forward = @read_forward(flag, spec)
+    if @is_command {
+      fail @error("`{flag} {spec}` has to be on its command's own line")
+    }
+
+    forward = @read_forward(flag, spec, "localhost")
     @inventory.forwards.push(forward)
   }
 }
@@ -175,10 +291,11 @@ fn forward_form(flag: Str) -> Text {
   "expected `{flag} [ADDRESS:]PORT{destination}`"
 }
 
-fn Parser.read_forward(self, flag: Str, spec: Str) -> Forward {
+// `usual_address` is where it listens if it doesn't say.
+fn Parser.read_forward(self, flag: Str, spec: Str, usual_address: Str) -> Forward {
   if @inventory.sessions.is_empty() { fail @error("a forward has to come after its session") }
   var fields = colon_fields(spec) else fail @error(forward_form(flag))
-  if fields.size is 1 | 3 { fields.insert(0, "localhost") }
+  if fields.size is 1 | 3 { fields.insert(0, usual_address) }
 
   rule: Rule = match fields {
     [_, _] if flag == "-D" => :socks

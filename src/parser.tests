@@ -86,3 +86,85 @@ test "a damaged file is read or refused, with no panic" (position: u16, replacem
   at = Int(position) % text.size
   _ = parse("{text[..at]}{replacement}{text[at + 1..]}") catch _ { return }
 }
+
+fn session_names(text: Str) -> List<Text> { parse(text).sessions.map(session => session.name) }
+
+test "a command is named for its process or its line, and can be gone via" {
+  list = """
+    ssh db
+      4121 /usr/bin/ssh db
+    #/usr/bin/ssh db
+    host here
+    session s from here to here via 4121
+    "./ssh" db
+    """
+  expect session_names(list) == ["line1", "4121", "s", "line6"]
+  expect parse(list).sessions[2].via == SessionId(1)
+  word = each("sshd", "autossh", "12", "1x")
+  expect complaint("{word} {if word == "12" { "12 ssh" } else { "ssh" }} db")
+    == "3: expected a host, a session, or -L, -R or -D and a space, but found `{word}`"
+}
+
+test "commands run on the host of the `on` above them, or else on here" {
+  listed = parse("ssh a\non pi # the Pi\nssh a\nssh b\non A.\nssh b")
+  expect listed.sessions.map(session => listed.host_name(session.client))
+    == ["here", "pi", "pi", "a"]
+  expect parse("host laptop here\nssh a").hosts == ["laptop", "a"]
+}
+
+test "hosts without a line come after the real ones, in order of first appearance" {
+  expect parse("ssh -L 1:Db:1 gate -R 2:wiki:2 -L 3:db.:3\non pi\nssh [fd00::5]\nhost wiki").hosts
+    == ["wiki", "here", "Db", "gate", "pi", "fd00::5"]
+  expect parse("on pi").hosts == ["pi"]
+}
+
+test "loopback and a listener's address never make a host" {
+  own = each("localhost", "LocalHost.", "127.0.0.9", "[::1]", "0.0.0.0")
+  expect parse("ssh {own} -L 10.0.0.1:1:{own}:2 -D 10.0.0.2:2").hosts == ["here"]
+  expect complaint("on localhost")
+    == "3: `localhost` can't name a host, since every machine has that address"
+}
+
+test "a session line needs real host lines, but knows whose an address is" {
+  line = each("from gate to db", "from db to gate", "from db to db -L 1:gate:1")
+  expect complaint("ssh gate\nsession s {line}") == "4: no `host` line has the name `gate`"
+  expect forward("-D 10.0.0.6:1\non 10.0.0.6").interface is :outside(_, owner)
+    and owner == HostId(2)
+}
+
+test "-g shares the -L and -D ports that have no address" {
+  listed = parse("ssh -L 1:a:1 -D 2 -R 3:a:3 -L localhost:4:a:4 -D localhost:5 a -g\nssh a -D 6")
+  expect listed.forwards.map(rule => rule.interface)
+    == [:all, :all, :localhost, :localhost, :localhost, :localhost]
+}
+
+test "a command's comment begins at the start of a word" {
+  listed = parse("ssh -i key#2 ann#ops@gate -e '#' -D 1 # ssh -D 2")
+  expect listed.hosts == ["here", "gate"]
+  expect listed.forwards.map(rule => rule.text) == ["-D 1"]
+  expect complaint("ssh gate -e # -D 1") == "3: `-e` needs a value"
+}
+
+test "mistakes in commands" {
+  expect complaint(each("on", "on a b")) == "3: expected `on HOST`"
+  expect complaint("ssh -p 0 db") == "3: `0` isn't a port from 1 to 65535"
+  expect complaint("ssh db:22") == "3: in `db:22`: `db:22` isn't a host name or an IP address"
+  expect complaint("ssh db -L1:a/b:2")
+    == "3: in `-L 1:a/b:2`: `a/b` isn't a host name or an IP address"
+  expect complaint("ssh db -R 1080") == "3: in `-R 1080`: expected `-R [ADDRESS:]PORT:HOST:PORT`"
+  expect complaint("ssh db -D x") == "3: in `-D x`: `x` isn't a port from 1 to 65535"
+}
+
+test "a forward below a command is refused, until the next session line" {
+  session = "session s from db to db\n"
+  expect complaint("{session}ssh db\n{each("", "on db", "host a")}\n-D 1")
+    == "6: `-D 1` has to be on its command's own line"
+  expect parse("{hosts}ssh db\n{session}on db\n-D 1").forwards[0].session == SessionId(1)
+}
+
+test "no two sessions have one name" {
+  expect complaint(each("7 ssh a\n7 ssh b", "7 ssh a\nsession 7 from db to db"))
+    == "4: there's already a session called 7"
+  expect complaint("session line4 from db to db\nssh db")
+    == "4: there's already a session called line4"
+}

@@ -9,6 +9,19 @@ pub data Command {
 // What may name a host.
 pub type Part = forward(flag: Text, spec: Text) | destination(host: Text)
 
+pub fn Part.text(self) -> Text {
+  match self {
+    :forward(flag, spec) => "{flag} {spec}"
+    :destination(host) => host
+  }
+}
+
+pub fn Command.destination(self) -> Str {
+  some(:destination(host)) = @parts.first_where(part => part is :destination(_))
+    else panic("a command without a destination is refused")
+  host
+}
+
 pub data BadCommand { message: Text }
 
 // The letters of the options that are read or passed over. Any other is refused.
@@ -57,7 +70,7 @@ fn Command.add(edit self, argument: Argument) {
       lower if refused_keys.has(lower) => fail refused_key(key)
       else => {}
     }
-    :destination(word) => @parts.push(:destination(without_user(word)))
+    :destination(word) => @parts.push(:destination(read_destination(word)))
     :remote(word) => check_remote_word(word)
     :flag(_) | :option(_, _) => {}
   }
@@ -79,13 +92,21 @@ fn check_remote_word(word: Str) {
   }
 }
 
+// Returns the host, without the brackets that an IPv6 address may have.
+fn read_destination(word: Str) -> Str {
+  host = without_user(word)
+  if host.starts_with("-") { fail bad_destination(word) }
+  host.strip_prefix("[")?.strip_suffix("]") else host
+}
+
+fn bad_destination(word: Str) -> BadCommand {
+  BadCommand { message: "expected `[USER@]HOST`, but found `{word}`" }
+}
+
 // A user's name may have an @ of its own.
 fn without_user(word: Str) -> Str {
   (user, some(host)) = word.cut_last('@') else return word
-  if user.is_empty() or host.is_empty() {
-    fail BadCommand { message: "expected `[USER@]HOST`, but found `{word}`" }
-  }
-
+  if user.is_empty() or host.is_empty() { fail bad_destination(word) }
   host
 }
 

@@ -19,8 +19,9 @@ test "options may be bundled, attached, and before or after the destination" {
 
 test "a destination's user is dropped" {
   expect reading(each("gate", "ann@gate", "ann@example.com@gate")) == "to gate"
-  word = each("@gate", "ann@")
-  expect reading(word) == "expected `[USER@]HOST`, but found `{word}`"
+  expect reading(each("fd00::5", "ann@[fd00::5]")) == "to fd00::5"
+  word = each("@gate", "ann@", "-", "-D1")
+  expect reading("-- {word}") == "expected `[USER@]HOST`, but found `{word}`"
 }
 
 test "options stop at -- or at the remote command" {
