@@ -16,7 +16,8 @@ pub data Session {
   line: Int,
   client: HostId,
   target: Target,
-  via: SessionId?,  // the session that it jumps through, as with ssh -J
+  via: SessionId?,     // the session that it jumps through, as with ssh -J
+  command: SessionId,  // itself, or for a jump, the session of the command that has it
 }
 
 pub type Rule = local(Target) | remote(Target) | socks

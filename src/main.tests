@@ -497,3 +497,45 @@ test "a command that runs another ssh is refused" with scenarios {
     }
   })
 }
+
+test "jumps that never open are still listed just before their command" with scenarios {
+  with_tool(() => {
+    expect run_command("list -", input: "7 ssh -J localhost:1,gate -L 1:edge:22 app").stdout == """
+      LISTENS ON  COMES OUT AT  THROUGH  RULE          NOTE
+      here:1      nowhere       7        -L 1:edge:22  never opens
+
+      SESSION  ENDS AT  THROUGH  FROM  NOTE
+      7/1      nowhere  -        here  never opens
+      7/2      nowhere  -        here  never opens
+      7        nowhere  -        here  never opens
+
+      """
+  })
+}
+
+test "what pgrep prints is read as it is" with scenarios {
+  input = """
+    4121 ssh -o ServerAliveInterval 30 -fNL 5432:orders.internal:5432 -J ops@bastion ops@app
+    4122 ssh -l ops -W [app]:22 bastion
+    4300 /usr/bin/ssh -N -i key.pem -L2201:vault:22 -D 1080 bastion
+    4377 ssh -p2201 root@localhost -L 8200:localhost:8200
+    """
+  with_tool(() => {
+    expect run_command("list -", input: input) == CommandResult {
+      stdout: """
+        LISTENS ON  COMES OUT AT           THROUGH        RULE
+        here:1080   anywhere from bastion  4300           -D 1080
+        here:2201   vault:22               4300           -L 2201:vault:22
+        here:5432   orders.internal:5432   4121/1 > 4121  -L 5432:orders.internal:5432
+        here:8200   vault:8200             4300 > 4377    -L 8200:localhost:8200
+
+        SESSION  ENDS AT     THROUGH  FROM
+        4121/1   bastion:22  -        here
+        4121     app:22      4121/1   here
+        4300     bastion:22  -        here
+        4377     vault:22    4300     here
+
+        """,
+    }
+  })
+}

@@ -22,6 +22,7 @@ type Parser {
 
 type Line =
   | skipped
+  | helper
   | on(host: Text)
   | command(name: Text, client: Text, Command)
   | session(words: [Str])
@@ -48,6 +49,7 @@ pub fn parse(text: Str) -> Inventory {
     parser.line = index + 1
     match line {
       :skipped | :on(_) => {}
+      :helper => parser.is_command = true
       :command(name, client, command) => parser.read_command(name, client, command)
       :session(rest) => parser.read_session(rest)
       :forwards(rest) => parser.read_forwards(rest)
@@ -94,10 +96,17 @@ fn Parser.declare_command(edit self, text: Str) -> Line? {
   (name, rest) = if has_number { (copy words[0], words[1..]) } else { ("line{@line}", words[..]) }
   if not ssh.is_ssh(try rest.first()) { return none }
 
-  command = ssh.read_command(rest[1..].map(word => word[..])) catch e { fail @error(e.message) }
+  found = ssh.read_command(rest[1..].map(word => word[..])) catch e { fail @error(e.message) }
+  command = found else return :helper
+  for jump in 1..=command.parts.count(part => part is :jump(_)) {
+    @declare_session(jump_name(name, jump))
+  }
+
   @declare_session(name)
   :command(name, @runs_on, command)
 }
+
+fn jump_name(command: Str, number: Int) -> Text { "{command}/{number}" }
 
 // pgrep shows no quotation marks, so they're dropped. As in a shell, a # inside a word is no
 // comment, or all that follows a key's or a user's name with one would be lost.
@@ -153,7 +162,7 @@ fn Parser.make_hosts(edit self, line: Line) {
         @make_host(host) catch e { fail e.within(part) }
       }
     }
-    :skipped | :session(_) | :forwards(_) => {}
+    :skipped | :helper | :session(_) | :forwards(_) => {}
   }
 }
 
@@ -165,6 +174,7 @@ fn Parser.make_host(edit self, name: Str) {
 fn dialed_host(part: ssh.Part) -> Str? {
   match part {
     :destination(host) => host
+    :jump(server) => (try colon_fields(server)).first()
     :forward(_, spec) => match try colon_fields(spec) {
       [_, host, _] | [_, _, host, _] => host
       else => none
@@ -236,9 +246,29 @@ fn colon_fields(text: Str) -> List<Str>? {
 fn Parser.read_command(edit self, name: Str, client_name: Str, command: Command) {
   @is_command = true
   client = @find_host(client_name)
+  id = @session_ids.get(name) else panic("it was declared")
+  var via: SessionId? = none
+  for index, jump in command.parts.filter(part => part is :jump(_)) {
+    target = @read_server(jump.text(), "expected `[USER@]HOST[:PORT]`") catch e {
+      fail e.within(jump)
+    }
+
+    session = Session {
+      name: jump_name(name, index + 1),
+      line: @line,
+      client,
+      target,
+      via,
+      command: id,
+    }
+
+    via = SessionId(@inventory.sessions.size)
+    @inventory.sessions.push(session)
+  }
+
   port = if command.port is some(text) { @read_port(text) } else { ssh_port }
   target = @read_target(command.destination(), port)
-  @inventory.sessions.push(Session { name, line: @line, client, target, via: none })
+  @inventory.sessions.push(Session { name, line: @line, client, target, via, command: id })
 
   for part in command.parts {
     :forward(flag, spec) = part else continue
@@ -258,15 +288,28 @@ fn Parser.read_session(edit self, words: [Str]) {
     rest = rest[2..]
   }
 
-  fields = colon_fields(server) else fail @error(session_form)
-  target = match fields {
+  target = @read_server(server, session_form)
+  command = SessionId(@inventory.sessions.size)
+  @inventory.sessions.push(Session {
+    name,
+    line: @line,
+    client: @find_host(client),
+    target,
+    via,
+    command,
+  })
+
+  @read_forwards(rest)
+}
+
+// Reads HOST[:PORT], or fails with `complaint`.
+fn Parser.read_server(self, server: Str, complaint: Str) -> Target {
+  fields = colon_fields(server) else fail @error(complaint)
+  match fields {
     [host] => @read_target(host, ssh_port)
     [host, port] => @read_target(host, @read_port(port))
-    else => fail @error(session_form)
+    else => fail @error(complaint)
   }
-
-  @inventory.sessions.push(Session { name, line: @line, client: @find_host(client), target, via })
-  @read_forwards(rest)
 }
 
 fn Parser.read_forwards(edit self, words: [Str]) {
@@ -314,10 +357,17 @@ fn Parser.read_forward(self, flag: Str, spec: Str, usual_address: Str) -> Forwar
   }
 }
 
-// A jump enters its session at the client's end, so both have to start on the same machine.
 fn check_jump(inventory: Inventory, session: Session) {
   via = session.via else return
   jump = inventory.sessions[via]
+  if jump.command != via and jump.command != session.command {
+    fail BadLine {
+      line: session.line,
+      message: "`via` can't name {jump.name}, since a jump carries only its own command",
+    }
+  }
+
+  // A jump enters its session at the client's end, so both have to start on the same machine.
   if jump.client != session.client {
     start = inventory.host_name(jump.client)
     fail BadLine {

@@ -168,3 +168,35 @@ test "no two sessions have one name" {
   expect complaint("session line4 from db to db\nssh db")
     == "4: there's already a session called line4"
 }
+
+test "each jump is a session via the one before, and -p is only for the destination" {
+  listed = parse("ssh a\n70 ssh -p 1 -L 1:db:1 app -J ann@edge:2200,[fd00::5],localhost")
+  expect listed.hosts == ["here", "a", "db", "app", "edge", "fd00::5"]
+  expect listed.sessions.map(session => session.name) == ["line1", "70/1", "70/2", "70/3", "70"]
+  expect listed.sessions.map(session => session.via)
+    == [none, none, SessionId(1), SessionId(2), SessionId(3)]
+  expect listed.sessions.map(session => session.target.seen_from(HostId(0)).port)
+    == [22, 2200, 22, 22, 1]
+  expect listed.forwards[0].session == SessionId(4)
+}
+
+test "mistakes with jumps" {
+  expect complaint("ssh -J a:1:2 db") == "3: in `a:1:2`: expected `[USER@]HOST[:PORT]`"
+  expect complaint("ssh -J a:x db") == "3: in `a:x`: `x` isn't a port from 1 to 65535"
+  expect complaint("7 ssh -J a db\nsession 7/1 from db to db")
+    == "4: there's already a session called 7/1"
+  expect complaint("on db\n7 ssh -J a db\nsession s from db to db via 7/1")
+    == "5: `via` can't name 7/1, since a jump carries only its own command"
+}
+
+test "a session line with a name like a jump's can still be gone via" {
+  expect complaint("session 7/1 from db to db\nsession 7 from db to db via 7/1") == "accepted"
+}
+
+test "a helper leaves no session, name or host, but can't have forwards below it" {
+  helper = "7 ssh -L 1:a:1 -J b -W [c]:22 d\n"
+  expect parse(helper) == Inventory {}
+  expect session_names("{helper}7 ssh a") == ["7"]
+  expect complaint("session s from db to db\n{helper}-D 1")
+    == "5: `-D 1` has to be on its command's own line"
+}

@@ -31,7 +31,7 @@ pub fn tables(network: Network, closing: Closing) -> List<Table> {
   }
 
   ports.rows.sort_by(row => port_order(network, network.tunnels[row.tunnel]))
-  sessions.rows.sort_by(row => network.line(network.tunnels[row.tunnel]))
+  sessions.rows.sort_by(row => session_order(network.tunnels[row.tunnel]))
   [ports, sessions].filter(table => not table.rows.is_empty())
 }
 
@@ -85,6 +85,12 @@ fn port_order(network: Network, tunnel: Tunnel) -> (Int, Int, Int) {
   :forward(id) = tunnel.source else panic("only forwards have ports")
   host = if tunnel.start is some(start) { Int(start) } else { network.listed.hosts.size }
   (host, network.listed.forwards[id].port, Int(id))
+}
+
+// A command's jumps are on its line, and come just before it.
+fn session_order(tunnel: Tunnel) -> Int {
+  :session(id) = tunnel.source else panic("only sessions are in their table")
+  Int(id)
 }
 
 fn outcome_name(network: Network, tunnel: Tunnel) -> Text {

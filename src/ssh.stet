@@ -3,16 +3,17 @@
 pub data Command {
   parts: List<Part> = [],  // in the order that they were written, with just one destination
   port: Text? = none,
-  shares_ports: Bool = false,  // -g
+  shares_ports: Bool = false,   // -g
+  has_jump_list: Bool = false,  // even if it's `none`
 }
 
 // What may name a host.
-pub type Part = forward(flag: Text, spec: Text) | destination(host: Text)
+pub type Part = forward(flag: Text, spec: Text) | jump(server: Text) | destination(host: Text)
 
 pub fn Part.text(self) -> Text {
   match self {
     :forward(flag, spec) => "{flag} {spec}"
-    :destination(host) => host
+    :jump(text) | :destination(text) => text
   }
 }
 
@@ -26,12 +27,11 @@ pub data BadCommand { message: Text }
 
 // The letters of the options that are read or passed over. Any other is refused.
 const plain_flags = "46AaCfgKkMNnqsTtvXxYy"
-const flags_with_values = "BbcDEeFIiLlmopRSw"
+const flags_with_values = "BbcDEeFIiJLlmopRSWw"
 
-// Each of these changes where a command connects or what it forwards.
+// Each of these changes where a command connects or what it forwards, as ProxyCommand does.
 const refused_keys: List<Text> = [
   "hostname",
-  "proxycommand",
   "gatewayports",
   "clearallforwardings",
   "localforward",
@@ -48,10 +48,10 @@ type Argument =
 
 pub fn is_ssh(word: Str) -> Bool { word == "ssh" or word.ends_with("/ssh") }
 
-// `words` are those after `ssh`.
-pub fn read_command(words: [Str]) -> Command {
+// `words` are those after `ssh`. Returns none for the helper that ssh starts for a jump.
+pub fn read_command(words: [Str]) -> Command? {
   var command = Command {}
-  for argument in split_arguments(Words { rest: words }) { command.add(argument) }
+  for argument in try split_arguments(Words { rest: words }) { command.add(argument) }
   if not command.parts.any(part => part is :destination(_)) {
     fail BadCommand { message: "`ssh` needs a destination" }
   }
@@ -64,8 +64,10 @@ fn Command.add(edit self, argument: Argument) {
     :flag("-g") => @shares_ports = true
     :option(flag, spec) if flag is "-L" | "-R" | "-D" => @parts.push(:forward(flag, spec))
     :option("-p", port) => @offer_port(port)
+    :option("-J", list) => @add_jumps("-J", list)
     :setting(key, value) => match key.lower_ascii() {
       "port" => @offer_port(value)
+      "proxyjump" => @add_jumps(key, value)
       "remotecommand" => check_remote_word(value)
       lower if refused_keys.has(lower) => fail refused_key(key)
       else => {}
@@ -78,6 +80,19 @@ fn Command.add(edit self, argument: Argument) {
 
 fn Command.offer_port(edit self, port: Str) {
   if @port is none { @port = port }
+}
+
+fn Command.add_jumps(edit self, option: Str, list: Str) {
+  if @has_jump_list {
+    fail BadCommand { message: "`{option} {list}` is a second list of jumps" }
+  }
+
+  @has_jump_list = true
+  if list.lower_ascii() == "none" { return }
+  for jump in list.split(',') {
+    if jump.is_empty() { fail BadCommand { message: "`{list}` has an empty jump" } }
+    @parts.push(:jump(without_user(jump)))
+  }
 }
 
 fn refused_key(key: Str) -> BadCommand {
@@ -123,14 +138,15 @@ fn Words.value_of(edit self, option: Str) -> Text { @next() else fail missing_va
 
 fn missing_value(option: Str) -> BadCommand { BadCommand { message: "`{option}` needs a value" } }
 
-// Tells the options and their values from the destination and the remote command.
-fn split_arguments(take words: Words) -> List<Argument> {
+// Tells the options and their values from the destination and the remote command. Returns none at
+// a -W, so that nothing else about a helper is refused.
+fn split_arguments(take words: Words) -> List<Argument>? {
   var found = List<Argument>(), has_destination = false, reads_options = true
   while words.next() is some(word) {
     if reads_options and word == "--" {
       reads_options = false
     } else if reads_options and word.starts_with("-") and word != "-" {
-      found.append(read_options(word, edit words))
+      found.append(try read_options(word, edit words))
     } else if has_destination {
       reads_options = false
       found.push(:remote(word))
@@ -145,7 +161,7 @@ fn split_arguments(take words: Words) -> List<Argument> {
 
 // Reads a word such as -fNL. The first option that needs a value takes what's left of the word, or
 // else the next one.
-fn read_options(word: Str, edit words: Words) -> List<Argument> {
+fn read_options(word: Str, edit words: Words) -> List<Argument>? {
   var found = List<Argument>(), attached = word[1..]
   for letter in word[1..].chars {
     flag = "-{letter}"
@@ -154,6 +170,7 @@ fn read_options(word: Str, edit words: Words) -> List<Argument> {
       found.push(:flag(flag))
     } else if flags_with_values.contains("{letter}") {
       value = if attached.is_empty() { words.value_of(word) } else { attached }
+      if letter == 'W' { return none }
       found.push(if letter == 'o' { read_setting(value, edit words) } else { :option(flag, value) })
       break
     } else {
@@ -172,6 +189,8 @@ fn read_setting(word: Str, edit words: Words) -> Argument {
     fail BadCommand { message: "expected `-o KEY=VALUE`, but found `{word}`" }
   }
 
+  // This can't wait, since a -W in its value would make the whole command look like a helper.
+  if key.lower_ascii() == "proxycommand" { fail refused_key(key) }
   if attached == "" { fail missing_value(word) }
   if attached is some(value) { return :setting(key, value) }
 

@@ -1,8 +1,10 @@
 // What's read from a command's arguments, or why they're refused.
 fn reading(arguments: Str) -> Text {
-  command = read_command(arguments.words().list()) catch e { return e.message }
+  read = read_command(arguments.words().list()) catch e { return e.message }
+  command = read else return "helper"
   var found = command.parts.map(part => match part {
     :forward(flag, spec) => "{flag} {spec}"
+    :jump(server) => "via {server}"
     :destination(host) => "to {host}"
   })
 
@@ -42,7 +44,7 @@ test "each letter is read, passed over or refused, as the ticket lists them" {
     expect found == "-D 1, to gate"
   } else if "BbcEeFIilmSw".contains("{letter}") {
     expect found == "to gate"
-  } else if not "-LRDpgo".contains("{letter}") {
+  } else if not "-LRDpgoJW".contains("{letter}") {
     expect found == "`-{letter}` isn't an option that can be read"
   }
 }
@@ -88,4 +90,34 @@ test "a remote command that runs ssh is refused, with advice" {
     each("gate {word} db", "gate sudo {word}", "-- gate {word}", "-o RemoteCommand={word} -D1 a b")
   ) == "the remote command runs `{word}`, so list that one by itself, under `on HOST`"
   expect reading("ssh ls .ssh /etc/ssh/ autossh") == "to ssh"
+}
+
+test "jumps come from -J or ProxyJump, and only once" {
+  option = each("-J ", "-NJ", "-o ProxyJump=", "-o proxyjump ")
+  expect reading("{option}ann@edge:2200,[::1] app") == "via edge:2200, via [::1], to app"
+  expect reading("{option}{each("none", "None")} app") == "to app"
+  expect reading("{option}{each("a", "none")} app -J b") == "`-J b` is a second list of jumps"
+}
+
+test "mistakes in jumps" {
+  expect reading("-J a app -oProxyJump=none") == "`ProxyJump none` is a second list of jumps"
+  list = each("a,,b", "a,", ",")
+  expect reading("-J {list} app") == "`{list}` has an empty jump"
+}
+
+test "a command with -W is a helper, whatever else it has" {
+  expect reading(
+    each(
+      "-l ops -J a -vvv -W [app]:22 gate",
+      "gate -qWapp:22",
+      "-o ClearAllForwardings=yes -L x -W app:22 gate",
+    )
+  ) == "helper"
+  expect reading("gate -W") == "`-W` needs a value"
+}
+
+test "a -W in a value or the remote command doesn't make a helper" {
+  expect reading(each("-i -W gate", "-lW gate", "gate ping -W 1", "gate -- -W a:1")) == "to gate"
+  expect reading("-o ProxyCommand=ssh -W %h:%p gate -L 1:db:1 app")
+    == "`ProxyCommand` changes where connections go, and can't be traced"
 }
