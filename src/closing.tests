@@ -1,5 +1,5 @@
 import ./address { Socket }
-import ./inventory { ForwardId, SessionId }
+import ./inventory { ForwardId }
 import ./parser
 import ./worlds
 
@@ -60,6 +60,18 @@ test "a forward that didn't get its port isn't said to drop, or to go on listeni
 test "a forward in a loop has a port to lose" {
   expect affected("s", "host a\nsession s from a to a -L 1:localhost:1")
     == "-L 1:localhost:1 drops, s closes"
+}
+
+test "a command's sessions go down together, and leave another's jumps to the same host" {
+  list = "1 ssh -J edge,gate app -D 1\n2 ssh -J edge,gate app"
+  expect affected("1", list) == "-D 1 drops, 1 closes, 1/1 drops, 1/2 drops"
+  expect affected("1/2", list) == "-D 1 drops, 1 drops, 1/1 drops, 1/2 closes"
+}
+
+test "a command that never opens takes down just its jumps that are up" {
+  list = "1 ssh -J edge,localhost:1 app\non edge\n2 ssh -D 1 app"
+  expect affected("1", list) == "1 closes, 1/1 drops"
+  expect affected("2", list) == "-D 1 drops, 2 closes"
 }
 
 // These follow connections from port to port, and don't look at the routes' carriers.

@@ -539,3 +539,59 @@ test "what pgrep prints is read as it is" with scenarios {
     }
   })
 }
+
+test "a command's jumps drop with it, though they don't travel through what closes" with scenarios {
+  input = """
+    on pi
+    ssh -NR 2222:localhost:22 gate
+    on laptop
+    ssh -J edge,gate -p 2222 localhost -L 3306:localhost:3306
+    ssh -J edge gate -L 8080:wiki:80
+    """
+  with_tool(() => {
+    expect run_command("list - --close line2", input: input) == CommandResult {
+      stdout: """
+        LISTENS ON   COMES OUT AT  THROUGH                            RULE                    NOTE
+        gate:2222    pi:22         line2                              -R 2222:localhost:22    drops
+        laptop:3306  pi:3306       line4/1 > line4/2 > line2 > line4  -L 3306:localhost:3306  drops
+        laptop:8080  wiki:80       line5/1 > line5                    -L 8080:wiki:80
+
+        SESSION  ENDS AT  THROUGH                    FROM    NOTE
+        line2    gate:22  -                          pi      closes
+        line4/1  edge:22  -                          laptop  drops
+        line4/2  gate:22  line4/1                    laptop  drops
+        line4    pi:22    line4/1 > line4/2 > line2  laptop  drops
+        line5/1  edge:22  -                          laptop
+        line5    gate:22  line5/1                    laptop
+
+        """,
+    }
+  })
+}
+
+test "--close can name a jump" with scenarios {
+  input = """
+    host laptop
+    host db
+    70 ssh -o proxyjump=ann@edge:2200,gate -L 6000:db:5432 app
+    on laptop
+    71 ssh -J none -L 5432:localhost:6000 here
+    72 ssh -L 5433:localhost:6000 -W [x]:22 y
+    """
+  with_tool(() => {
+    expect run_command("list - --close 70/2", input: input) == CommandResult {
+      stdout: """
+        LISTENS ON   COMES OUT AT  THROUGH                RULE                    NOTE
+        laptop:5432  db:5432       71 > 70/1 > 70/2 > 70  -L 5432:localhost:6000  listens but leads nowhere
+        here:6000    db:5432       70/1 > 70/2 > 70       -L 6000:db:5432         drops
+
+        SESSION  ENDS AT    THROUGH      FROM    NOTE
+        70/1     edge:2200  -            here    drops
+        70/2     gate:22    70/1         here    closes
+        70       app:22     70/1 > 70/2  here    drops
+        71       here:22    -            laptop
+
+        """,
+    }
+  })
+}

@@ -147,6 +147,12 @@ fn Model.adding(self, made: MadeSession) -> Model? {
   next
 }
 
+fn Model.adding_all(self, sessions: [MadeSession]) -> Model? {
+  var next = copy self
+  for made in sessions { next = try next.adding(made) }
+  next
+}
+
 fn Model.sticking(self, made: MadeSession, trip: Trip?) -> Model? {
   // A session that reached one of its ports would have waited for it instead.
   if wishes_of(made).any(wish => @sessions.any(each => wish.accepts(each.trip))) { return none }
@@ -165,7 +171,8 @@ fn Model.some_session(
   name = "s{@listed.size}"
   client = worlds.pick(edit rng, worlds.machines)
   dial = worlds.some_dial(edit rng, style, top_port)
-  var jumps = @listed.filter(made => made.client == client).map(made => made.name)
+  var jumps =
+    @listed.filter(made => made.client == client and not made.is_jump()).map(made => made.name)
   if may_stick and rng.below(4) == 0 { jumps.push(name) }
   via: Text? = if jumps.is_empty() or rng.below(2) == 0 {
     none
@@ -177,10 +184,10 @@ fn Model.some_session(
 }
 
 // In a tidy history, no port number is used twice and every SSH server is on port 22.
-fn history(seed: u64, style: Style, is_tidy: Bool, may_stick: Bool) -> Model {
+fn history(seed: u64, style: Style, is_tidy: Bool, may_stick: Bool, has_commands: Bool) -> Model {
   var rng = random.new(seed), model = Model {}
   for _ in 0..60 {
-    if model.listed.size == 7 { break }
+    if model.listed.size >= 7 { break }
     ports_used = model.listed.sum(made => made.forwards.size)
     top_port = if is_tidy { 102 + ports_used } else { 104 }
     var forwards = List<MadeForward>()
@@ -190,7 +197,13 @@ fn history(seed: u64, style: Style, is_tidy: Bool, may_stick: Bool) -> Model {
     }
 
     made = model.some_session(edit rng, style, top_port, forwards, may_stick)
-    next = model.adding(made) else continue
+    sessions: List<MadeSession> = if has_commands and rng.below(2) == 0 {
+      worlds.some_command(edit rng, style, top_port, made, "{model.listed.size}")
+    } else {
+      [made]
+    }
+
+    next = model.adding_all(sessions) else continue
     if is_tidy and next.sessions.any(each => each.trip.port != 22) { continue }
     if may_stick or next.stuck.is_empty() { model = next }
   }
@@ -202,17 +215,32 @@ fn Trip.way(self) -> Text {
   if @through.is_empty() { "-" } else { Set.of(@through).keys().join(" > ") }
 }
 
+// The session that closes, and the open ones that travel through any that goes down, or belong to
+// its command.
+fn Model.going_down(self, closed: Str) -> Set<Text> {
+  var down = Set<Text>()
+  down.add(closed)
+  for _ in @sessions {
+    commands = @listed.filter(made => down.has(made.name)).filter_map(made => made.command)
+    for session in @sessions {
+      if meets(session.trip.through, down)
+          or (session.made.command is some(number) and commands.has(number)) {
+        down.add(session.made.name)
+      }
+    }
+  }
+
+  down
+}
+
+fn meets(through: [Text], down: Set<Text>) -> Bool { through.any(name => down.has(name)) }
+
 fn Model.rows(self, closed: Str) -> List<Text> {
+  down = @going_down(closed)
   var rows = List<Text>()
   for session in @sessions {
     Opened { made, trip } = copy session
-    note = if made.name == closed {
-      "|closes"
-    } else if trip.through.has(closed) {
-      "|drops"
-    } else {
-      ""
-    }
+    note = if made.name == closed { "|closes" } else if down.has(made.name) { "|drops" } else { "" }
 
     rows.push("{made.name}|{trip.text()}|{trip.way()}|{made.client}{note}")
   }
@@ -229,7 +257,7 @@ fn Model.rows(self, closed: Str) -> List<Text> {
       (listeners[..at] + listeners[at + 1..]).any(other => listener.clashes_with(other))
     rows.push(
       if at < @bound.size {
-        @port_row(listener, is_duplicate, closed)
+        @port_row(listener, is_duplicate, down)
       } else {
         unopened_row(listener.text(), listener.through[0], listener.forward, is_duplicate)
       }
@@ -255,7 +283,7 @@ fn unopened_row(socket: Str, session: Str, forward: MadeForward, is_duplicate: B
   "{socket}|nowhere|{session}|{forward.text()}|{note}never opens"
 }
 
-fn Model.port_row(self, listener: Bound, is_duplicate: Bool, closed: Str) -> Text {
+fn Model.port_row(self, listener: Bound, is_duplicate: Bool, down: Set<Text>) -> Text {
   trip = @enter(listener, [])
   var notes = List<Text>()
   if is_duplicate { notes.push("duplicate") }
@@ -267,8 +295,8 @@ fn Model.port_row(self, listener: Bound, is_duplicate: Bool, closed: Str) -> Tex
     notes.push("loops")
   }
 
-  if listener.rival is none and not listener.has_wrong_address() and trip.through.has(closed) {
-    notes.push(if listener.through.has(closed) { "drops" } else { "listens but leads nowhere" })
+  if listener.rival is none and not listener.has_wrong_address() and meets(trip.through, down) {
+    notes.push(if meets(listener.through, down) { "drops" } else { "listens but leads nowhere" })
   }
 
   destination = match trip.ends {
@@ -288,14 +316,26 @@ fn program_rows(sessions: [MadeSession], closed: Str) -> List<Text> {
 }
 
 test "sessions listed in the order they were opened match the model" (seed: u64) {
-  model = history(seed, each(Style.all), is_tidy: false, may_stick: each(false, true))
+  model = history(
+    seed,
+    each(Style.all),
+    is_tidy: false,
+    may_stick: each(false, true),
+    has_commands: each(false, true),
+  )
   for closed in model.listed {
     expect program_rows(model.listed, closed.name) == model.rows(closed.name)
   }
 }
 
 test "if no port number is used twice, the order of the list doesn't matter" (seed: u64) {
-  model = history(seed, each(Style.all), is_tidy: true, may_stick: each(false, true))
+  model = history(
+    seed,
+    each(Style.all),
+    is_tidy: true,
+    may_stick: each(false, true),
+    has_commands: each(false, true),
+  )
   var sessions = copy model.listed, rng = random.new(seed)
   rng.shuffle(edit sessions)
   for closed in sessions {

@@ -20,7 +20,10 @@ pub data MadeSession {
   dial: Dial,
   via: Text?,
   forwards: List<MadeForward>,
+  command: Text? = none,  // the process number, if it's a command or one of its jumps
 }
+
+pub fn MadeSession.is_jump(self) -> Bool { @command is some(number) and number != @name }
 
 pub fn pick<T: Copy + Owned>(edit rng: Rng, choices: [T]) -> T { choices[rng.below(choices.size)] }
 
@@ -106,9 +109,42 @@ pub fn MadeForward.text(self) -> Text {
   "{@flag} {@address.spelling}{@port}{destination}"
 }
 
+// Makes a command of a session, and returns its jumps and then the command itself.
+pub fn some_command(
+  edit rng: Rng,
+  style: Style,
+  top_port: Int,
+  made: MadeSession,
+  number: Text,
+) -> List<MadeSession> {
+  var sessions = List<MadeSession>(), via: Text? = none
+  for jump in 1..=rng.below(3) {
+    name = "{number}/{jump}"
+    dial = some_dial(edit rng, style, top_port)
+    sessions.push(MadeSession { ..made, name, dial, via, forwards: [], command: number })
+    via = name
+  }
+
+  sessions + [MadeSession { ..made, name: number, via, command: number }]
+}
+
+fn command_text(made: MadeSession, sessions: [MadeSession]) -> Text {
+  jumps = sessions.filter(each => each.is_jump() and each.command == made.command)
+  list = jumps.sorted_by(jump => jump.name).map(jump => jump.dial.text()).join(",")
+  var text = "on {made.client}\n{made.name} ssh -p {made.dial.port} {made.dial.address.spelling}"
+  if not jumps.is_empty() { text.add(" -J {list}") }
+  for forward in made.forwards { text.add(" {forward.text()}") }
+  "{text}\n"
+}
+
 pub fn list_of(sessions: [MadeSession]) -> Text {
   var text = machines.map(name => "host {name} {name}.example {ipv4(name)} {ipv6(name)}\n").join("")
   for session in sessions {
+    if session.command is not none {
+      if not session.is_jump() { text.add(command_text(session, sessions)) }
+      continue
+    }
+
     text.add("session {session.name} from {session.client} to {session.dial.text()}")
     if session.via is some(via) { text.add(" via {via}") }
     text.add("\n")
