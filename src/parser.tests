@@ -200,3 +200,9 @@ test "a helper leaves no session, name or host, but can't have forwards below it
   expect complaint("session s from db to db\n{helper}-D 1")
     == "5: `-D 1` has to be on its command's own line"
 }
+
+test "a damaged command is read or refused, with no panic" (position: u16, replacement: Text) {
+  text = "on a\n7 ssh -gL[::1]:1:b:2 -o 'Port 2' -J u@c:3,[fd00::5] u@d -D 3 -- top\nssh -W d:22 c"
+  at = Int(position) % text.size
+  _ = parse("{text[..at]}{replacement}{text[at + 1..]}") catch _ { return }
+}

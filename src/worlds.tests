@@ -137,18 +137,25 @@ fn command_text(made: MadeSession, sessions: [MadeSession]) -> Text {
   "{text}\n"
 }
 
-pub fn list_of(sessions: [MadeSession]) -> Text {
-  var text = machines.map(name => "host {name} {name}.example {ipv4(name)} {ipv6(name)}\n").join("")
-  for session in sessions {
-    if session.command is not none {
-      if not session.is_jump() { text.add(command_text(session, sessions)) }
-      continue
-    }
+pub fn host_line(name: Str) -> Text { "host {name} {name}.example {ipv4(name)} {ipv6(name)}\n" }
 
-    text.add("session {session.name} from {session.client} to {session.dial.text()}")
-    if session.via is some(via) { text.add(" via {via}") }
-    text.add("\n")
-    for forward in session.forwards { text.add("  {forward.text()}\n") }
+// Its `session` line, and a line for each forward.
+pub fn MadeSession.lines(self) -> Text {
+  var text = "session {@name} from {@client} to {@dial.text()}"
+  if @via is some(via) { text.add(" via {via}") }
+  text.add("\n")
+  for forward in @forwards { text.add("  {forward.text()}\n") }
+  text
+}
+
+pub fn list_of(sessions: [MadeSession]) -> Text {
+  var text = machines.map(name => host_line(name)).join("")
+  for session in sessions {
+    if session.command is none {
+      text.add(session.lines())
+    } else if not session.is_jump() {
+      text.add(command_text(session, sessions))
+    }
   }
 
   text
