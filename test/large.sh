@@ -44,3 +44,26 @@ awk 'BEGIN {
 }' > reverse
 "$PROGRAM" list reverse > out
 [ "$(grep -cE '^visit([0-9]+) +h\1:22 ' out)" = 200 ]
+
+# 10,000 ports on 2,000 commands, each with a jump and its helper, and no host lines.
+awk 'BEGIN {
+  for (s = 0; s < 2000; s++) {
+    printf "%d ssh -fN -J ops@gate h%d", 2 * s, s % 50
+    for (p = 0; p < 5; p++) printf " -L %d:localhost:5432", 1000 + s * 5 + p
+    print "\n" 2 * s + 1 " ssh -l ops -W [h" s % 50 "]:22 gate"
+  }
+}' > commands
+"$PROGRAM" list commands --close 0 > out
+[ "$(grep -c 'drops$' out)" = 6 ]
+"$PROGRAM" draw commands > out
+[ "$(grep -c '^<g><title>' out)" = 14000 ]
+
+# One command with 1,000 jumps, which all go down with it.
+awk 'BEGIN {
+  printf "7 ssh app -J h0"
+  for (s = 1; s < 1000; s++) printf ",h%d", s
+}' > jumps
+"$PROGRAM" list jumps --close 7 > out
+[ "$(grep -c 'drops$' out)" = 1000 ]
+"$PROGRAM" draw jumps > out
+[ "$(grep -c '^<g><title>' out)" = 1001 ]
