@@ -64,6 +64,8 @@
 - A command is a helper from its `-W` on, and nothing else in it is checked. But an unknown option or
   a ProxyCommand before the `-W` is refused, since the `-W` could be part of its value.
 - `-J none` counts as a list of jumps, so another `-J` or ProxyJump is refused.
+- A `--` that's an option's value never ends the options, though ssh lets it just before the
+  destination.
 - A port after the first is passed over, even if it isn't a number.
 - `-o KEY = VALUE` is read as ssh reads it, and `-o KEY=` is refused as a missing value.
 - `-o RemoteCommand=ssh …` is refused like any remote command that runs ssh.

@@ -1,9 +1,10 @@
 # Tunnels Inside Tunnels
 
-Which local port leads to which database? List your hosts, SSH sessions and forwarding rules, and
-`tunnels` draws them as pipes within pipes, with where each port finally comes out. It also shows
-what would drop if a session closed, and flags duplicate listeners, listeners on the wrong address and
-tunnels that depend on themselves. It only reads your list, and never connects to anything.
+Which local port leads to which database? Paste your ssh commands, or list your hosts, SSH sessions
+and forwarding rules, and `tunnels` draws them as pipes within pipes, with where each port finally
+comes out. It also shows what would drop if a session closed, and flags duplicate listeners, listeners
+on the wrong address and tunnels that depend on themselves. It only reads your list, and never
+connects to anything.
 
 ![Five sessions and eight ports, drawn as nested pipes](examples/office.svg)
 
@@ -14,6 +15,7 @@ tunnels that depend on themselves. It only reads your list, and never connects t
     out/tunnels draw examples/office.tunnels -o out/office.svg
     out/tunnels draw examples/office.tunnels --close call-home -o out/closing.svg
     out/tunnels list examples/tangle.tunnels
+    pgrep -ax ssh | out/tunnels list -
 
 `draw` makes an SVG, and `list` gives just its tables, as text. Both print unless you give `-o`, both
 take `--close SESSION`, and both read standard input if the file is `-`.
@@ -51,16 +53,71 @@ is still made then, and the reasons go to standard error. It's 2 for a bad list 
 - A listener whose address is on another machine's `host` line is flagged as `wrong address`. For
   `-R`, its own machine is the one where its session really ends. It's shown with where it would
   lead, but it holds no port, so nothing goes into it and it's nobody's duplicate. Its session still
-  opens. An address that's on no `host` line is taken to be bound as asked.
+  opens. An address that's on no `host` line is taken to be bound as asked. An address belongs to one
+  machine only, even Docker's 172.17.0.1.
 - A name such as `localhost` stands for several addresses. If different forwards listen on them, what
   dials it is shown going into the first, and is flagged.
 - `localhost` is the machine where the tunnel comes out: the server for `-L`, the client for `-R`,
-  and the jump host for a session with `via`. Any other host needs a `host` line, so that a typo is
-  an error and not a new machine.
+  and the jump host for a session with `via`. Any other host of a `session` or its forwards needs a
+  `host` line, so that a typo is an error and not a new machine.
 - Hosts and sessions may come in any order. Of two listeners on one port, the one whose session is
   listed first is taken to have it, unless that session has to wait for one that's listed later.
   If sessions dial ports that each other's `-R` could open, list them in the order you opened them,
   or the answer may be wrong with no warning.
+
+## Pasting ssh commands
+
+    $ pgrep -ax ssh
+    4121 ssh -o ServerAliveInterval 30 -fNL 5432:orders.internal:5432 -J ops@bastion ops@app
+    4122 ssh -l ops -W [app]:22 bastion
+    4300 /usr/bin/ssh -N -i key.pem -L2201:vault:22 -D 1080 bastion
+    4377 ssh -p2201 root@localhost -L 8200:localhost:8200
+
+    $ pgrep -ax ssh | tunnels list -
+    LISTENS ON  COMES OUT AT           THROUGH        RULE
+    here:1080   anywhere from bastion  4300           -D 1080
+    here:2201   vault:22               4300           -L 2201:vault:22
+    here:5432   orders.internal:5432   4121/1 > 4121  -L 5432:orders.internal:5432
+    here:8200   vault:8200             4300 > 4377    -L 8200:localhost:8200
+
+    SESSION  ENDS AT     THROUGH  FROM
+    4121/1   bastion:22  -        here
+    4121     app:22      4121/1   here
+    4300     bastion:22  -        here
+    4377     vault:22    4300     here
+
+- A line whose first word is `ssh`, or ends in `/ssh`, is a session. It's named for the process number
+  before that word, or else for its line, as in `line7`. Commands mix with the lines above.
+- `on HOST` says where the commands below it run. Before the first, they run on a host called `here`.
+- A host that a command or `on` uses needs no `host` line, and is treated as having one of its own.
+  Loopback, `localhost` and a listener's address never make a host.
+- Options may be bundled, attached, and before or after the destination, which is `[USER@]HOST`. They
+  stop at `--` or at the remote command, which is ignored.
+- `-L`, `-R` and `-D` are forwards. The first `-p` or `-o Port` gives the port. `-g` puts the `-L` and
+  `-D` listeners on `*`, unless they have an address.
+- `-J` or `-o ProxyJump` takes `none` or `[USER@]HOST[:PORT],…`. The jumps are sessions, named `4121/1`,
+  `4121/2` and so on. `--close` can name one, but `via` can't. If any of a command's sessions closes
+  or drops, the others that are up drop.
+- A command with `-W` is the helper that ssh starts for a jump, and is left out.
+- `-B -b -c -E -e -F -I -i -l -m -S -w` and other `-o` keys are passed over with their values, and so
+  are the flags `-46AaCfKkMNnqsTtvXxYy`.
+
+The list is refused, with the line and the word, for:
+- any other option, a missing value or destination, a second list of jumps, or a forward that a
+  `session` couldn't have
+- the keys HostName, ProxyCommand, GatewayPorts, ClearAllForwardings, LocalForward, RemoteForward and
+  DynamicForward
+- a remote command that runs `ssh`. List that one by itself, under `on`.
+- a forward on a line of its own below a command, or two sessions with one name.
+
+The limits:
+- ssh's configuration isn't read, even with `-F`. Any aliases, ports, jumps and forwards that it adds
+  are missing, with no warning.
+- Two names are two machines until a `host` line joins them, as `host gate gate.example.com 10.0.0.1`
+  does. So a typo in a command is a new machine.
+- Quotation marks are dropped, since pgrep doesn't show them. `-o KEY VALUE` is understood, but any
+  other space in a value, as in `-i "my key"`, splits it. Its second word is then taken for an option,
+  the destination or the start of the remote command, and the answer may be wrong with no warning.
 
 ## Reading the picture
 
@@ -93,12 +150,15 @@ Proved, for every list:
 - Every session and forward has a route. A forward is carried by its session, an open session by the
   one that it goes `via`, and both by the forward whose port they dial, unless the dialer was found
   to be in a loop.
-- Closing a session marks all that's up and is carried by it at any depth, and nothing else. Such a
-  port drops if its own session does, and otherwise listens but leads nowhere.
+- Closing a session marks it, and all that's up and either is carried by something marked or is a
+  session of the same command as a marked one. It marks nothing else. Such a port drops if its own
+  session does, and otherwise listens but leads nowhere.
+- No session of a command is left up while another closes or drops.
 - The lanes that a pipe sets aside for its contents lie within its walls and clear of one another.
 
 Those proofs take some things as they find them, which are only tested:
 - Whose an address is, which is looked up on the `host` lines as the list is read.
+- Which command a jump belongs to, which is also found as the list is read.
 - Which addresses `localhost` stands for. It's proved just which IP addresses overlap,
   that `*` overlaps them all, that different machines or ports never overlap, and that loopback can't
   be reached from outside.
@@ -113,8 +173,11 @@ program would stop rather than go on without that.
 
 Only tested:
 - Reading the list, and the tables. They're compared with a separate model that opens random
-  sessions one by one, with IP addresses, second names and sessions that never open, and with each
-  session closed in turn.
+  sessions and commands one by one, with IP addresses, second names and sessions that never open, and
+  with each session closed in turn.
+- That a command gives the same answers as `host` and `session` lines, and that its forwards and jumps
+  are all shown, with none read from a value or the remote command. Random commands, in many
+  spellings, are compared with the same connections written out.
 - That duplicates, loops, missed listeners and names that fit several forwards are reported, and what
   any message says. That a `wrong address` forward isn't called a duplicate.
 - Where a route starts, which way it runs, and the stretch that it travels alone.
