@@ -1,20 +1,19 @@
 # Notes
 
 ## Open questions
-- **Should quotation marks count when a line has them?** They're dropped, as the ticket asks, so a
-  value with a space in it becomes two words. `ssh -i "my key" -L 1:db:1 gate` is then a session to a
-  host called `key`, and `ssh gate -i "my key" -L 1:db:1` has its forward taken for the remote
-  command, with no warning. That's at odds with rule 10. pgrep's lines can't be helped, but for typed
-  ones, keeping a quoted value whole would settle it.
-- **Should pgrep's other lines be passed over?** With ControlPersist it also prints lines such as
-  `4400 ssh: /tmp/socket [mux]`. Those aren't commands, and may hold forwards that can't be seen, so
-  the list is refused.
+- **Should `--to` hide problems that are elsewhere in the list?** It doesn't, because of rules 5 to 7,
+  and because a hidden forward may be the reason that a port doesn't lead to HOST. So the exit code,
+  the messages and the picture's warnings are for the whole list, and may name what isn't shown.
+- **With `--to`, should `--close` bring back the hidden rows that would drop?** It doesn't, since the
+  ticket says to leave the rest out. So closing a session may drop more than the tables show. The
+  picture still counts all that would drop, but `list` doesn't.
 
 ## Rules that must always hold
 1. A port is never said to lead anywhere but where a connection to it finally comes out.
 2. `localhost` means the machine where that tunnel comes out.
 3. A pipe is drawn inside another only along the stretch that really carries it, and it always fits.
-4. Closing a session marks everything that would drop, and nothing else.
+4. Closing a session marks everything that would drop, and nothing else. `--to` may leave a row out,
+   but never changes its mark.
 5. Two listeners on the same port are flagged if both could be bound, and are never both shown as
    working.
 6. A tunnel that depends on itself is flagged, and is never shown as working.
@@ -24,9 +23,11 @@
    machine's `host` line doesn't have.
 9. A command gives the same ports, destinations, flags and nesting as the same connections written as
    `host` and `session` lines.
-10. Helpers aside, every forward and jump in a command is shown, or the list is refused. None is read
-    from another option's value or the remote command.
+10. Helpers and `--to` aside, every forward and jump in a command is shown, or the list is refused.
+    None is read from another option's value or the remote command.
 11. `--close` never shows one of a command's sessions going down while another stays up.
+12. With `--to HOST`, every port that leads to HOST is shown, with the same destination and route as
+    without it.
 
 ## Other rules
 - Sessions open in the order of the list, except that each waits for any that it travels through. No
@@ -60,7 +61,11 @@
 - A host that no tunnel touches isn't drawn.
 - `draw` refuses a pipe over 2^24 pixels thick, which viewers can't place exactly, and exits with 2.
 - `--out` never overwrites the list, even one that's read by `- < FILE`. It can't see through a pipe.
-- In a command, `#` begins a comment only at the start of a word, as in a shell.
+- In a command, `#` begins a comment only at the start of a word, and not inside an option's quoted
+  value.
+- A value's quotation marks pair up as in a shell, where `\"` isn't one, and `""` is a value. One
+  that's never closed is just dropped. On a line that leaves one open, a mark of that kind inside a
+  word, as in `-l o'brien`, opens nothing.
 - A command is a helper from its `-W` on, and nothing else in it is checked. But an unknown option or
   a ProxyCommand before the `-W` is refused, since the `-W` could be part of its value.
 - `-J none` counts as a list of jumps, so another `-J` or ProxyJump is refused.
@@ -68,7 +73,7 @@
   destination.
 - A port after the first is passed over, even if it isn't a number.
 - `-o KEY = VALUE` is read as ssh reads it, and `-o KEY=` is refused as a missing value.
-- `-o RemoteCommand=ssh …` is refused like any remote command that runs ssh.
+- `-o RemoteCommand` is refused if any word of its value is ssh, like any other remote command.
 - A destination may be an IPv6 address with or without brackets. A jump needs them.
 - A command's hosts appear in the order of its words, after the one that it runs on. Each is shown as
   it was first spelled. `here` is a host only if a command runs on it or names it.
@@ -76,3 +81,8 @@
   command has made a host of its address.
 - `on localhost` is refused, since it names no one machine.
 - A jump whose command never opens is still shown open, and drops if `--close` names that command.
+- `--to` shows a `port taken` or `wrong address` forward if it would lead to HOST, with its note.
+- `--to` takes an IPv6 address with or without brackets. A second `--to` is refused even if it names
+  the same machine.
+- With `--to`, the picture's counts move down a line, and begin `In the whole list:`.
+- `--close` can name a session that `--to` leaves out.
