@@ -93,6 +93,8 @@ is still made then, and the reasons go to standard error. It's 2 for a bad list 
   Loopback, `localhost` and a listener's address never make a host.
 - Options may be bundled, attached, and before or after the destination, which is `[USER@]HOST`. They
   stop at `--` or at the remote command, which is ignored.
+- On a line with no process number, an option's quoted value stays whole, as in `-i "my key"` or
+  `-o "Port 2201"`. Elsewhere, quotation marks are just dropped.
 - `-L`, `-R` and `-D` are forwards. The first `-p` or `-o Port` gives the port. `-g` puts the `-L` and
   `-D` listeners on `*`, unless they have an address.
 - `-J` or `-o ProxyJump` takes `none` or `[USER@]HOST[:PORT],…`. The jumps are sessions, named `4121/1`,
@@ -110,14 +112,19 @@ The list is refused, with the line and the word, for:
 - a remote command that runs `ssh`. List that one by itself, under `on`.
 - a forward on a line of its own below a command, or two sessions with one name.
 
+It's also refused for a line such as `4400 ssh: /tmp/socket [mux]`, which pgrep prints with
+ControlPersist, since that may hide forwards. Put the command that opened it in its place.
+
 The limits:
 - ssh's configuration isn't read, even with `-F`. Any aliases, ports, jumps and forwards that it adds
   are missing, with no warning.
 - Two names are two machines until a `host` line joins them, as `host gate gate.example.com 10.0.0.1`
   does. So a typo in a command is a new machine.
-- Quotation marks are dropped, since pgrep doesn't show them. `-o KEY VALUE` is understood, but any
-  other space in a value, as in `-i "my key"`, splits it. Its second word is then taken for an option,
-  the destination or the start of the remote command, and the answer may be wrong with no warning.
+- pgrep doesn't show quotation marks, so on a line with a process number they count for nothing.
+  `-o KEY VALUE` is understood, but any other space in a value splits it. Its second word is then taken
+  for an option, the destination or the start of the remote command, and the answer may be wrong with
+  no warning. On any line, the same goes for a space in the destination, or one that only has a
+  backslash before it.
 
 ## Reading the picture
 
@@ -177,7 +184,7 @@ Only tested:
   with each session closed in turn.
 - That a command gives the same answers as `host` and `session` lines, and that its forwards and jumps
   are all shown, with none read from a value or the remote command. Random commands, in many
-  spellings, are compared with the same connections written out.
+  spellings and with quoted values, are compared with the same connections written out.
 - That duplicates, loops, missed listeners and names that fit several forwards are reported, and what
   any message says. That a `wrong address` forward isn't called a duplicate.
 - Where a route starts, which way it runs, and the stretch that it travels alone.

@@ -595,3 +595,24 @@ test "--close can name a jump" with scenarios {
     }
   })
 }
+
+test "a typed command's quoted values stay whole" with scenarios {
+  input = """
+    ssh -i "my key" -L 5432:orders:5432 gate
+    ssh gate -i 'my key' -o "Port 2201" -L 5433:billing:5432
+    """
+  with_tool(() => {
+    expect run_command("list -", input: input) == CommandResult {
+      stdout: """
+        LISTENS ON  COMES OUT AT  THROUGH  RULE
+        here:5432   orders:5432   line1    -L 5432:orders:5432
+        here:5433   billing:5432  line2    -L 5433:billing:5432
+
+        SESSION  ENDS AT    THROUGH  FROM
+        line1    gate:22    -        here
+        line2    gate:2201  -        here
+
+        """,
+    }
+  })
+}

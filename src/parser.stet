@@ -4,6 +4,7 @@ import unicode
 import ./address { HostId, Interface, Port, Socket, Target }
 import ./inventory { Forward, Inventory, Rule, Session, SessionId }
 import ./ssh { Command }
+import ./words { Words }
 
 pub data BadLine { line: Int, message: Text }
 
@@ -91,12 +92,15 @@ fn Parser.declare(edit self, text: Str, words: [Str]) -> Line {
 
 // Returns none if the line isn't a command.
 fn Parser.declare_command(edit self, text: Str) -> Line? {
-  words = command_words(text)
-  has_number = (try words.first()).bytes.all(byte => byte.is_digit())
-  (name, rest) = if has_number { (copy words[0], words[1..]) } else { ("line{@line}", words[..]) }
-  if not ssh.is_ssh(try rest.first()) { return none }
+  written = text.words().list()
+  var words = Words(written)
+  first = try words.next()
+  has_number = first.bytes.all(byte => byte.is_digit())
+  (name, program) = if has_number { (first, try words.next()) } else { ("line{@line}", first) }
+  if not ssh.is_ssh(program) { return none }
 
-  found = ssh.read_command(rest[1..].map(word => word[..])) catch e { fail @error(e.message) }
+  words.is_typed = not has_number
+  found = ssh.read_command(words) catch e { fail @error(e.message) }
   command = found else return :helper
   for jump in 1..=command.parts.count(part => part is :jump(_)) {
     @declare_session(jump_name(name, jump))
@@ -107,14 +111,6 @@ fn Parser.declare_command(edit self, text: Str) -> Line? {
 }
 
 fn jump_name(command: Str, number: Int) -> Text { "{command}/{number}" }
-
-// pgrep shows no quotation marks, so they're dropped. As in a shell, a # inside a word is no
-// comment, or all that follows a key's or a user's name with one would be lost.
-fn command_words(text: Str) -> List<Text> {
-  words = text.words().list()
-  end = words.find_where(word => word.starts_with("#")) else words.size
-  words[..end].map(word => word.replace("\"", "").replace("'", "")).filter(word => word != "")
-}
 
 // Gives every spelling of a name or an address the same text.
 fn canonical(name: Str) -> Text {

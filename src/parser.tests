@@ -206,3 +206,23 @@ test "a damaged command is read or refused, with no panic" (position: u16, repla
   at = Int(position) % text.size
   _ = parse("{text[..at]}{replacement}{text[at + 1..]}") catch _ { return }
 }
+
+test "quotation marks only keep a value whole on a line with no process number" {
+  command = `ssh -l "ann gate -D 1 -i key" app`
+  expect parse(command).hosts == ["here", "app"] and parse(command).forwards.is_empty()
+  expect parse("7 {command}").hosts == ["here", "gate"] and parse("7 {command}").forwards.size == 1
+}
+
+test "a quoted value that isn't one forward, jump or port is refused" {
+  expect complaint(`ssh db -D "1 -D 2"`)
+    == "3: in `-D 1 -D 2`: `1 -D 2` isn't a port from 1 to 65535"
+  expect complaint(`ssh db -J "a -D2"`)
+    == "3: in `a -D2`: `a -D2` isn't a host name or an IP address"
+  expect complaint(`ssh db -o "Port 1 -D2"`) == "3: `1 -D2` isn't a port from 1 to 65535"
+  expect complaint(`ssh db -p ""`) == "3: `` isn't a port from 1 to 65535"
+}
+
+test "pgrep's line for a shared connection is refused" {
+  expect complaint("4400 ssh: /tmp/socket [mux]")
+    == "3: expected a host, a session, or -L, -R or -D and a space, but found `4400`"
+}

@@ -50,11 +50,21 @@ fn option_or_setting(edit rng: Rng, letter: Str, key: Str, value: Str) -> Text {
   if rng.below(2) == 0 { option(edit rng, letter, value) } else { setting(edit rng, key, value) }
 }
 
-fn passed_over(edit rng: Rng) -> Phrase {
+fn passed_over(edit rng: Rng, keeps_quotes: Bool) -> Phrase {
   letter = one_of(edit rng, ["B", "b", "c", "E", "e", "F", "I", "i", "l", "m", "S", "w"])
   value = decoy(edit rng)
+  if keeps_quotes and rng.below(2) == 0 {
+    start = one_of(edit rng, ["-{letter}", "-N{letter} ", "-o User=", "-o User "])
+    mark = one_of(edit rng, ["'", "\""])
+    more = one_of(edit rng, [" ", " # ", " ssh "]) + decoy(edit rng)
+    return Phrase { text: "{start}{mark}{value}{more}{mark}" }
+  }
+
   Phrase { text: option_or_setting(edit rng, letter, "User", value) }
 }
+
+// A typed command has no process number, and is named for its line.
+fn is_typed(made: MadeSession) -> Bool { made.name.starts_with("line") }
 
 fn with_user(edit rng: Rng, host: Str) -> Text {
   one_of(edit rng, ["", "ann@", "ann@example@"]) + host
@@ -93,7 +103,7 @@ fn phrases_of(edit rng: Rng, sessions: [MadeSession], shares_ports: Bool) -> Lis
     phrases.push(Phrase { text: one_of(edit rng, ["-g", "-fgN"]) })
   }
 
-  for _ in 0..rng.below(3) { phrases.push(passed_over(edit rng)) }
+  for _ in 0..rng.below(3) { phrases.push(passed_over(edit rng, is_typed(made))) }
   rng.shuffle(edit phrases)
 
   destination = with_user(edit rng, made.dial.address.spelling)
@@ -121,8 +131,9 @@ fn Lists.add_command(edit self, edit rng: Rng, take sessions: List<MadeSession>)
   phrases = phrases_of(edit rng, sessions, shares_ports)
   edit made = sessions[sessions.size - 1]
   @typed.add("on {made.client}\n")
-  @typed.add("{made.name} ssh {phrases.map(phrase => phrase.text).join(" ")}\n")
-  if rng.below(3) == 0 { @typed.add("{made.name} ssh -L 9:x:9 -W [x]:22 y\n") }
+  number = if is_typed(made) { "" } else { "{made.name} " }
+  @typed.add("{number}ssh {phrases.map(phrase => phrase.text).join(" ")}\n")
+  if rng.below(3) == 0 { @typed.add("{number}ssh -L 9:x:9 -W [x]:22 y\n") }
 
   @use_host(made.client, made.client)
   for dial in phrases.flat_map(phrase => phrase.dials) {
@@ -145,7 +156,7 @@ fn Lists.add_command(edit self, edit rng: Rng, take sessions: List<MadeSession>)
 
 const brackets = ascii_set("[]")
 
-fn some_lists(seed: u64, style: Style) -> Lists {
+fn some_lists(seed: u64, style: Style, has_numbers: Bool) -> Lists {
   var rng = random.new(seed), lists = Lists {}
   lists.listed = worlds.machines.filter(_ => rng.below(2) == 0)
   for number in 0..1 + rng.below(5) {
@@ -158,7 +169,8 @@ fn some_lists(seed: u64, style: Style) -> Lists {
     client = worlds.pick(edit rng, worlds.machines)
     dial = worlds.some_dial(edit rng, style, 104)
     made = MadeSession { name: "", client, dial, via: none, forwards }
-    sessions = worlds.some_command(edit rng, style, 104, made, "{number}")
+    name = if has_numbers { "{number}" } else { "line{lists.typed.lines().size + 2}" }
+    sessions = worlds.some_command(edit rng, style, 104, made, name)
     lists.add_command(edit rng, sessions)
   }
 
@@ -167,7 +179,7 @@ fn some_lists(seed: u64, style: Style) -> Lists {
 }
 
 test "commands give the same answers as host and session lines" (seed: u64) {
-  lists = some_lists(seed, each(Style.all))
+  lists = some_lists(seed, each(Style.all), has_numbers: each(true, false))
   typed = tunnels.resolve(parser.parse(lists.typed))
   expect typed.listed.forwards.map(forward => forward.text) == lists.rules
 

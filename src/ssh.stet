@@ -1,4 +1,5 @@
 // Reads an ssh command's arguments as OpenSSH does. Its hosts, ports and forwards are left as text.
+import ./words { Words }
 
 pub data Command {
   parts: List<Part> = [],  // in the order that they were written, with just one destination
@@ -49,9 +50,9 @@ type Argument =
 pub fn is_ssh(word: Str) -> Bool { word == "ssh" or word.ends_with("/ssh") }
 
 // `words` are those after `ssh`. Returns none for the helper that ssh starts for a jump.
-pub fn read_command(words: [Str]) -> Command? {
+pub fn read_command(take words: Words) -> Command? {
   var command = Command {}
-  for argument in try split_arguments(Words { rest: words }) { command.add(argument) }
+  for argument in try split_arguments(words) { command.add(argument) }
   if not command.parts.any(part => part is :destination(_)) {
     fail BadCommand { message: "`ssh` needs a destination" }
   }
@@ -68,7 +69,7 @@ fn Command.add(edit self, argument: Argument) {
     :setting(key, value) => match key.lower_ascii() {
       "port" => @offer_port(value)
       "proxyjump" => @add_jumps(key, value)
-      "remotecommand" => check_remote_word(value)
+      "remotecommand" => for word in value.words() { check_remote_word(word) }
       lower if refused_keys.has(lower) => fail refused_key(key)
       else => {}
     }
@@ -125,16 +126,9 @@ fn without_user(word: Str) -> Str {
   host
 }
 
-// The words that haven't been read yet.
-type Words { rest: [Str] }
-
-fn Words.next(edit self) -> Str? {
-  [word, ..] = @rest else return none
-  @rest = @rest[1..]
-  word
+fn read_value(edit words: Words, option: Str, attached: Str = "") -> Text {
+  words.value(attached) else fail missing_value(option)
 }
-
-fn Words.value_of(edit self, option: Str) -> Text { @next() else fail missing_value(option) }
 
 fn missing_value(option: Str) -> BadCommand { BadCommand { message: "`{option}` needs a value" } }
 
@@ -169,7 +163,7 @@ fn read_options(word: Str, edit words: Words) -> List<Argument>? {
     if plain_flags.contains("{letter}") {
       found.push(:flag(flag))
     } else if flags_with_values.contains("{letter}") {
-      value = if attached.is_empty() { words.value_of(word) } else { attached }
+      value = read_value(edit words, word, attached)
       if letter == 'W' { return none }
       found.push(if letter == 'o' { read_setting(value, edit words) } else { :option(flag, value) })
       break
@@ -182,18 +176,19 @@ fn read_options(word: Str, edit words: Words) -> List<Argument>? {
   found
 }
 
-// Reads KEY=VALUE. With its quotation marks gone, it may also be `KEY VALUE` or `KEY = VALUE`.
-fn read_setting(word: Str, edit words: Words) -> Argument {
-  (key, attached) = word.cut('=')
+// Reads KEY=VALUE, `KEY VALUE` or `KEY = VALUE`. If that wasn't quoted, `text` is its first word.
+fn read_setting(text: Str, edit words: Words) -> Argument {
+  key = text.cut(' ').0.cut('=').0
   if key.is_empty() {
-    fail BadCommand { message: "expected `-o KEY=VALUE`, but found `{word}`" }
+    fail BadCommand { message: "expected `-o KEY=VALUE`, but found `{text}`" }
   }
 
   // This can't wait, since a -W in its value would make the whole command look like a helper.
   if key.lower_ascii() == "proxycommand" { fail refused_key(key) }
-  if attached == "" { fail missing_value(word) }
-  if attached is some(value) { return :setting(key, value) }
 
-  next = words.value_of(key)
-  :setting(key, if next == "=" { words.value_of(key) } else { next.trim_prefix("=") })
+  var rest = copy text[key.size..].trim_start()
+  if rest == "=" { fail missing_value(text) }
+  if rest.is_empty() { rest = read_value(edit words, key) }
+  if rest == "=" { return :setting(key, read_value(edit words, key)) }
+  :setting(key, rest.trim_prefix("=").trim_start())
 }

@@ -1,6 +1,7 @@
 // What's read from a command's arguments, or why they're refused.
 fn reading(arguments: Str) -> Text {
-  read = read_command(arguments.words().list()) catch e { return e.message }
+  written = arguments.words().list()
+  read = read_command(Words(written)) catch e { return e.message }
   command = read else return "helper"
   var found = command.parts.map(part => match part {
     :forward(flag, spec) => "{flag} {spec}"
@@ -44,6 +45,8 @@ test "each letter is read, passed over or refused, as the ticket lists them" {
     expect found == "-D 1, to gate"
   } else if "BbcEeFIilmSw".contains("{letter}") {
     expect found == "to gate"
+  } else if letter is '"' | '\'' {
+    expect found == "expected `[USER@]HOST`, but found `-`"  // The mark is dropped.
   } else if not "-LRDpgoJW".contains("{letter}") {
     expect found == "`-{letter}` isn't an option that can be read"
   }
@@ -120,4 +123,48 @@ test "a -W in a value or the remote command doesn't make a helper" {
   expect reading(each("-i -W gate", "-lW gate", "gate ping -W 1", "gate -- -W a:1")) == "to gate"
   expect reading("-o ProxyCommand=ssh -W %h:%p gate -L 1:db:1 app")
     == "`ProxyCommand` changes where connections go, and can't be traced"
+}
+
+test "an option's quoted value stays whole" {
+  value = each(
+    `"my key"`,
+    `'my -D2 key'`,
+    `~/"my  old key"`,
+    `my" "key`,
+    `" my key "`,
+    `"Ann's key"`,
+    `'Ann'\''s -D2 key'`,
+    `"my \" -D2 key"`,
+    `'my key\'`,
+    `"my #2 key"`,
+    `"my -W x ssh"`,
+  )
+  option = each("-i ", "-Ni", "-o IdentityFile=", "-o IdentityFile ", "-o IdentityFile = ")
+  expect reading("{option}{value} gate {option}{value} -D1 # Ann's") == "to gate, -D 1"
+}
+
+test "the marks may be around the option or its key too, or around nothing" {
+  option = each(`"-i my key"`, `-o "SetEnv A=1 -D2"`, `-o 'User "a b"'`, `-i ""`, `-l ' '`)
+  expect reading("{option} -D1 gate") == "-D 1, to gate"
+}
+
+test "a quoted setting is still read" {
+  port = each(`-o "Port 1"`, `-o'Port=1'`, `-o " Port = 1 "`, `-o "Port= 1"`, `"-o Port 1"`)
+  expect reading("{port} gate") == "to gate, port 1"
+  expect reading(`-o "ProxyJump ann smith@edge" gate`) == "via edge, to gate"
+  expect reading(`-o "ProxyCommand ssh -W %h:%p edge" gate`).starts_with("`ProxyCommand` changes")
+  expect reading(`-o "LocalForward 1 db:1" gate`).starts_with("`LocalForward` changes")
+  expect reading(`-o "User =" -D1 gate`) == "`User =` needs a value"
+}
+
+test "ssh is found anywhere in a quoted remote command" {
+  remote = each(`"sudo ssh db"`, `-o "RemoteCommand sudo ssh db"`, `-o RemoteCommand='ssh db'`)
+  expect reading("gate {remote}").starts_with("the remote command runs `ssh`")
+}
+
+test "a mark with no partner hides nothing" {
+  option = each(`-l o'brien`, `-l o\'brien`, `-i "key`)
+  expect reading("{option} -D1 gate {each("", "'uptime'", "'echo hi'")}") == "-D 1, to gate"
+  expect reading(`-l o\'brien -D1 -i o\'brien.pem gate`) == "-D 1, to gate"
+  expect reading("{each(`-i 'my key'`, `-i"my key"`)} o'brien@gate -D1") == "to gate, -D 1"
 }
