@@ -7,6 +7,7 @@ import ./looks { Look }
 import ./report { Table }
 import ./svg { Paint, Panel }
 import ./tunnels { Network }
+import ./view { View }
 
 const line_height = 22
 const title_size = 20
@@ -53,8 +54,8 @@ fn counted(count: Int, noun: Str) -> Text { count.with_noun(noun, "{noun}s") }
 data Sample { paint: Paint, is_session: Bool = false, is_broken: Bool = false, meaning: Text }
 
 // Explains the kinds of pipe that this picture has.
-pub fn key(styles: [Look], chosen: Closing) -> Panel {
-  is_closing = chosen.session is not none
+pub fn key(shown: View, styles: [Look]) -> Panel {
+  is_closing = shown.closing.session is not none
   var samples: List<Sample> = [
     Sample { paint: svg.session_grays[0], is_session: true, meaning: "SSH session" },
   ]
@@ -68,7 +69,7 @@ pub fn key(styles: [Look], chosen: Closing) -> Panel {
     })
   }
 
-  if chosen.effects.has(:dead_end) {
+  if shown.has_effect(:dead_end) {
     samples.push(Sample { paint: svg.orange, meaning: Effect.dead_end.label })
   }
 

@@ -1,12 +1,11 @@
 // Draws the hosts and the pipes.
 import markup
-import ./closing { Closing }
 import ./lanes { clearance, strip }
 import ./layout { Column, End, Jog, Layout, Pipe, Room }
 import ./looks { Look }
 import ./plumbing { Plumbing }
 import ./svg { Panel }
-import ./tunnels { Network }
+import ./view { View }
 
 const header = 30
 const column_color = "#f3f5f9"
@@ -19,9 +18,9 @@ fn tag_width(words: Str) -> Int {
 }
 
 // `styles` has a Look for each tunnel.
-pub fn draw(network: Network, plan: Plumbing, styles: [Look], chosen: Closing) -> Panel {
+pub fn draw(shown: View, plan: Plumbing, styles: [Look]) -> Panel {
   names = plan.hosts.map(host => if host is some(id) {
-    network.listed.host_name(id)
+    shown.network.listed.host_name(id)
   } else {
     "(nowhere)"
   })
@@ -32,11 +31,11 @@ pub fn draw(network: Network, plan: Plumbing, styles: [Look], chosen: Closing) -
     along: svg.width(look.along) + arrow_room,
   })
 
-  placed = layout.place(network.tunnels, plan, rooms, names.map(name => tag_width(name) + 16))
+  placed = layout.place(shown.tunnels, plan, rooms, names.map(name => tag_width(name) + 16))
 
   var hosts = List<Html>()
   for at, column in placed.columns {
-    paint = looks.host_paint(plan.hosts, column.host, chosen)
+    paint = looks.host_paint(plan.hosts, column.host, shown.closing)
     hosts.push(svg.box(column.x, 0, column.width, header + placed.height, 8, column_color))
     hosts.push(svg.box(column.x, 0, column.width, header, 8, paint.strong))
     hosts.push(

@@ -6,6 +6,7 @@ import ./picture
 import ./report
 import ./svg
 import ./tunnels { Network }
+import ./view
 import ./worlds { Style }
 
 // A pipe is two strokes along one line: its walls, and its bore over them.
@@ -22,7 +23,7 @@ fn scene_of(list: Str, closed: Str? = none) -> Scene {
     closing.nothing(network)
   }
 
-  read = canvas.read_back(picture.draw(network, chosen))
+  read = canvas.read_back(picture.draw(view.whole(network, chosen)))
   expect read.titles.size == network.tunnels.size
 
   var tubes = List<Tube>()
@@ -370,7 +371,7 @@ test "signs, dashes and colors say what the tables do" (seed: u64, is_closing: B
 
 test "the picture ends with the tables that `list` prints" (seed: u64) {
   scene = tangle(seed, "s0")
-  printed = report.text(scene.network, scene.chosen).words().list()
+  printed = report.text(view.whole(scene.network, scene.chosen)).words().list()
   drawn = labels_among(scene.canvas.shapes).map(label => copy label.words).join(" ")
   expect drawn.ends_with(printed.join(" "))
 }

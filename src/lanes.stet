@@ -1,5 +1,5 @@
 // Sizes each pipe around those that it carries. All sizes are in pixels, and are even.
-import ./tunnels { Network }
+import ./view { View }
 
 // Every pipe has a strip along one wall for its own labels, and its contents lie beside that.
 pub const strip = 24
@@ -48,8 +48,8 @@ pub data Fit { thickness: Thickness = strip, in_first: Int = 0, in_second: Int =
 
 data Rider { tunnel: Size, is_first: Bool }
 
-pub fn fit_all(network: Network) -> List<Fit> {
-  routes = network.tunnels
+pub fn fit_all(shown: View) -> List<Fit> {
+  routes = shown.tunnels
   var riders = List.filled(routes.size, List<Rider>())
   for at, tunnel in routes {
     if tunnel.first is some(first) { riders[first].push(Rider { tunnel: at, is_first: true }) }
@@ -58,7 +58,7 @@ pub fn fit_all(network: Network) -> List<Fit> {
 
   var fits = List.filled(routes.size, Fit {})
   for carrier in reverse 0..routes.size {
-    contents = riders[carrier].sorted_by(rider => network.line(routes[rider.tunnel]))
+    contents = riders[carrier].sorted_by(rider => shown.network.line(routes[rider.tunnel]))
     section = pack(contents.map(rider => fits[rider.tunnel].thickness))
     fits[carrier].thickness = section.thickness
     for at, rider in contents {

@@ -1,7 +1,10 @@
+import ./closing
 import ./parser
+import ./tunnels
 
 fn fits(sessions: Str) -> List<Fit> {
-  fit_all(tunnels.resolve(parser.parse("host a\nhost b\n{sessions}")))
+  network = tunnels.resolve(parser.parse("host a\nhost b\n{sessions}"))
+  fit_all(view.whole(network, closing.nothing(network)))
 }
 
 test "a pipe is as thick as its strip and its contents, at every depth" {

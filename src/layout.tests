@@ -1,5 +1,7 @@
 // Measures the finished pipes, and compares them with the routes.
+import ./closing
 import ./parser
+import ./view
 import ./worlds
 
 data Area { left: Int, right: Int, top: Int, bottom: Int }
@@ -30,7 +32,7 @@ const label_width = 50
 
 fn laid_out(seed: u64, style: worlds.Style) -> (List<Tunnel>, Layout) {
   network = tunnels.resolve(parser.parse(worlds.tangle(seed, style)))
-  plan = plumbing.plan(network)
+  plan = plumbing.plan(view.whole(network, closing.nothing(network)))
   rooms = network.tunnels.map(_ => Room { start: label_width, end: label_width, along: 70 })
   (network.tunnels, place(network.tunnels, plan, rooms, plan.hosts.map(_ => 30)))
 }

@@ -4,6 +4,7 @@ import ./address { HostId }
 import ./closing { Closing }
 import ./svg { Paint }
 import ./tunnels { Network, Tunnel }
+import ./view { View }
 
 pub data Look {
   paint: Paint,
@@ -21,16 +22,17 @@ pub fn host_paint(hosts: [HostId?], host: HostId?, chosen: Closing) -> Paint {
   svg.host_paints[column % svg.host_paints.size]
 }
 
-pub fn of_all(network: Network, hosts: [HostId?], chosen: Closing) -> List<Look> {
-  depths = session_depths(network.tunnels)
-  List.filled_by(network.tunnels.size, at => {
-    tunnel = network.tunnels[at]
+pub fn of_all(shown: View, hosts: [HostId?]) -> List<Look> {
+  network = shown.network
+  depths = session_depths(shown.tunnels)
+  List.filled_by(shown.tunnels.size, at => {
+    tunnel = shown.tunnels[at]
     fault = network.fault(tunnel)
-    effect = chosen.effects[at]
+    effect = shown.effect(at)
     is_session = tunnel.source is :session(_)
 
     // Red is for what would drop if a session is closing, and otherwise for what's broken.
-    is_red = if chosen.session is none {
+    is_red = if shown.closing.session is none {
       fault is not none
     } else {
       effect is some(:closes | :drops)
@@ -44,7 +46,7 @@ pub fn of_all(network: Network, hosts: [HostId?], chosen: Closing) -> List<Look>
     } else if effect == :dead_end {
       svg.orange
     } else {
-      host_paint(hosts, destination(tunnel), chosen)
+      host_paint(hosts, destination(tunnel), shown.closing)
     }
 
     var along = copy network.name(tunnel)
@@ -57,7 +59,7 @@ pub fn of_all(network: Network, hosts: [HostId?], chosen: Closing) -> List<Look>
       is_broken: fault is not none,
       start: start_label(network, tunnel),
       along,
-      end: end_label(network, tunnel),
+      end: end_label(shown, tunnel),
     }
   })
 }
@@ -90,19 +92,20 @@ fn start_label(network: Network, tunnel: Tunnel) -> Text {
   addr.join_host_port("{ip}", u16(forward.port))
 }
 
-fn end_label(network: Network, tunnel: Tunnel) -> Text {
+fn end_label(shown: View, tunnel: Tunnel) -> Text {
   match tunnel.outcome {
     some(:reaches(socket)) if tunnel.source is :session(_) => "sshd :{socket.port}"
-    some(:reaches(socket)) => network.listed.host_and_port(socket)
+    some(:reaches(socket)) => shown.network.listed.host_and_port(socket)
     some(:proxy(_)) => "SOCKS: anywhere"
-    some(:circles) => "loop to {loop_entrance(network, tunnel)}"
+    some(:circles) => "loop to {loop_entrance(shown, tunnel)}"
     none => "nowhere"
   }
 }
 
 // The listener that's dialed where the pipe ends.
-fn loop_entrance(network: Network, tunnel: Tunnel) -> Text {
+fn loop_entrance(shown: View, tunnel: Tunnel) -> Text {
   var last = copy tunnel
-  while last.second is some(next) { last = network.tunnels[next] }
-  network.listed.socket_name(network.dialed(last) else panic("a forward in a loop dials one"))
+  while last.second is some(next) { last = shown.tunnels[next] }
+  entrance = shown.network.dialed(last) else panic("a forward in a loop dials one")
+  shown.network.listed.socket_name(entrance)
 }

@@ -9,6 +9,7 @@ import ./parser
 import ./picture
 import ./report
 import ./tunnels { Network }
+import ./view
 
 // Traces where each forwarded port finally comes out.
 type Command =
@@ -68,9 +69,10 @@ fn run(command: Command) -> u8 {
   check_output(file, options.out)
   network = read_network(file)
   chosen = choose_closing(network, options.close)
+  shown = view.whole(network, chosen)
   contents = match command {
-    :list(_, _) => report.text(network, chosen)
-    :draw(_, _) => picture.draw(network, chosen) catch lanes.TooThick(_) {
+    :list(_, _) => report.text(shown)
+    :draw(_, _) => picture.draw(shown) catch lanes.TooThick(_) {
       fail Failure.bad_input("the pipes are too thick to draw, but `list` can still trace them")
     }
   }

@@ -1,28 +1,28 @@
 // Puts the whole picture together.
 import ./captions
-import ./closing { Closing }
 import ./diagram
 import ./findings
 import ./looks
 import ./plumbing
 import ./report
 import ./svg { Panel }
-import ./tunnels { Network }
+import ./view { View }
 
 const title = "Tunnels inside tunnels"
 
-pub fn draw(network: Network, chosen: Closing) -> Text {
-  plan = plumbing.plan(network)
-  styles = looks.of_all(network, plan.hosts, chosen)
-  flagged = findings.find(network)
+pub fn draw(shown: View) -> Text {
+  plan = plumbing.plan(shown)
+  styles = looks.of_all(shown, plan.hosts)
+  flagged = findings.find(shown.network)
 
-  var panels: List<Panel> = [captions.heading(title, captions.summary(network, chosen, flagged))]
+  summary = captions.summary(shown.network, shown.closing, flagged)
+  var panels: List<Panel> = [captions.heading(title, summary)]
   if not flagged.is_empty() { panels.push(captions.warnings(flagged)) }
-  if not network.tunnels.is_empty() {
-    panels.push(diagram.draw(network, plan, styles, chosen))
-    panels.push(captions.key(styles, chosen))
+  if not shown.tunnels.is_empty() {
+    panels.push(diagram.draw(shown, plan, styles))
+    panels.push(captions.key(shown, styles))
   }
 
-  for table in report.tables(network, chosen) { panels.push(captions.ledger(table, styles)) }
+  for table in report.tables(shown) { panels.push(captions.ledger(table, styles)) }
   svg.document(title, panels)
 }

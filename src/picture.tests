@@ -1,10 +1,12 @@
+import ./closing
 import ./parser
+import ./tunnels
 import ./worlds
 
 fn drawn(list: Str, closed: Str? = none) -> Text {
   network = tunnels.resolve(parser.parse(list))
-  name = closed else return draw(network, closing.nothing(network))
-  draw(network, closing.close(network, name) else panic("a test's session"))
+  name = closed else return draw(view.whole(network, closing.nothing(network)))
+  draw(view.whole(network, closing.close(network, name) else panic("a test's session")))
 }
 
 // The markup of the pipe whose tooltip begins with this.

@@ -7,7 +7,8 @@
 import ./address { HostId }
 import ./columns { Heading }
 import ./lanes { Fit }
-import ./tunnels { Network, Tunnel }
+import ./tunnels { Tunnel }
+import ./view { View }
 
 const row_gap = 28
 const first_inset = 12
@@ -52,11 +53,11 @@ fn Course.lane_end(self, offset: Int) -> Mouth {
 
 type Planner { column_of: Map<HostId?, Int>, courses: Map<Int, Course> = Map(), bottom: Int = 0 }
 
-pub fn plan(network: Network) -> Plumbing {
-  routes = network.tunnels
-  fits = lanes.fit_all(network)
+pub fn plan(shown: View) -> Plumbing {
+  routes = shown.tunnels
+  fits = lanes.fit_all(shown)
   var hosts = List<HostId?>()
-  for host in columns.order_hosts(network.listed.hosts.size, routes) { hosts.push(host) }
+  for host in columns.order_hosts(shown.network.listed.hosts.size, routes) { hosts.push(host) }
   if routes.any(tunnel => tunnel.hop.to is none) { hosts.push(none) }
 
   var planner = Planner { column_of: Map() }

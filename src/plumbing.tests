@@ -1,3 +1,4 @@
+import ./closing
 import ./parser
 
 // Describes the named tunnel's course, as its first column, its own turns and its last column.
@@ -5,7 +6,7 @@ fn course(name: Str, sessions: Str) -> Text {
   network = tunnels.resolve(parser.parse("host a\nhost b\nhost c\n{sessions}"))
   at = network.tunnels.find_where(tunnel => network.name(tunnel) == name)
     else panic("a test's name")
-  found = plan(network).courses[at]
+  found = plan(view.whole(network, closing.nothing(network))).courses[at]
   turns = found.turns.map(turn => if turn.enters == turn.leaves { " step" } else { " U-turn" })
   "{found.start.column}{turns.join("")} {found.end.column}"
 }

@@ -1,24 +1,26 @@
 // The tables that say where each port leads and where each session ends.
 import unicode
-import ./closing { Closing, Effect }
+import ./closing { Effect }
 import ./inventory { ForwardId }
 import ./tunnels { Network, Tunnel }
+import ./view { View }
 
 pub const notes_heading = "NOTE"
 
 pub data Row { tunnel: Size, cells: List<Text> }
 pub data Table { headings: List<Text>, rows: List<Row> }
 
-pub fn tables(network: Network, closing: Closing) -> List<Table> {
+pub fn tables(shown: View) -> List<Table> {
+  network = shown.network
   var ports = Table { headings: ["LISTENS ON", "COMES OUT AT", "THROUGH", "RULE"], rows: [] }
   var sessions = Table { headings: ["SESSION", "ENDS AT", "THROUGH", "FROM"], rows: [] }
-  through = sessions_needed(network)
+  through = sessions_needed(shown.tunnels)
   contested = Set.of(network.clashes().flat_map(clash => [clash.loser] + clash.holders))
-  for at, tunnel in network.tunnels {
-    names = through[at].keys().map(session => network.name(network.tunnels[session]))
+  for at, tunnel in shown.tunnels {
+    names = through[at].keys().map(session => network.name(shown.tunnels[session]))
     way = if names.is_empty() { "-" } else { names.join(" > ") }
     outcome = outcome_name(network, tunnel)
-    notes = notes_on(network, tunnel, contested, closing.effects[at])
+    notes = notes_on(network, tunnel, contested, shown.effect(at))
     match tunnel.source {
       :session(id) => {
         session = network.listed.sessions[id]
@@ -30,8 +32,8 @@ pub fn tables(network: Network, closing: Closing) -> List<Table> {
     }
   }
 
-  ports.rows.sort_by(row => port_order(network, network.tunnels[row.tunnel]))
-  sessions.rows.sort_by(row => session_order(network.tunnels[row.tunnel]))
+  ports.rows.sort_by(row => port_order(network, shown.tunnels[row.tunnel]))
+  sessions.rows.sort_by(row => session_order(shown.tunnels[row.tunnel]))
   [ports, sessions].filter(table => not table.rows.is_empty())
 }
 
@@ -58,20 +60,20 @@ fn notes_on(
   notes
 }
 
-pub fn text(network: Network, closing: Closing) -> Text {
-  tables(network, closing)
+pub fn text(shown: View) -> Text {
+  tables(shown)
     .map(table => unicode.format_table([table.headings] + table.rows.map(row => row.cells), []))
     .join("\n")
 }
 
 // For each tunnel, the sessions that its traffic travels through, each after those that carry it.
-fn sessions_needed(network: Network) -> List<Set<Size>> {
+fn sessions_needed(routes: [Tunnel]) -> List<Set<Size>> {
   var needed = List<Set<Size>>()
-  for tunnel in network.tunnels {
+  for tunnel in routes {
     var sessions = Set<Size>()
     for carrier in tunnel.carriers() {
       sessions.add_all(needed[carrier])
-      if network.tunnels[carrier].source is :session(_) { sessions.add(carrier) }
+      if routes[carrier].source is :session(_) { sessions.add(carrier) }
     }
 
     needed.push(sessions)

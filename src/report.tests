@@ -312,7 +312,9 @@ fn Model.port_row(self, listener: Bound, is_duplicate: Bool, down: Set<Text>) ->
 fn program_rows(sessions: [MadeSession], closed: Str) -> List<Text> {
   network = tunnels.resolve(parser.parse(worlds.list_of(sessions)))
   chosen = closing.close(network, closed) else panic("it's in the list")
-  tables(network, chosen).flat_map(table => table.rows.map(row => row.cells.join("|"))).sorted()
+  tables(view.whole(network, chosen))
+    .flat_map(table => table.rows.map(row => row.cells.join("|")))
+    .sorted()
 }
 
 test "sessions listed in the order they were opened match the model" (seed: u64) {

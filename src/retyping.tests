@@ -7,6 +7,7 @@ import ./parser
 import ./picture
 import ./report
 import ./tunnels
+import ./view
 import ./worlds { Dial, MadeForward, MadeSession, Style }
 
 // `dials` are in the order that they're written in.
@@ -191,12 +192,11 @@ test "commands give the same answers as host and session lines" (seed: u64) {
   expect typed.listed.hosts == retyped.listed.hosts
   expect typed.tunnels == retyped.tunnels
   unmarked = closing.nothing(typed)
-  expect report.text(typed, unmarked) == report.text(retyped, unmarked)
+  (one, other) = (view.whole(typed, unmarked), view.whole(retyped, unmarked))
+  expect report.text(one) == report.text(other)
 
   // Messages have line numbers, and a picture shows them.
   flagged = findings.find(typed).size
   expect flagged == findings.find(retyped).size
-  if flagged == 0 {
-    expect picture.draw(typed, unmarked) == picture.draw(retyped, unmarked)
-  }
+  if flagged == 0 { expect picture.draw(one) == picture.draw(other) }
 }
