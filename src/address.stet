@@ -4,6 +4,11 @@ import addr { Addr }
 pub type HostId = distinct Int
 pub type Port = Int where 1 <= it <= 65535
 
+// Gives every spelling of a name or an address the same text.
+pub fn canonical(name: Str) -> Text {
+  if addr.parse(name) is some(ip) { "{ip.unmapped()}" } else { name.lower_ascii().trim_suffix(".") }
+}
+
 // Which of a machine's addresses is meant.
 pub type Interface =
   | all             // `*`, for a listener

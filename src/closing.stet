@@ -111,15 +111,8 @@ spec fn marks_what_drops(network: Network, closed: Int, effects: [Effect?]) -> B
     and every at in 0..effects.size { has_right_label(network, at, closed, effects) }
 }
 
-fn has_carriers_first(network: Network) -> Bool {
-  every at, tunnel in network.tunnels {
-    not (tunnel.first is some(first) and first >= at)
-      and not (tunnel.second is some(second) and second >= at)
-  }
-}
-
 fn effects_of(network: Network, closed: Size) -> List<Effect?> {
-  require has_carriers_first(network)
+  require network.has_carriers_first()
 
   claim marks_what_drops(network, closed, result)
 
@@ -156,7 +149,7 @@ spec fn marks_commands(network: Network, commands: Set<SessionId>, effects: [Eff
 
 // `ended` has the commands that are known to lose a session, and so all their others.
 fn effects_given(network: Network, closed: Size, ended: Set<SessionId>) -> List<Effect?> {
-  proved require has_carriers_first(network)
+  proved require network.has_carriers_first()
   claim result.size == network.tunnels.size
   claim every at, tunnel in network.tunnels {
     loses_carrier = is_marked(result, tunnel.first) or is_marked(result, tunnel.second)

@@ -7,6 +7,7 @@ pub type ForwardId = index of Inventory.forwards
 
 pub data Inventory {
   hosts: List<Text> = [],
+  host_ids: Map<Text, HostId> = Map(),  // by the canonical form of each name and address
   sessions: List<Session> = [],
   forwards: List<Forward> = [],
 }
@@ -43,6 +44,11 @@ pub fn Forward.socket_on(self, host: HostId) -> Socket {
 }
 
 pub fn Inventory.host_name(self, host: HostId) -> Str { @hosts[Int(host)] }
+
+// Takes any of a machine's names or addresses. An IPv6 address may be in brackets.
+pub fn Inventory.find_host(self, name: Str) -> HostId? {
+  @host_ids.get(address.canonical(name.strip_prefix("[")?.strip_suffix("]") else name))
+}
 
 pub fn Inventory.find_session(self, name: Str) -> SessionId? {
   SessionId(try @sessions.find_where(session => session.name == name))

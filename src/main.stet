@@ -9,7 +9,7 @@ import ./parser
 import ./picture
 import ./report
 import ./tunnels { Network }
-import ./view
+import ./view { View }
 
 // Traces where each forwarded port finally comes out.
 type Command =
@@ -18,11 +18,15 @@ type Command =
 
 data Options {
   close: Text?,    // mark all that would drop if this session closed
+  to: List<Text>,  // show only the ports that lead to this host
   out: cli.File?,  // save to this file instead of printing
 }
 
 Command is cli.Cli
-Options is cli.Cli { close as "--close SESSION", out as "-o --out" }
+
+Options is cli.Cli {
+  close as "--close SESSION", to as "--to HOST", out as "-o --out"
+}
 
 type Failure = bad_input(Text) | lost_output(Text)
 
@@ -39,6 +43,14 @@ fn read_network(file: cli.FileOrDash) -> Network {
 fn choose_closing(network: Network, session: Text?) -> Closing {
   name = session else return closing.nothing(network)
   closing.close(network, name) else fail Failure.bad_input("there's no session called {name}")
+}
+
+fn choose_view(network: Network, chosen: Closing, to: [Text]) -> View {
+  name = to.first() else return view.whole(network, chosen)
+  if to.get(1) is some(second) { fail Failure.bad_input("`--to {second}` is a second `--to`") }
+  host = network.listed.find_host(name)
+    else fail Failure.bad_input("`--to {name}` doesn't name one machine in the list")
+  view.leading_to(network, chosen, host)
 }
 
 fn write(out: cli.File?, contents: Str) {
@@ -69,7 +81,7 @@ fn run(command: Command) -> u8 {
   check_output(file, options.out)
   network = read_network(file)
   chosen = choose_closing(network, options.close)
-  shown = view.whole(network, chosen)
+  shown = choose_view(network, chosen, options.to)
   contents = match command {
     :list(_, _) => report.text(shown)
     :draw(_, _) => picture.draw(shown) catch lanes.TooThick(_) {
@@ -92,7 +104,14 @@ fn complain(exit_code: u8, message: Str) -> u8 {
 }
 
 fn main() -> u8 {
-  command = cli.read<Command>("tunnels") catch e { return cli.report(e) }
+  command = cli.read<Command>("tunnels", prints_help: false) catch e {
+    if e.reason != :help { return cli.report(e) }
+
+    // --to is only a list so that a second one can be refused.
+    for line in e.help { Console.print("{line}".trim_suffix(" (can be repeated)")) }
+    return 0
+  }
+
   run(command) catch failure {
     match failure {
       :bad_input(message) => complain(2, message)

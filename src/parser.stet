@@ -1,7 +1,7 @@
 // Reads an inventory. README.md describes the format.
 import addr
 import unicode
-import ./address { HostId, Interface, Port, Socket, Target }
+import ./address { HostId, Interface, Port, Socket, Target, canonical }
 import ./inventory { Forward, Inventory, Rule, Session, SessionId }
 import ./ssh { Command }
 import ./words { Words }
@@ -13,8 +13,7 @@ const session_form = "expected `session NAME from HOST to HOST[:PORT] [via SESSI
 
 type Parser {
   inventory: Inventory = Inventory {},
-  host_ids: Map<Text, HostId> = Map(),  // by the canonical form of each name and address
-  host_lines: Size = 0,                 // The hosts that commands and `on` make come after these.
+  host_lines: Size = 0,  // The hosts that commands and `on` make come after these.
   session_ids: Map<Text, SessionId> = Map(),
   line: Int = 0,
   runs_on: Text = "here",
@@ -112,16 +111,11 @@ fn Parser.declare_command(edit self, text: Str) -> Line? {
 
 fn jump_name(command: Str, number: Int) -> Text { "{command}/{number}" }
 
-// Gives every spelling of a name or an address the same text.
-fn canonical(name: Str) -> Text {
-  if addr.parse(name) is some(ip) { "{ip.unmapped()}" } else { name.lower_ascii().trim_suffix(".") }
-}
-
 // The interface that a canonical name or address stands for.
 fn Parser.interface_of(self, name: Str) -> Interface {
   if name == "localhost" { return :localhost }
   ip = addr.parse(name) else return :by_name
-  Interface.of(ip, @host_ids.get("{ip}"))
+  Interface.of(ip, @inventory.host_ids.get("{ip}"))
 }
 
 fn is_host_name(name: Str) -> Bool {
@@ -139,7 +133,7 @@ fn Parser.declare_host(edit self, names: [Str]) {
       fail @error("`{name}` can't name a host, since every machine has that address")
     }
 
-    owner = @host_ids.get_or_insert(key, id)
+    owner = @inventory.host_ids.get_or_insert(key, id)
     if owner != id {
       fail @error("`{name}` already names the host {@inventory.host_name(owner)}")
     }
@@ -163,7 +157,7 @@ fn Parser.make_hosts(edit self, line: Line) {
 }
 
 fn Parser.make_host(edit self, name: Str) {
-  if not @host_ids.has(canonical(name)) { @declare_host([name]) }
+  if not @inventory.host_ids.has(canonical(name)) { @declare_host([name]) }
 }
 
 // This is none for a SOCKS proxy, and for a part that will be refused when it's read.
@@ -188,7 +182,8 @@ fn Parser.declare_session(edit self, name: Str) {
 }
 
 fn Parser.find_host(self, name: Str) -> HostId {
-  if @host_ids.get(canonical(name)) is some(id) and (@is_command or Int(id) < @host_lines) {
+  if @inventory.host_ids.get(canonical(name)) is some(id)
+      and (@is_command or Int(id) < @host_lines) {
     return id
   }
 

@@ -29,6 +29,11 @@ test "every spelling of a host finds it" {
   expect forward("-L 1:{name}:2").rule is :local(:named(socket)) and socket.host == HostId(1)
 }
 
+test "a host can be looked up by any spelling once the list is read" {
+  name = each("DB", "db.Example.", "10.0.0.5", "FD00:0::5", "[fd00::5]", "::ffff:10.0.0.5")
+  expect parse(hosts).find_host(name) == HostId(1)
+}
+
 test "every spelling of localhost is left to be resolved later" {
   name = each("localhost", "LocalHost.", "127.0.0.1", "127.0.0.9", "[::1]", "0.0.0.0")
   expect forward("-R 1:{name}:2").rule is :remote(:own(_, 2))

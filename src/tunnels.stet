@@ -282,6 +282,13 @@ fn sort_carriers_first(tunnels: [Tunnel]) -> List<Tunnel> {
   })
 }
 
+pub fn Network.has_carriers_first(self) -> Bool {
+  every at, tunnel in @tunnels {
+    not (tunnel.first is some(first) and first >= at)
+      and not (tunnel.second is some(second) and second >= at)
+  }
+}
+
 // A session's name, or a forward's rule.
 pub fn Network.name(self, tunnel: Tunnel) -> Str {
   match tunnel.source {
