@@ -13,16 +13,29 @@ const line_height = 22
 const title_size = 20
 const cell_gap = 28
 
-pub fn heading(title: Str, summary: Str) -> Panel {
-  large: Html = "<text y='{title_size}' font-size='{title_size}' font-weight='bold' fill='{svg.ink}'>{title}</text>\n"
-  Panel {
-    width: max(svg.width(title, title_size), svg.width(summary)),
-    height: title_size + line_height,
-    body: "{large}{svg.text(0, title_size + 18, summary, svg.faint_ink)}",
+pub fn heading(title: Str, shown: View, flagged: [Finding]) -> Panel {
+  counts = summary(shown.network, shown.closing, flagged)
+  lines: List<Text> = match shown.only_to {
+    none => [counts]
+    some(host) => [
+      "Only ports that lead to {shown.network.listed.host_name(host)}.",
+      "In the whole list: {counts}",
+    ]
   }
+
+  var width = svg.width(title, title_size)
+  var parts: List<Html> = [
+    "<text y='{title_size}' font-size='{title_size}' font-weight='bold' fill='{svg.ink}'>{title}</text>\n",
+  ]
+  for at, line in lines {
+    width = max(width, svg.width(line))
+    parts.push(svg.text(0, title_size + 18 + at * line_height, line, svg.faint_ink))
+  }
+
+  Panel { width, height: title_size + lines.size * line_height, body: Html.join(parts) }
 }
 
-pub fn summary(network: Network, chosen: Closing, flagged: [Finding]) -> Text {
+fn summary(network: Network, chosen: Closing, flagged: [Finding]) -> Text {
   listed = network.listed
   trouble = if flagged.is_empty() {
     "nothing"

@@ -1,21 +1,29 @@
 // Measures the SVG that `draw` prints, and compares it with the routes.
 import ./canvas { Area, Canvas, Piece, Point, Shape, Stroke }
-import ./closing { Closing }
+import ./closing { Effect }
 import ./parser
 import ./picture
 import ./report
 import ./svg
-import ./tunnels { Network }
+import ./tunnels { Network, Tunnel }
 import ./view
 import ./worlds { Style }
 
 // A pipe is two strokes along one line: its walls, and its bore over them.
 data Tube { line: List<Piece>, width: F64, bore: F64 }
 
-// `tubes` has one for each tunnel.
-data Scene { network: Network, chosen: Closing, canvas: Canvas, tubes: List<Tube> }
+// `routes`, `effects` and `tubes` have one for each tunnel that's shown.
+data Scene {
+  network: Network,
+  routes: List<Tunnel>,
+  is_closing: Bool,
+  effects: List<Effect?>,
+  tables: Text,
+  canvas: Canvas,
+  tubes: List<Tube>,
+}
 
-fn scene_of(list: Str, closed: Str? = none) -> Scene {
+fn scene_of(list: Str, closed: Str? = none, to: Str? = none) -> Scene {
   network = tunnels.resolve(parser.parse(list))
   chosen = if closed is some(name) {
     closing.close(network, name) else panic("a test's session")
@@ -23,18 +31,32 @@ fn scene_of(list: Str, closed: Str? = none) -> Scene {
     closing.nothing(network)
   }
 
-  read = canvas.read_back(picture.draw(view.whole(network, chosen)))
-  expect read.titles.size == network.tunnels.size
+  shown = if to is some(name) {
+    view.leading_to(network, chosen, network.listed.find_host(name) else panic("a test's host"))
+  } else {
+    view.whole(network, chosen)
+  }
+
+  read = canvas.read_back(picture.draw(shown))
+  expect read.titles.size == if to is none { network.tunnels.size } else { shown.tunnels.size }
 
   var tubes = List<Tube>()
-  for at, tunnel in network.tunnels {
+  for at, tunnel in shown.tunnels {
     expect read.titles[at].starts_with("{network.name(tunnel)} ")
     [walls, bore, ..] = strokes_in(read, at) else panic("a pipe has two strokes")
     expect walls.pieces == bore.pieces and bore.width < walls.width and not bore.is_dashed
     tubes.push(Tube { line: walls.pieces, width: walls.width, bore: bore.width })
   }
 
-  Scene { network, chosen, canvas: read, tubes }
+  Scene {
+    network: shown.network,
+    routes: shown.tunnels,
+    is_closing: closed is not none,
+    effects: List.filled_by(tubes.size, at => shown.effect(at)),
+    tables: report.text(shown),
+    canvas: read,
+    tubes,
+  }
 }
 
 fn strokes_in(read: Canvas, group: Int) -> List<Stroke> {
@@ -46,13 +68,14 @@ fn strokes_in(read: Canvas, group: Int) -> List<Stroke> {
 }
 
 fn tangle(seed: u64, closed: Str? = none) -> Scene {
-  scene_of(worlds.tangle(seed, each(Style.all)), closed)
+  to: Str? = if each(false, true) { "a" } else { none }
+  scene_of(worlds.tangle(seed, each(Style.all)), closed, to)
 }
 
 // How many times the route of `inner` runs the length of `outer`. It runs its own length once.
 fn Scene.times_inside(self, inner: Int, outer: Int) -> Int {
   if inner == outer { return 1 }
-  @network.tunnels[inner].carriers().sum(carrier => @times_inside(carrier, outer))
+  @routes[inner].carriers().sum(carrier => @times_inside(carrier, outer))
 }
 
 // Whether two strokes run along together for any distance. Crossing doesn't count.
@@ -124,7 +147,7 @@ fn Tube.end(self) -> Point { @line[@line.size - 1].to }
 
 fn Scene.expect_ends(self) {
   listed = @network.listed
-  for at, tunnel in @network.tunnels {
+  for at, tunnel in @routes {
     tube = @tubes[at]
     for index in 1..tube.line.size { expect tube.line[index - 1].to == tube.line[index].from }
 
@@ -140,6 +163,12 @@ fn Scene.expect_ends(self) {
 
 test "a drawn pipe is inside another just where its route is, and fits in its bore" (seed: u64) {
   tangle(seed).expect_nesting()
+}
+
+test "a host has a column only if a pipe touches it" (seed: u64) {
+  scene = tangle(seed)
+  points = scene.tubes.flat_map(tube => [tube.start(), tube.end()])
+  expect scene.columns().all(((_, area)) => points.any(point => area.has(point)))
 }
 
 test "a drawn pipe runs unbroken from its own host to the one where it comes out" (seed: u64) {
@@ -269,7 +298,7 @@ fn Scene.expect_sign(self, at: Int, sign: Label, mouth: Point) {
   expect min((area.left - mouth.x).abs(), (area.right - mouth.x).abs()) < 16.0
   expect max((area.top - mouth.y).abs(), (area.bottom - mouth.y).abs()) < @tubes[at].width / 2.0
   expect not @tubes.any(tube => tube.meets(area))
-  is_forward = @network.tunnels[at].source is :forward(_)
+  is_forward = @routes[at].source is :forward(_)
   for corner in area.corners() {
     expect @host_at(corner) == @host_at(mouth)
     expect if is_forward { @shows(at, corner) } else { @surface_at(corner).group is none }
@@ -277,7 +306,7 @@ fn Scene.expect_sign(self, at: Int, sign: Label, mouth: Point) {
 }
 
 fn Scene.expect_labels(self) {
-  for at, tunnel in @network.tunnels {
+  for at, tunnel in @routes {
     tube = @tubes[at]
     labels = @labels(at)
     expect labels.size == if tunnel.source is :session(_) { 2 } else { 3 }
@@ -321,13 +350,13 @@ fn Scene.color(self, at: Int) -> Str {
 
 fn Scene.expect_meanings(self) {
   listed = @network.listed
-  for at, tunnel in @network.tunnels {
+  for at, tunnel in @routes {
     is_broken = @network.fault(tunnel) is not none
     expect strokes_in(@canvas, at)[0].is_dashed == is_broken
-    expect @color(at) == match @chosen.effects[at] {
+    expect @color(at) == match @effects[at] {
       some(:closes | :drops) => "red"
       some(:dead_end) => "orange"
-      none => if is_broken and @chosen.session is none { "red" } else { "calm" }
+      none => if is_broken and not @is_closing { "red" } else { "calm" }
     }
 
     labels = @labels(at).map(label => copy label.words)
@@ -371,7 +400,7 @@ test "signs, dashes and colors say what the tables do" (seed: u64, is_closing: B
 
 test "the picture ends with the tables that `list` prints" (seed: u64) {
   scene = tangle(seed, "s0")
-  printed = report.text(view.whole(scene.network, scene.chosen)).words().list()
+  printed = scene.tables.words().list()
   drawn = labels_among(scene.canvas.shapes).map(label => copy label.words).join(" ")
   expect drawn.ends_with(printed.join(" "))
 }
@@ -390,7 +419,9 @@ const doubling = """
   """
 
 test "the examples, and a list that's deeper than chance makes, are drawn right" {
-  scene = scene_of(each(office, worse_day, doubling), if each(false, true) { "edge" } else { none })
+  (list, host) = each((office, "lab-pi"), (worse_day, "orders-db"), (doubling, "a"))
+  closed: Str? = if each(false, true) { "edge" } else { none }
+  scene = scene_of(list, closed, if each(false, true) { host } else { none })
   scene.expect_nesting()
   scene.expect_ends()
   scene.expect_painting()

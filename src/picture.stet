@@ -15,8 +15,7 @@ pub fn draw(shown: View) -> Text {
   styles = looks.of_all(shown, plan.hosts)
   flagged = findings.find(shown.network)
 
-  summary = captions.summary(shown.network, shown.closing, flagged)
-  var panels: List<Panel> = [captions.heading(title, summary)]
+  var panels: List<Panel> = [captions.heading(title, shown, flagged)]
   if not flagged.is_empty() { panels.push(captions.warnings(flagged)) }
   if not shown.tunnels.is_empty() {
     panels.push(diagram.draw(shown, plan, styles))

@@ -1,12 +1,25 @@
+import ./canvas
 import ./closing
 import ./parser
 import ./tunnels
 import ./worlds
 
-fn drawn(list: Str, closed: Str? = none) -> Text {
+fn drawn(list: Str, closed: Str? = none, to: Str? = none) -> Text {
   network = tunnels.resolve(parser.parse(list))
-  name = closed else return draw(view.whole(network, closing.nothing(network)))
-  draw(view.whole(network, closing.close(network, name) else panic("a test's session")))
+  chosen = if closed is some(name) {
+    closing.close(network, name) else panic("a test's session")
+  } else {
+    closing.nothing(network)
+  }
+
+  name = to else return draw(view.whole(network, chosen))
+  draw(view.leading_to(network, chosen, network.listed.find_host(name) else panic("a test's host")))
+}
+
+// The lines of text, from the title on.
+fn words_in(picture: Str) -> List<Text> {
+  canvas.read_back(picture).shapes
+    .filter_map(shape => if shape.form is :words(words, _) { words } else { none })
 }
 
 // The markup of the pipe whose tooltip begins with this.
@@ -76,4 +89,48 @@ test "a listener on another machine's address is dashed, and the picture says wh
   picture = drawn("{jump}\nhost db 10.0.2.15\nsession slip from me to app -D 10.0.2.15:4")
   expect picture.contains(">Line 7: wrong address") and picture.contains("belongs to db<")
   expect pipe_in(picture, "-D 10.0.2.15:4 · wrong address").contains(`stroke-dasharray="6 5"`)
+}
+
+const orders = """
+  host me
+  host gate
+  host Orders 10.0.2.15
+  session edge from me to gate -L 1:orders:5432
+  """
+
+test "with --to, the heading names the machine, and counts the whole list" {
+  expect words_in(drawn("{orders}\nssh gate -D 2 -L 3:me:3", "line5", to: "10.0.2.15"))[1..3] == [
+    "Only ports that lead to Orders.",
+    "In the whole list: 2 sessions, 3 ports, nothing flagged. "
+      + "Closing line5 drops 0 other sessions and 2 ports.",
+  ]
+}
+
+test "what --to leaves out takes no room, and isn't in the key" {
+  busy = """
+    {orders} -D 2 -L 3:localhost:4
+    on gate
+    ssh -L 4:a-very-long-name.example.com:80 -R 5:wiki:80 orders
+    """
+  expect drawn(busy, "line6").contains("listens but leads nowhere")
+  expect not drawn(busy, "line6", to: "orders").contains("listens but leads nowhere")
+  expect drawn(busy, to: "orders").cut_text("</g>").1
+    == drawn(orders, to: "orders").cut_text("</g>").1
+}
+
+test "if no port leads there, the picture has only its heading and what's flagged" {
+  [_, only, _, warning] =
+    words_in(drawn("{orders} -D 2 -D 2", to: "gate")) else panic("there's more")
+  expect only == "Only ports that lead to gate." and warning.starts_with("Line 4: duplicate")
+  expect not drawn(orders, to: "gate").contains("<path")
+}
+
+test "pipes that are too thick don't matter if --to leaves them out" {
+  var list = "{orders}\nsession s0 from me to gate -R 1000:gate:22\n"
+  for level in 1..=30 {
+    list.add("session s{level} from me to localhost:{999 + level} via s{level - 1}")
+    list.add(" -R {1000 + level}:gate:22\n")
+  }
+
+  expect drawn(list, to: "orders").count("<g><title>") == 2
 }
