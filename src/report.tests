@@ -5,7 +5,15 @@ import ./parser
 import ./tunnels
 import ./worlds { Dial, MadeForward, MadeSession, Style }
 
-data Trip { host: Text, port: Int, address: Text, through: List<Text>, ends: Ending = :at_port }
+data Trip {
+  host: Text,
+  port: Int,
+  address: Text,
+  through: List<Text>,
+  entered: List<Int> = [],  // the positions of the listeners that it has gone into
+  ends: Ending = :at_port,
+}
+
 type Ending = at_port | at_proxy | never
 data Opened { made: MadeSession, trip: Trip }
 
@@ -90,7 +98,9 @@ fn Model.enter(self, listener: Bound, through: [Text]) -> Trip {
 
 fn Model.travel(self, trip: Trip) -> Trip {
   listener = @listener_for(trip) else return trip
-  @enter(listener, trip.through)
+  onward = @enter(listener, trip.through)
+  at = @bound.find(listener) else panic("it's one of them")
+  Trip { ..onward, entered: onward.entered + [at] }
 }
 
 fn Bound.clashes_with(self, other: Bound) -> Bool {
@@ -235,11 +245,33 @@ fn Model.going_down(self, closed: Str) -> Set<Text> {
 
 fn meets(through: [Text], down: Set<Text>) -> Bool { through.any(name => down.has(name)) }
 
-fn Model.rows(self, closed: Str) -> List<Text> {
+// The sessions, and the positions of the listeners, that `--to` shows.
+data Wanted { sessions: Set<Text> = Set(), listeners: Set<Int> = Set() }
+
+// Connects to each port, and notes all that the connections which end on this machine go through.
+fn Model.leading_to(self, machine: Str) -> Wanted {
+  var wanted = Wanted {}
+  for at, listener in @bound {
+    trip = @enter(listener, [])
+    if trip.ends != :at_port or trip.host != machine { continue }
+    wanted.sessions.extend(trip.through)
+    wanted.listeners.extend(trip.entered + [at])
+  }
+
+  for session in @sessions {
+    if wanted.sessions.has(session.made.name) { wanted.listeners.extend(session.trip.entered) }
+  }
+
+  wanted
+}
+
+fn Model.rows(self, closed: Str, to: Str? = none) -> List<Text> {
   down = @going_down(closed)
+  wanted = to.map(machine => @leading_to(machine))
   var rows = List<Text>()
   for session in @sessions {
     Opened { made, trip } = copy session
+    if wanted is some(only) and not only.sessions.has(made.name) { continue }
     note = if made.name == closed { "|closes" } else if down.has(made.name) { "|drops" } else { "" }
 
     rows.push("{made.name}|{trip.text()}|{trip.way()}|{made.client}{note}")
@@ -253,6 +285,7 @@ fn Model.rows(self, closed: Str) -> List<Text> {
   }
 
   for at, listener in listeners {
+    if wanted is some(only) and not only.listeners.has(at) { continue }
     is_duplicate =
       (listeners[..at] + listeners[at + 1..]).any(other => listener.clashes_with(other))
     rows.push(
@@ -266,6 +299,7 @@ fn Model.rows(self, closed: Str) -> List<Text> {
 
   for session in @stuck {
     made = session.made
+    if wanted is not none { continue }
     note = if made.name == closed { ", closes" } else { "" }
     rows.push("{made.name}|nowhere|-|{made.client}|never opens{note}")
     for forward in made.forwards.filter(each => each.flag == "-R") {
@@ -309,12 +343,21 @@ fn Model.port_row(self, listener: Bound, is_duplicate: Bool, down: Set<Text>) ->
   "{listener.text()}|{destination}|{trip.way()}|{listener.forward.text()}{note}"
 }
 
-fn program_rows(sessions: [MadeSession], closed: Str) -> List<Text> {
+// Returns the rows in the order that they're printed.
+fn printed_rows(sessions: [MadeSession], closed: Str, to: Str?) -> List<Text> {
   network = tunnels.resolve(parser.parse(worlds.list_of(sessions)))
   chosen = closing.close(network, closed) else panic("it's in the list")
-  tables(view.whole(network, chosen))
-    .flat_map(table => table.rows.map(row => row.cells.join("|")))
-    .sorted()
+  shown = if to is some(name) {
+    view.leading_to(network, chosen, network.listed.find_host(name) else panic("it has a line"))
+  } else {
+    view.whole(network, chosen)
+  }
+
+  tables(shown).flat_map(table => table.rows.map(row => row.cells.join("|")))
+}
+
+fn program_rows(sessions: [MadeSession], closed: Str) -> List<Text> {
+  printed_rows(sessions, closed, none).sorted()
 }
 
 test "sessions listed in the order they were opened match the model" (seed: u64) {
@@ -327,6 +370,23 @@ test "sessions listed in the order they were opened match the model" (seed: u64)
   )
   for closed in model.listed {
     expect program_rows(model.listed, closed.name) == model.rows(closed.name)
+  }
+}
+
+test "--to shows the model's rows for that machine, in their usual order" (seed: u64) {
+  model =
+    history(seed, each(Style.all), is_tidy: each(false, true), may_stick: true, has_commands: true)
+  var rng = random.new(seed)
+  closed = rng.choice(model.listed)?.name else return
+  everything = printed_rows(model.listed, closed, none)
+  for machine in worlds.machines {
+    rows = printed_rows(model.listed, closed, machine)
+    expect rows.sorted() == model.rows(closed, machine)
+
+    var rest = everything[..]
+    for row in rows {
+      rest = rest[(rest.find(row) else panic("{row} is out of order")) + 1..]
+    }
   }
 }
 
