@@ -361,7 +361,7 @@ pub fn Network.fault(self, tunnel: Tunnel) -> Fault? {
 }
 
 // The listener of a forward that's shown as working.
-spec fn Network.working_listener(self, tunnel: Tunnel) -> Listener? {
+pub spec fn Network.working_listener(self, tunnel: Tunnel) -> Listener? {
   :forward(id) = tunnel.source else return none
   if @fault(tunnel) is none { @opening.request(@listed, id) } else { none }
 }
