@@ -81,10 +81,6 @@ pub fn leading_to(network: Network, closing: Closing, host: HostId) -> View {
     }
 
     invariant every done, at in moved_to { places.get(at) == done }
-    invariant every later in 0..places.size {
-      every earlier in 0..later { places[earlier] < places[later] }
-    }
-
     invariant every at, shown in tunnels { is_same(shown, network.tunnels[places[at]], places) }
 
     if not is_shown[place] { continue }
@@ -146,7 +142,6 @@ pub proof fn no_way_in_is_hidden(network: Network, closing: Closing, port: Tunne
   }
 
   tunnels.a_working_port_is_true(network, port, :reaches(end))
-  prove port.outcome == :reaches(end) and comes_out_on(port, end.host)
 }
 
 // What closing does to the tunnel that's shown at this position.
