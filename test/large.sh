@@ -67,3 +67,19 @@ awk 'BEGIN {
 [ "$(grep -c 'drops$' out)" = 1000 ]
 "$PROGRAM" draw jumps > out
 [ "$(grep -c '^<g><title>' out)" = 1001 ]
+
+# --to keeps one host's share of the 10,000 ports, and a route that's 1,000 jumps deep.
+"$PROGRAM" list wide --to h7 --close edge > out
+[ "$(grep -c 'drops$' out)" = 240 ]
+"$PROGRAM" draw wide --to h7 > out
+[ "$(grep -c '^<g><title>' out)" = 241 ]
+echo ' -L 1:db:1 -L 2:wiki:2' >> jumps
+"$PROGRAM" draw jumps --to db > out
+[ "$(grep -c '^<g><title>' out)" = 1002 ]
+
+# The same 2,000 commands as they'd be typed, with a quoted value before each of their ports.
+sed "s/^[0-9]* //; s/ -L / -i 'my -D 1 key'&/g" commands > typed
+"$PROGRAM" list typed --to gate > out
+[ ! -s out ]
+"$PROGRAM" list typed --to h7 > out
+[ "$(grep -c '^here:' out)" = 200 ]
