@@ -14,11 +14,12 @@ connects to anything.
 
     out/tunnels draw examples/office.tunnels -o out/office.svg
     out/tunnels draw examples/office.tunnels --close call-home -o out/closing.svg
+    out/tunnels draw examples/office.tunnels --to orders-db -o out/orders.svg
     out/tunnels list examples/tangle.tunnels
     pgrep -ax ssh | out/tunnels list -
 
 `draw` makes an SVG, and `list` gives just its tables, as text. Both print unless you give `-o`, both
-take `--close SESSION`, and both read standard input if the file is `-`.
+take `--close SESSION` and `--to HOST`, and both read standard input if the file is `-`.
 
 The exit code is 0 if all is well, and 1 if something was flagged, as in tangle.tunnels. The output
 is still made then, and the reasons go to standard error. It's 2 for a bad list or command line, and
@@ -126,6 +127,28 @@ The limits:
   no warning. On any line, the same goes for a space in the destination, or one that only has a
   backslash before it.
 
+## Only the ports that lead to one host
+
+    $ tunnels list examples/office.tunnels --to orders-db
+    LISTENS ON   COMES OUT AT                THROUGH      RULE
+    laptop:5432  orders-db:5432 (10.0.2.15)  edge > prod  -L 5432:10.0.2.15:5432
+
+    SESSION  ENDS AT     THROUGH  FROM
+    edge     bastion:22  -        laptop
+    prod     app:22      edge     laptop
+
+![The one port that leads to orders-db, inside its two sessions](examples/office-to-orders.svg)
+
+- `--to` shows each forward that finally comes out on that machine, at any port, with all the sessions
+  and forwards that it travels through. A session isn't shown just for ending there, nor a forward
+  just for listening there or naming it. A `-D` leads to no one machine.
+- HOST is any name or address of a machine in the list, in any case, even one that only a command
+  names. An unknown host, `localhost`, a loopback address or a second `--to` is refused.
+- If no port leads there, there are no tables and no pipes, and that's no error.
+- Problems are still flagged for the whole list, and so the exit code is the same as without `--to`.
+- With `--close`, the rows that are shown have their usual marks. Others may drop too, and the
+  picture's heading counts them all.
+
 ## Reading the picture
 
 Each column is a host. A gray pipe is a session. A colored pipe is a forward, which runs from its
@@ -161,10 +184,14 @@ Proved, for every list:
   session of the same command as a marked one. It marks nothing else. Such a port drops if its own
   session does, and otherwise listens but leads nowhere.
 - No session of a command is left up while another closes or drops.
+- `--to` keeps every forward that's said to come out on its machine, all that carries those at any
+  depth, and nothing else. Each keeps its destination and its route. So no working port is left out
+  if a connection to it comes out there.
 - The lanes that a pipe sets aside for its contents lie within its walls and clear of one another.
 
 Those proofs take some things as they find them, which are only tested:
 - Whose an address is, which is looked up on the `host` lines as the list is read.
+- Which machine `--to` names, which is looked up in the same way.
 - Which command a jump belongs to, which is also found as the list is read.
 - Which addresses `localhost` stands for. It's proved just which IP addresses overlap,
   that `*` overlaps them all, that different machines or ports never overlap, and that loopback can't
@@ -181,7 +208,7 @@ program would stop rather than go on without that.
 Only tested:
 - Reading the list, and the tables. They're compared with a separate model that opens random
   sessions and commands one by one, with IP addresses, second names and sessions that never open, and
-  with each session closed in turn.
+  with each session closed in turn. So are the rows that `--to` shows, with their notes and order.
 - That a command gives the same answers as `host` and `session` lines, and that its forwards and jumps
   are all shown, with none read from a value or the remote command. Random commands, in many
   spellings and with quoted values, are compared with the same connections written out.

@@ -3,8 +3,9 @@ import server/scenarios { CommandResult, run_command }
 
 const office: [u8] = embed "../examples/office.tunnels"
 
-// README.md shows this picture. After a change to the drawing, draw it again and look at it.
+// README.md shows these pictures. After a change to the drawing, draw them again and look at them.
 const office_picture: Str = embed "../examples/office.svg"
+const orders_picture: Str = embed "../examples/office-to-orders.svg"
 
 fn with_tool(scene: fn()) {
   scenarios.run(main, autostart: false, () => {
@@ -722,6 +723,12 @@ test "--to finds a host that only a command names, in any case" with scenarios {
 
         """,
     }
+  })
+}
+
+test "draw takes --to as well" with scenarios {
+  with_tool(() => {
+    expect run_command("draw office --to orders-db") == CommandResult { stdout: orders_picture }
   })
 }
 
