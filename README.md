@@ -161,49 +161,48 @@ What never opens, or didn't get its port, has nothing to lose and isn't marked.
 
 ## What's proved, and what's tested
 
-The proofs start from the list once it's been read, and stop before it's turned into text or SVG.
+The proofs start from the list once it's been read, and stop before it's turned into text or SVG. So
+they don't help if a line is misread, or if your machines don't match the list. Below, a tunnel is a
+session or a forward, and it carries the tunnels that travel inside it.
 
 Proved, for every list:
 - A connection to a working port comes out where it's said to lead, however many forwards it passes.
   A port is said to loop only if a connection to it never comes out. Following one always ends.
-- An open session ends where its own connection comes out, with all the other open sessions there.
-- `localhost` is the session's server for `-L`, and its client for `-R`. For a session it's the
-  client, or with `via`, the machine where that session ends.
-- Each forward of an open session has its port on the right machine, or is marked `port taken`
-  because another forward holds it, or `wrong address`. No other port is held, and two forwards whose
-  addresses overlap on one port are never both working.
+- An open session ends where its own connection comes out, with all the other open sessions in place.
+- `localhost` is the session's server for `-L`, and its client for `-R`. For a session that dials it,
+  it's the client, or with `via`, the machine where the jump ends.
+- Each forward of an open session has its port on the right machine, unless it's marked
+  `wrong address`, or `port taken` because another forward has it. No other port is held.
+- Two forwards whose addresses overlap on one machine's port are never both working.
 - A forward of an open session is marked `wrong address` if its address is another machine's, and
-  never otherwise. Its line is then flagged, no connection goes into it, and it carries no tunnel.
-- A connection to a machine's name never goes into a listener on loopback, or on one address that
-  isn't that machine's. It does go into a listener if there's one on an address of that machine's, or
-  on `*`, `0.0.0.0` or `[::]`.
-- Every session and forward has a route. A forward is carried by its session, an open session by the
-  one that it goes `via`, and both by the forward whose port they dial, unless the dialer was found
-  to be in a loop.
-- Closing a session marks it, and all that's up and either is carried by something marked or is a
-  session of the same command as a marked one. It marks nothing else. Such a port drops if its own
-  session does, and otherwise listens but leads nowhere.
-- No session of a command is left up while another closes or drops.
+  never otherwise. Its line is then flagged, no connection goes into it, and it carries nothing.
+- A connection to a machine's name goes into a listener on that port if there's one on `*`, `0.0.0.0`,
+  `[::]` or an address on the machine's `host` line. It never goes into one on any other address.
+- Every tunnel has a route. A forward is carried by its session, and an open session by the one that
+  it goes `via`. Each is also carried by the forward whose port it dials, except that a forward's
+  route stops there if it was found to be in a loop.
+- `--close` marks the session that it names. It then marks each tunnel that's up and is carried by a
+  marked one, and each open session of the same command as a marked one. It marks nothing else.
+- A marked port drops if its own session closes or drops. Otherwise it listens but leads nowhere.
 - `--to` keeps every forward that's said to come out on its machine, all that carries those at any
   depth, and nothing else. Each keeps its destination and its route. So no working port is left out
   if a connection to it comes out there.
-- The lanes that a pipe sets aside for its contents lie within its walls and clear of one another.
+- A pipe is thick enough to hold its contents side by side. Finding those contents, and placing them
+  inside it, are only tested.
 
-Those proofs take some things as they find them, which are only tested:
-- Whose an address is, which is looked up on the `host` lines as the list is read.
-- Which machine `--to` names, which is looked up in the same way.
-- Which command a jump belongs to, which is also found as the list is read.
-- Which addresses `localhost` stands for. It's proved just which IP addresses overlap,
-  that `*` overlaps them all, that different machines or ports never overlap, and that loopback can't
-  be reached from outside.
+Those proofs rely on these answers, which are only tested:
+- Which machine a name or an address means, in the list or after `--to`, and which command a jump
+  belongs to.
+- Which addresses overlap `localhost`. It's proved that no connection from outside reaches it, and
+  that `*` overlaps it. Whether two IP addresses overlap is proved too.
 - Which forward a connection enters if its name fits several. The proofs follow the first.
 - Which sessions open, in what order, and which of two duplicates has the port. The proofs would still
-  hold for the wrong order, or if too many sessions were said never to open. That the search for an
-  order ends isn't proved either.
-- Which forwards are in a loop, as opposed to leading into one.
+  hold for the wrong order, or if too many sessions were said never to open. It isn't proved that the
+  search for an order ends.
+- Which forwards are in a loop. If one were wrongly taken to be, its route would stop short, and
+  `--close` and `--to` would miss the rest of that route.
 
-Checked on every run: no tunnel is among its own carriers, and carriers are handled first. The
-program would stop rather than go on without that.
+Checked on every run: no tunnel is inside itself. The program stops if it finds one that is.
 
 Only tested:
 - Reading the list, and the tables. They're compared with a separate model that opens random
@@ -212,8 +211,9 @@ Only tested:
 - That a command gives the same answers as `host` and `session` lines, and that its forwards and jumps
   are all shown, with none read from a value or the remote command. Random commands, in many
   spellings and with quoted values, are compared with the same connections written out.
-- That duplicates, loops, missed listeners and names that fit several forwards are reported, and what
-  any message says. That a `wrong address` forward isn't called a duplicate.
+- That duplicates, tunnels that depend on themselves, missed listeners and names that fit several
+  forwards are flagged. What any message says, and the exit code. That a `wrong address` forward isn't
+  called a duplicate.
 - Where a route starts, which way it runs, and the stretch that it travels alone.
 - The picture. The tests read the SVG of random tangles back, and measure that a pipe is inside
   another only where it's carried, that it fits, and that it's painted on top. They also check where
