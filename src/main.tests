@@ -798,3 +798,42 @@ test "the help doesn't offer a second --to" with scenarios {
     )
   })
 }
+
+test "with --to, --close still shows all that it marks, and what that travels through"
+    with scenarios {
+  input = """
+    ssh -L 5432:orders:5432 gate
+    ssh -L 2201:localhost:2222 -D 1080 edge
+    ssh -p 2201 localhost -L 8200:localhost:8200
+    ssh -L 6379:cache:6379 other
+    on pi
+    ssh -R 2222:localhost:22 edge
+    """
+  with_tool(() => {
+    expect run_command("list - --to orders --close line6", input: input) == CommandResult {
+      stdout: """
+        LISTENS ON  COMES OUT AT  THROUGH                RULE                    NOTE
+        here:2201   pi:22         line2 > line6          -L 2201:localhost:2222  listens but leads nowhere
+        here:5432   orders:5432   line1                  -L 5432:orders:5432
+        here:8200   pi:8200       line2 > line6 > line3  -L 8200:localhost:8200  drops
+        edge:2222   pi:22         line6                  -R 2222:localhost:22    drops
+
+        SESSION  ENDS AT  THROUGH        FROM  NOTE
+        line1    gate:22  -              here
+        line2    edge:22  -              here
+        line3    pi:22    line2 > line6  here  drops
+        line6    edge:22  -              pi    closes
+
+        """,
+    }
+  })
+}
+
+test "with --to, the picture still has the pipes that would drop" with scenarios {
+  with_tool(() => {
+    picture = run_command("draw office --close call-home --to orders-db").stdout
+    for pipe in ["call-home · closes", "lab · drops", "-R 2222:localhost:22 · drops"] {
+      expect picture.contains("<g><title>{pipe}")
+    }
+  })
+}
