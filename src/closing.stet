@@ -62,7 +62,7 @@ spec fn share_command(network: Network, one: Tunnel, other: Tunnel) -> Bool {
     and mine.command == theirs.command
 }
 
-spec fn is_marked(effects: [Effect?], position: Int?) -> Bool {
+pub spec fn is_marked(effects: [Effect?], position: Int?) -> Bool {
   position is some(at) and effects.get(at) is some(effect) and effect is not none
 }
 

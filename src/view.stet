@@ -1,6 +1,6 @@
 // The part of a network that the tables and the picture show.
 import ./address { HostId, Socket }
-import ./closing { Closing, Effect }
+import ./closing { Closing, Effect, is_marked }
 import ./tunnels { Network, Tunnel }
 
 pub type View {
@@ -17,6 +17,11 @@ pub type View {
   }
   claim every at, tunnel in @tunnels {
     @network.tunnels.get(@places[at]) is some(original) and is_same(tunnel, original, @places)
+  }
+
+  // Nothing that closing would affect is left out.
+  claim every place in 0..@network.tunnels.size {
+    if is_marked(@closing.effects, place) { @places.has(place) }
   }
 
 // Whether a tunnel is the network's own, with the same carriers.
