@@ -1,19 +1,13 @@
 # Notes
 
 ## Open questions
-- **Should `--to` hide problems that are elsewhere in the list?** It doesn't, because of rules 5 to 7,
-  and because a hidden forward may be the reason that a port doesn't lead to HOST. So the exit code,
-  the messages and the picture's warnings are for the whole list, and may name what isn't shown.
-- **With `--to`, should `--close` bring back the hidden rows that would drop?** It doesn't, since the
-  ticket says to leave the rest out. So closing a session may drop more than the tables show. The
-  picture still counts all that would drop, but `list` doesn't.
+None.
 
 ## Rules that must always hold
 1. A port is never said to lead anywhere but where a connection to it finally comes out.
 2. `localhost` means the machine where that tunnel comes out.
 3. A pipe is drawn inside another only along the stretch that really carries it, and it always fits.
-4. Closing a session marks everything that would drop, and nothing else. `--to` may leave a row out,
-   but never changes its mark.
+4. Closing a session marks everything that would drop, and nothing else, with or without `--to`.
 5. Two listeners on the same port are flagged if both could be bound, and are never both shown as
    working.
 6. A tunnel that depends on itself is flagged, and is never shown as working.
@@ -85,4 +79,3 @@
 - `--to` takes an IPv6 address with or without brackets. A second `--to` is refused even if it names
   the same machine.
 - With `--to`, the picture's counts move down a line, and begin `In the whole list:`.
-- `--close` can name a session that `--to` leaves out.

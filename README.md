@@ -144,10 +144,10 @@ The limits:
   just for listening there or naming it. A `-D` leads to no one machine.
 - HOST is any name or address of a machine in the list, in any case, even one that only a command
   names. An unknown host, `localhost`, a loopback address or a second `--to` is refused.
-- If no port leads there, there are no tables and no pipes, and that's no error.
+- With `--close`, it also shows every row that `--close` alone marks, with all that those travel
+  through. The line under the picture's title says so.
+- It's no error if no port leads there. Without `--close`, there are then no tables and no pipes.
 - Problems are still flagged for the whole list, and so the exit code is the same as without `--to`.
-- With `--close`, the rows that are shown have their usual marks. Others may drop too, and the
-  picture's heading counts them all.
 
 ## Reading the picture
 
@@ -184,9 +184,9 @@ Proved, for every list:
 - `--close` marks the session that it names. It then marks each tunnel that's up and is carried by a
   marked one, and each open session of the same command as a marked one. It marks nothing else.
 - A marked port drops if its own session closes or drops. Otherwise it listens but leads nowhere.
-- `--to` keeps every forward that's said to come out on its machine, all that carries those at any
-  depth, and nothing else. Each keeps its destination and its route. So no working port is left out
-  if a connection to it comes out there.
+- `--to` keeps every forward that's said to come out on its machine, all that `--close` marks, all that
+  carries those at any depth, and nothing else. Each keeps its destination and its route. So no
+  working port is left out if a connection to it comes out there.
 - A pipe is thick enough to hold its contents side by side. Finding those contents, and placing them
   inside it, are only tested.
 

@@ -18,7 +18,7 @@ pub fn heading(title: Str, shown: View, flagged: [Finding]) -> Panel {
   lines: List<Text> = match shown.only_to {
     none => [counts]
     some(host) => [
-      "Only ports that lead to {shown.network.listed.host_name(host)}.",
+      scope(shown.network.listed.host_name(host), shown.closing),
       "In the whole list: {counts}",
     ]
   }
@@ -33,6 +33,12 @@ pub fn heading(title: Str, shown: View, flagged: [Finding]) -> Panel {
   }
 
   Panel { width, height: title_size + lines.size * line_height, body: Html.join(parts) }
+}
+
+fn scope(host: Str, chosen: Closing) -> Text {
+  ports = "Only ports that lead to {host}"
+  name = chosen.session else return "{ports}."
+  "{ports}, and all that closing {name} affects."
 }
 
 fn summary(network: Network, chosen: Closing, flagged: [Finding]) -> Text {

@@ -769,7 +769,7 @@ test "with --to, a row keeps its notes, and the whole list is still flagged" wit
   with_tool(() => {
     flagged = run_command("list -", input: input).stderr
     expect flagged.starts_with("-:2: duplicate listener")
-    expect run_command("list - --to orders --close line1", input: input) == CommandResult {
+    expect run_command("list - --to orders", input: input) == CommandResult {
       exit_code: 1,
       stdout: """
         LISTENS ON  COMES OUT AT  THROUGH  RULE           NOTE
@@ -777,6 +777,23 @@ test "with --to, a row keeps its notes, and the whole list is still flagged" wit
         here:2      orders:9      line3    -L 2:orders:9
 
         SESSION  ENDS AT   THROUGH  FROM
+        line2    two:22    -        here
+        line3    three:22  -        here
+
+        """,
+      stderr: flagged,
+    }
+
+    expect run_command("list - --to orders --close line1", input: input) == CommandResult {
+      exit_code: 1,
+      stdout: """
+        LISTENS ON  COMES OUT AT  THROUGH  RULE            NOTE
+        here:1      staging:9     line1    -L 1:staging:9  duplicate, drops
+        here:1      orders:9      line2    -L 1:orders:9   duplicate, port taken
+        here:2      orders:9      line3    -L 2:orders:9
+
+        SESSION  ENDS AT   THROUGH  FROM  NOTE
+        line1    one:22    -        here  closes
         line2    two:22    -        here
         line3    three:22  -        here
 

@@ -98,9 +98,9 @@ const orders = """
   session edge from me to gate -L 1:orders:5432
   """
 
-test "with --to, the heading names the machine, and counts the whole list" {
+test "with --to, the heading says what's shown, and counts the whole list" {
   expect words_in(drawn("{orders}\nssh gate -D 2 -L 3:me:3", "line5", to: "10.0.2.15"))[1..3] == [
-    "Only ports that lead to Orders.",
+    "Only ports that lead to Orders, and all that closing line5 affects.",
     "In the whole list: 2 sessions, 3 ports, nothing flagged. "
       + "Closing line5 drops 0 other sessions and 2 ports.",
   ]
@@ -112,10 +112,21 @@ test "what --to leaves out takes no room, and isn't in the key" {
     on gate
     ssh -L 4:a-very-long-name.example.com:80 -R 5:wiki:80 orders
     """
-  expect drawn(busy, "line6").contains("listens but leads nowhere")
-  expect not drawn(busy, "line6", to: "orders").contains("listens but leads nowhere")
+  looping = "{busy} -R 6:localhost:7 -L 7:localhost:6"
+  expect words_in(drawn(looping)).has("doesn't work")
+  expect not words_in(drawn(looping, to: "orders")).has("doesn't work")
   expect drawn(busy, to: "orders").cut_text("</g>").1
     == drawn(orders, to: "orders").cut_text("</g>").1
+}
+
+test "with --to, a port that would lead nowhere is drawn, and is in the key" {
+  list = "{orders} -L 3:localhost:4\non gate\nssh -L 4:wiki:80 orders"
+  to: Str? = if each(false, true) { "orders" } else { none }
+  picture = drawn(list, "line6", to)
+  expect pipe_in(picture, "-L 3:localhost:4 · listens but leads nowhere").contains(svg.orange.pale)
+
+  // and in its row
+  expect words_in(picture).count(words => words == "listens but leads nowhere") == 2
 }
 
 test "if no port leads there, the picture has only its heading and what's flagged" {

@@ -245,15 +245,25 @@ fn Model.going_down(self, closed: Str) -> Set<Text> {
 
 fn meets(through: [Text], down: Set<Text>) -> Bool { through.any(name => down.has(name)) }
 
+fn Bound.is_cut(self, trip: Trip, down: Set<Text>) -> Bool {
+  @rival is none and not @has_wrong_address() and meets(trip.through, down)
+}
+
 // The sessions, and the positions of the listeners, that `--to` shows.
 data Wanted { sessions: Set<Text> = Set(), listeners: Set<Int> = Set() }
 
-// Connects to each port, and notes all that the connections which end on this machine go through.
-fn Model.leading_to(self, machine: Str) -> Wanted {
-  var wanted = Wanted {}
+// Connects to each port, and notes all that a connection goes through if it ends on this machine or
+// would be cut. The sessions that go down are wanted too, with all that they go through.
+fn Model.leading_to(self, machine: Str, down: Set<Text>) -> Wanted {
+  var wanted = Wanted { sessions: down }
+  for session in @sessions {
+    if down.has(session.made.name) { wanted.sessions.extend(session.trip.through) }
+  }
+
   for at, listener in @bound {
     trip = @enter(listener, [])
-    if trip.ends != :at_port or trip.host != machine { continue }
+    ends_there = trip.ends == :at_port and trip.host == machine
+    if not ends_there and not listener.is_cut(trip, down) { continue }
     wanted.sessions.extend(trip.through)
     wanted.listeners.extend(trip.entered + [at])
   }
@@ -265,9 +275,9 @@ fn Model.leading_to(self, machine: Str) -> Wanted {
   wanted
 }
 
-fn Model.rows(self, closed: Str, to: Str? = none) -> List<Text> {
-  down = @going_down(closed)
-  wanted = to.map(machine => @leading_to(machine))
+fn Model.rows(self, closed: Str?, to: Str? = none) -> List<Text> {
+  down = if closed is some(name) { @going_down(name) } else { Set<Text>() }
+  wanted = to.map(machine => @leading_to(machine, down))
   var rows = List<Text>()
   for session in @sessions {
     Opened { made, trip } = copy session
@@ -299,9 +309,10 @@ fn Model.rows(self, closed: Str, to: Str? = none) -> List<Text> {
 
   for session in @stuck {
     made = session.made
-    if wanted is not none { continue }
+    if wanted is some(only) and not only.sessions.has(made.name) { continue }
     note = if made.name == closed { ", closes" } else { "" }
     rows.push("{made.name}|nowhere|-|{made.client}|never opens{note}")
+    if wanted is not none { continue }
     for forward in made.forwards.filter(each => each.flag == "-R") {
       rows.push(unopened_row("?:{forward.port}", made.name, forward, false))
     }
@@ -329,7 +340,7 @@ fn Model.port_row(self, listener: Bound, is_duplicate: Bool, down: Set<Text>) ->
     notes.push("loops")
   }
 
-  if listener.rival is none and not listener.has_wrong_address() and meets(trip.through, down) {
+  if listener.is_cut(trip, down) {
     notes.push(if meets(listener.through, down) { "drops" } else { "listens but leads nowhere" })
   }
 
@@ -344,9 +355,14 @@ fn Model.port_row(self, listener: Bound, is_duplicate: Bool, down: Set<Text>) ->
 }
 
 // Returns the rows in the order that they're printed.
-fn printed_rows(sessions: [MadeSession], closed: Str, to: Str?) -> List<Text> {
+fn printed_rows(sessions: [MadeSession], closed: Str?, to: Str?) -> List<Text> {
   network = tunnels.resolve(parser.parse(worlds.list_of(sessions)))
-  chosen = closing.close(network, closed) else panic("it's in the list")
+  chosen = if closed is some(name) {
+    closing.close(network, name) else panic("it's in the list")
+  } else {
+    closing.nothing(network)
+  }
+
   shown = if to is some(name) {
     view.leading_to(network, chosen, network.listed.find_host(name) else panic("it has a line"))
   } else {
@@ -377,7 +393,7 @@ test "--to shows the model's rows for that machine, in their usual order" (seed:
   model =
     history(seed, each(Style.all), is_tidy: each(false, true), may_stick: true, has_commands: true)
   var rng = random.new(seed)
-  closed = rng.choice(model.listed)?.name else return
+  closed: Str? = if each(false, true) { rng.choice(model.listed)?.name } else { none }
   everything = printed_rows(model.listed, closed, none)
   for machine in worlds.machines {
     rows = printed_rows(model.listed, closed, machine)

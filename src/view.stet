@@ -55,11 +55,12 @@ pub fn whole(network: Network, closing: Closing) -> View {
   View { network, closing, only_to: none, tunnels: network.tunnels, places }
 }
 
-// The forwards that finally come out on this machine, and all that they travel through.
+// The forwards that finally come out on this machine, whatever closing marks, and all that those
+// travel through.
 pub fn leading_to(network: Network, closing: Closing, host: HostId) -> View {
   require network.has_carriers_first()
 
-  claim identical(result.network, network)
+  claim identical(result.network, network), identical(result.closing, closing)
   claim every port in network.tunnels {
     if comes_out_on(port, host) {
       any shown in result.tunnels {
@@ -68,15 +69,17 @@ pub fn leading_to(network: Network, closing: Closing, host: HostId) -> View {
     }
   }
 
-  // A tunnel is shown just if it's such a forward, or carries a later one that's shown.
+  // A tunnel is shown just if it's such a forward, is marked, or carries a later one that's shown.
   claim every place, tunnel in network.tunnels {
     result.places.has(place)
-      == (comes_out_on(tunnel, host) or any later in result.places {
-        later > place and is_inside(network.tunnels[later], place)
-      })
+      == (comes_out_on(tunnel, host)
+        or is_marked(closing.effects, place)
+        or any later in result.places {
+          later > place and is_inside(network.tunnels[later], place)
+        })
   }
 
-  is_shown = needed_for(network, host)
+  is_shown = needed_for(network, closing, host)
   var tunnels = List<Tunnel>(), places = List<Size>(), moved_to = Map<Size, Size>()
   for place, tunnel in network.tunnels {
     invariant tunnels.size == places.size
@@ -106,25 +109,37 @@ fn is_port_to(tunnel: Tunnel, host: HostId) -> Bool {
   tunnel.source is :forward(_) and tunnel.outcome is some(:reaches(socket)) and socket.host == host
 }
 
-// Whether the marks are just on the ports, and on the carriers of marked tunnels from `start` on.
-spec fn has_needed(routes: [Tunnel], host: HostId, start: Int, marks: [Bool]) -> Bool {
-  marks.size == routes.size and every place, tunnel in routes {
-    marks[place]
-      == (comes_out_on(tunnel, host) or any later, rider in routes {
-        later >= start and later > place and marks[later] and is_inside(rider, place)
-      })
+// Whether what's kept is just the ports, what closing marks, and the carriers of the tunnels that
+// are kept from `start` on.
+spec fn has_needed(
+  routes: [Tunnel],
+  closing: Closing,
+  host: HostId,
+  start: Int,
+  kept: [Bool],
+) -> Bool {
+  kept.size == routes.size and every place, tunnel in routes {
+    kept[place]
+      == (comes_out_on(tunnel, host)
+        or is_marked(closing.effects, place)
+        or any later, rider in routes {
+          later >= start and later > place and kept[later] and is_inside(rider, place)
+        })
   }
 }
 
 // Carriers come first, so one pass from the end finds them at any depth.
-fn needed_for(network: Network, host: HostId) -> List<Bool> {
+fn needed_for(network: Network, closing: Closing, host: HostId) -> List<Bool> {
   proved require network.has_carriers_first()
-  claim has_needed(network.tunnels, host, 0, result)
+  claim has_needed(network.tunnels, closing, host, 0, result)
 
   routes = network.tunnels
-  var is_needed = routes.map(tunnel => is_port_to(tunnel, host))
+  var is_needed = List.filled_by(
+    routes.size,
+    at => is_port_to(routes[at], host) or closing.effects[at] is not none,
+  )
   for at, tunnel in reverse routes {
-    invariant has_needed(routes, host, at, is_needed)
+    invariant has_needed(routes, closing, host, at, is_needed)
 
     if not is_needed[at] { continue }
     if tunnel.first is some(first) { is_needed[first] = true }

@@ -69,8 +69,10 @@ awk 'BEGIN {
 [ "$(grep -c '^<g><title>' out)" = 1001 ]
 
 # --to keeps one host's share of the 10,000 ports, and a route that's 1,000 jumps deep.
+"$PROGRAM" list wide --to h7 --close s0 > out
+[ "$(grep -c '^me:' out)" = 205 ]
 "$PROGRAM" list wide --to h7 --close edge > out
-[ "$(grep -c 'drops$' out)" = 240 ]
+[ "$(grep -c 'drops$' out)" = 12000 ]
 "$PROGRAM" draw wide --to h7 > out
 [ "$(grep -c '^<g><title>' out)" = 241 ]
 echo ' -L 1:db:1 -L 2:wiki:2' >> jumps
