@@ -854,3 +854,29 @@ test "with --to, the picture still has the pipes that would drop" with scenarios
     }
   })
 }
+
+fn expect_refusal(input: Str, message: Str) {
+  with_tool(() => {
+    expect run_command("list -", input: input)
+      == CommandResult { exit_code: 2, stderr: "tunnels: {message}\n" }
+  })
+}
+
+test "punctuation doesn't become part of a command's destination" with scenarios {
+  (input, word) = each(
+    (
+      "ssh -N -L 5432:localhost:6000 bastion&\non bastion\nssh -N -L 6000:orders:5432 app &\n",
+      "bastion&",
+    ),
+    ("ssh -fN -L 5432:localhost:5432 prod;ssh -fN -L 5433:localhost:5432 stage", "prod;ssh"),
+    ("ssh $OPTS -L 5432:localhost:5432 gate", "$OPTS"),
+  )
+  expect_refusal(input, "-:1: in `{word}`: `{word}` isn't a host name or an IP address")
+}
+
+test "a comma doesn't become part of an address on a host line" with scenarios {
+  expect_refusal(
+    "ssh -L 5432:10.0.2.15:5432 gate\nhost db 10.0.2.15, 10.0.2.16",
+    "-:2: `10.0.2.15,` isn't a host name or an IP address",
+  )
+}
