@@ -5,8 +5,16 @@ import ./address { HostId, Interface, Port, Socket, Target }
 pub type SessionId = index of Inventory.sessions
 pub type ForwardId = index of Inventory.forwards
 
+pub type HostName = Text where is_host_name(it)
+
+const name_bytes = ascii_set_where(c => c is 'a'..='z' | 'A'..='Z' | '0'..='9' | '.' | '-' | '_')
+
+fn is_host_name(name: Str) -> Bool {
+  addr.parse(name) is not none or name.bytes.all(byte => name_bytes.has(byte))
+}
+
 pub data Inventory {
-  hosts: List<Text> = [],
+  hosts: List<HostName> = [],
   host_ids: Map<Text, HostId> = Map(),  // by the canonical form of each name and address
   sessions: List<Session> = [],
   forwards: List<Forward> = [],

@@ -60,6 +60,48 @@ test "mistakes in hosts" {
     == "3: `::1` can't name a host, since every machine has that address"
 }
 
+// Each place where a list can name a host, with % for the name.
+const host_places: List<Text> = [
+  "host %",
+  "host gate % 10.0.0.1",
+  "on %",
+  "session s from % to db\nhost %",
+  "session s from db to %:2200\nhost %",
+  "session s from db to db -R 1:%:2\nhost %",
+  "7 ssh ann@%",
+  "7 ssh db -L 1:%:2",
+  "7 ssh db -R *:1:%:2",
+  "7 ssh db -J ann@%:2200,db",
+  "7 ssh db -o ProxyJump=%",
+]
+
+test "wherever a host is named, it has only letters, digits, dots, hyphens and underscores" {
+  for place in host_places {
+    for code in 33..256 {
+      character = "{Char(u8(code))}"
+
+      // These end a name, or are dropped from it, in some of the places.
+      if "#:@,'\"".contains(character) and not place.starts_with("host") or character == "#" {
+        continue
+      }
+
+      name = "x{character}y"
+      found = complaint(place.replace("%", name))
+      if "abcdefghijklmnopqrstuvwxyz0123456789.-_".contains(character.lower_ascii()) {
+        expect found == "accepted"
+      } else {
+        expect found.starts_with(if place.contains("\n") { "4: " } else { "3: " })
+        expect found.ends_with("`{name}` isn't a host name or an IP address")
+      }
+    }
+  }
+}
+
+test "a user's name isn't a host's" {
+  user = each("$USER", "a+b", "corp\\ann", "ann%ops")
+  expect parse("ssh -J {user}@edge {user}@gate -l {user} &").hosts == ["here", "edge", "gate"]
+}
+
 test "mistakes in sessions" {
   expect complaint(each("session", "session s to db", "session s from db to db via"))
     == "3: {session_form}"
