@@ -22,6 +22,7 @@ None.
 11. `--close` never shows one of a command's sessions going down while another stays up.
 12. With `--to HOST`, every port that leads to HOST is shown, with the same destination and route as
     without it.
+13. A word with a shell's punctuation in it is never shown as a machine.
 
 ## Other rules
 - Sessions open in the order of the list, except that each waits for any that it travels through. No

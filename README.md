@@ -42,6 +42,9 @@ is still made then, and the reasons go to standard error. It's 2 for a bad list 
 
     session shell from laptop to localhost:2201 # found to travel through edge, and to end on app
 
+- Wherever the list names a host, it has to be an IP address, or have only letters, digits, `.`, `-`
+  and `_`. So `bastion&`, `$HOST` and `10.0.2.15,` are refused, though `bastion &` and `$USER@bastion`
+  are fine.
 - Forwards are spelled as for ssh: `-L` or `-R [ADDRESS:]PORT:HOST:PORT`, and `-D [ADDRESS:]PORT`.
   They go on their session's line or below it. An IPv6 address goes in brackets there.
 - A listener is only on loopback unless it has an address, such as `*`. Dialing it by its machine's

@@ -9,8 +9,10 @@ pub type HostName = Text where is_host_name(it)
 
 const name_bytes = ascii_set_where(c => c is 'a'..='z' | 'A'..='Z' | '0'..='9' | '.' | '-' | '_')
 
+// split_host_port refuses an empty name, and shorthand for an address such as 127.1.
 fn is_host_name(name: Str) -> Bool {
-  addr.parse(name) is not none or name.bytes.all(byte => name_bytes.has(byte))
+  addr.parse(name) is not none
+    or (name.bytes.all(byte => name_bytes.has(byte)) and addr.split_host_port(name) is not none)
 }
 
 pub data Inventory {

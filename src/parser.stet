@@ -2,7 +2,7 @@
 import addr
 import unicode
 import ./address { HostId, Interface, Port, Socket, Target, canonical }
-import ./inventory { Forward, Inventory, Rule, Session, SessionId }
+import ./inventory { Forward, HostName, Inventory, Rule, Session, SessionId }
 import ./ssh { Command }
 import ./words { Words }
 
@@ -118,17 +118,16 @@ fn Parser.interface_of(self, name: Str) -> Interface {
   Interface.of(ip, @inventory.host_ids.get("{ip}"))
 }
 
-fn is_host_name(name: Str) -> Bool {
-  addr.parse(name) is not none or addr.split_host_port(name) is some((host, none)) and host == name
+fn Parser.read_host_name(self, word: Str) -> HostName {
+  HostName.of(word) else fail @error("`{word}` isn't a host name or an IP address")
 }
 
 fn Parser.declare_host(edit self, names: [Str]) {
   [first, ..] = names else fail @error("expected `host NAME [OTHER NAMES AND ADDRESSES]`")
   id = HostId(@inventory.hosts.size)
-  @inventory.hosts.push(first)
+  @inventory.hosts.push(@read_host_name(first))
   for name in names {
-    if not is_host_name(name) { fail @error("`{name}` isn't a host name or an IP address") }
-    key = canonical(name)
+    key = canonical(@read_host_name(name))
     if @interface_of(key) is not :outside(_, _) | :by_name {
       fail @error("`{name}` can't name a host, since every machine has that address")
     }

@@ -59,7 +59,7 @@ test "only what would drop is red" {
 }
 
 test "a name can't add markup" {
-  picture = drawn("host <a>\nsession <script>&'\" from <a> to localhost")
+  picture = drawn("host a\nsession <script>&'\"<a> from a to localhost")
   expect not picture.contains("<script") and not picture.contains("<a>")
 }
 
