@@ -880,3 +880,54 @@ test "a comma doesn't become part of an address on a host line" with scenarios {
     "-:2: `10.0.2.15,` isn't a host name or an IP address",
   )
 }
+
+test "punctuation or a # doesn't hide a remote ssh" with scenarios {
+  expect_refusal(
+    each(
+      `ssh -t -L 5432:localhost:6000 bastion "cd /tmp;ssh -N -L 6000:db:5432 app"`,
+      `ssh -t -L 5432:localhost:6000 bastion "echo hop #2; ssh -N -L 6000:db:5432 app"`,
+      "4121 ssh -L 5432:localhost:6000 bastion  # second hop ssh -N -L 6000:db:5432 app",
+    ),
+    "-:1: the remote command runs `ssh`, so list that one by itself, under `on HOST`",
+  )
+}
+
+test "a command that goes on to the next line is refused" with scenarios {
+  (input, mark) = each(
+    ("ssh -t -L 5432:localhost:6000 bastion \\\n  ssh -N -L 6000:db:5432 app\n", "\\"),
+    ("ssh -t -L 5432:localhost:6000 bastion \"\n  ssh -N -L 6000:db:5432 app\"\n", "\""),
+    ("ssh -l o'brien -L 5432:localhost:5432 bastion\n", "'"),
+  )
+  expect_refusal(
+    input,
+    "-:1: a shell would go on to the next line because of `{mark}`, so put the command on one line",
+  )
+}
+
+test "what only looks like punctuation in a host, a remote ssh or an open quotation is still read"
+    with scenarios {
+  input = """
+    ssh -N -L 5432:my_db-1.internal:5432 $USER@bastion &
+    ssh -L 5433:localhost:5432 gate # Bob's ssh tunnel
+    ssh -L 5434:localhost:5432 app "cd /etc;tail -f /etc/ssh/sshd_config|grep sshd"
+    4121 ssh -l o'brien -L 5435:localhost:5432 vault
+    """
+  with_tool(() => {
+    expect run_command("list -", input: input) == CommandResult {
+      stdout: """
+        LISTENS ON  COMES OUT AT           THROUGH  RULE
+        here:5432   my_db-1.internal:5432  line1    -L 5432:my_db-1.internal:5432
+        here:5433   gate:5432              line2    -L 5433:localhost:5432
+        here:5434   app:5432               line3    -L 5434:localhost:5432
+        here:5435   vault:5432             4121     -L 5435:localhost:5432
+
+        SESSION  ENDS AT     THROUGH  FROM
+        line1    bastion:22  -        here
+        line2    gate:22     -        here
+        line3    app:22      -        here
+        4121     vault:22    -        here
+
+        """,
+    }
+  })
+}
