@@ -18,7 +18,8 @@ None.
 9. A command gives the same ports, destinations, flags and nesting as the same connections written as
    `host` and `session` lines.
 10. Helpers and `--to` aside, every forward and jump in a command is shown, or the list is refused.
-    None is read from another option's value or the remote command.
+    None is read from another option's value, or from the remote command, however that's quoted or
+    laid out.
 11. `--close` never shows one of a command's sessions going down while another stays up.
 12. With `--to HOST`, every port that leads to HOST is shown, with the same destination and route as
     without it.
@@ -56,19 +57,20 @@ None.
 - A host that no tunnel touches isn't drawn.
 - `draw` refuses a pipe over 2^24 pixels thick, which viewers can't place exactly, and exits with 2.
 - `--out` never overwrites the list, even one that's read by `- < FILE`. It can't see through a pipe.
-- In a command, `#` begins a comment only at the start of a word, and not inside an option's quoted
-  value.
-- A value's quotation marks pair up as in a shell, where `\"` isn't one, and `""` is a value. One
-  that's never closed is just dropped. On a line that leaves one open, a mark of that kind inside a
-  word, as in `-l o'brien`, opens nothing.
+- In a command, `#` begins a comment only at the start of a word, and on a typed line only if it's
+  unquoted. On pgrep's line, a comment is searched for `ssh` as a remote command is.
+- A value's quotation marks pair up as in a shell, where `\"` isn't one, and `""` is a value.
 - A command is a helper from its `-W` on, and nothing else in it is checked. But an unknown option or
-  a ProxyCommand before the `-W` is refused, since the `-W` could be part of its value.
+  a ProxyCommand before the `-W` is refused, since the `-W` could be part of its value. So is a typed
+  helper that goes on to the next line.
 - `-J none` counts as a list of jumps, so another `-J` or ProxyJump is refused.
 - A `--` that's an option's value never ends the options, though ssh lets it just before the
   destination.
 - A port after the first is passed over, even if it isn't a number.
 - `-o KEY = VALUE` is read as ssh reads it, and `-o KEY=` is refused as a missing value.
-- `-o RemoteCommand` is refused if any word of its value is ssh, like any other remote command.
+- Quotation marks and backslashes inside a remote command don't hide its `ssh`, as in `sh -c "ssh db"`.
+- On pgrep's line, a destination called `ssh` is refused after `-o RemoteCommand`, since it's likely
+  to be more of that value.
 - A destination may be an IPv6 address with or without brackets. A jump needs them.
 - A command's hosts appear in the order of its words, after the one that it runs on. Each is shown as
   it was first spelled. `here` is a host only if a command runs on it or names it.

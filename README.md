@@ -113,7 +113,11 @@ The list is refused, with the line and the word, for:
   `session` couldn't have
 - the keys HostName, ProxyCommand, GatewayPorts, ClearAllForwardings, LocalForward, RemoteForward and
   DynamicForward
-- a remote command that runs `ssh`. List that one by itself, under `on`.
+- a remote command, also one given by `-o RemoteCommand`, with a word that's `ssh` or ends in `/ssh`.
+  List that one by itself, under `on`. Each of `; & | ( )` and the backtick parts words there as a
+  space does. A `#` hides no such word, unless it begins a comment on a typed line.
+- a typed command that a shell would continue on the next line, after a backslash or in an open
+  quotation, as in `-l o'brien`. Put the command on one line.
 - a forward on a line of its own below a command, or two sessions with one name.
 
 It's also refused for a line such as `4400 ssh: /tmp/socket [mux]`, which pgrep prints with
@@ -122,6 +126,8 @@ ControlPersist, since that may hide forwards. Put the command that opened it in 
 The limits:
 - ssh's configuration isn't read, even with `-F`. Any aliases, ports, jumps and forwards that it adds
   are missing, with no warning.
+- A script or another program that runs ssh isn't noticed. A port that leads into one of its forwards
+  is said to come out there, with no warning.
 - Two names are two machines until a `host` line joins them, as `host gate gate.example.com 10.0.0.1`
   does. So a typo in a command is a new machine.
 - pgrep doesn't show quotation marks, so on a line with a process number they count for nothing.

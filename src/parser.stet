@@ -92,13 +92,14 @@ fn Parser.declare(edit self, text: Str, words: [Str]) -> Line {
 // Returns none if the line isn't a command.
 fn Parser.declare_command(edit self, text: Str) -> Line? {
   written = text.words().list()
-  var words = Words(written)
-  first = try words.next()
-  has_number = first.bytes.all(byte => byte.is_digit())
-  (name, program) = if has_number { (first, try words.next()) } else { ("line{@line}", first) }
-  if not ssh.is_ssh(program) { return none }
+  var words = Words.printed(written), name = try words.next()
+  if not name.bytes.all(byte => byte.is_digit()) {
+    words = Words.typed(written)
+    name = "line{@line}"
+  }
 
-  words.is_typed = not has_number
+  if not ssh.is_ssh(try words.next()) { return none }
+
   found = ssh.read_command(words) catch e { fail @error(e.message) }
   command = found else return :helper
   for jump in 1..=command.parts.count(part => part is :jump(_)) {

@@ -1,5 +1,5 @@
 // Reads an ssh command's arguments as OpenSSH does. Its hosts, ports and forwards are left as text.
-import ./words { Words }
+import ./words { Words, without_marks }
 
 pub data Command {
   parts: List<Part> = [],  // in the order that they were written, with just one destination
@@ -45,12 +45,18 @@ type Argument =
   | option(flag: Text, value: Text)
   | setting(key: Text, value: Text)  // -o
   | destination(Text)
-  | remote(Text)  // a word of the remote command
+  | remote(Text)  // some of the remote command
 
 pub fn is_ssh(word: Str) -> Bool { word == "ssh" or word.ends_with("/ssh") }
 
 // `words` are those after `ssh`. Returns none for the helper that ssh starts for a jump.
 pub fn read_command(take words: Words) -> Command? {
+  if words.left_open is some(mark) {
+    fail BadCommand {
+      message: "a shell would go on to the next line because of `{Char(mark)}`, so put the command on one line",
+    }
+  }
+
   var command = Command {}
   for argument in try split_arguments(words) { command.add(argument) }
   if not command.parts.any(part => part is :destination(_)) {
@@ -69,12 +75,12 @@ fn Command.add(edit self, argument: Argument) {
     :setting(key, value) => match key.lower_ascii() {
       "port" => @offer_port(value)
       "proxyjump" => @add_jumps(key, value)
-      "remotecommand" => for word in value.words() { check_remote_word(word) }
+      "remotecommand" => check_remote(value)
       lower if refused_keys.has(lower) => fail refused_key(key)
       else => {}
     }
     :destination(word) => @parts.push(:destination(read_destination(word)))
-    :remote(word) => check_remote_word(word)
+    :remote(text) => check_remote(text)
     :flag(_) | :option(_, _) => {}
   }
 }
@@ -100,11 +106,15 @@ fn refused_key(key: Str) -> BadCommand {
   BadCommand { message: "`{key}` changes where connections go, and can't be traced" }
 }
 
-fn check_remote_word(word: Str) {
-  if is_ssh(word) {
-    fail BadCommand {
-      message: "the remote command runs `{word}`, so list that one by itself, under `on HOST`",
-    }
+const word_breaks =
+  ascii_set_where(byte => byte.is_space() or byte is ';' | '&' | '|' | '(' | ')' | '`')
+
+// The remote shell drops the quotation marks and backslashes that are still in the text.
+fn check_remote(text: Str) {
+  bare = without_marks(text).replace("\\", "")
+  word = bare.split_in(word_breaks).first_where(word => is_ssh(word)) else return
+  fail BadCommand {
+    message: "the remote command runs `{word}`, so list that one by itself, under `on HOST`",
   }
 }
 
@@ -147,10 +157,19 @@ fn split_arguments(take words: Words) -> List<Argument>? {
     } else {
       has_destination = true
       found.push(:destination(word))
+
+      // pgrep doesn't show where a value ends, so this word may be more of a RemoteCommand.
+      if not words.is_typed and found.any(argument => argument.is_remote_setting()) {
+        found.push(:remote(word))
+      }
     }
   }
 
-  found
+  found + words.comment.map(word => Argument.remote(word))
+}
+
+fn Argument.is_remote_setting(self) -> Bool {
+  self is :setting(key, _) and key.lower_ascii() == "remotecommand"
 }
 
 // Reads a word such as -fNL. The first option that needs a value takes what's left of the word, or

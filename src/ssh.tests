@@ -1,7 +1,7 @@
 // What's read from a command's arguments, or why they're refused.
 fn reading(arguments: Str) -> Text {
   written = arguments.words().list()
-  read = read_command(Words(written)) catch e { return e.message }
+  read = read_command(Words.typed(written)) catch e { return e.message }
   command = read else return "helper"
   var found = command.parts.map(part => match part {
     :forward(flag, spec) => "{flag} {spec}"
@@ -46,7 +46,7 @@ test "each letter is read, passed over or refused, as the ticket lists them" {
   } else if "BbcEeFIilmSw".contains("{letter}") {
     expect found == "to gate"
   } else if letter is '"' | '\'' {
-    expect found == "expected `[USER@]HOST`, but found `-`"  // The mark is dropped.
+    expect found.ends_with("put the command on one line")
   } else if not "-LRDpgoJW".contains("{letter}") {
     expect found == "`-{letter}` isn't an option that can be read"
   }
@@ -162,9 +162,10 @@ test "ssh is found anywhere in a quoted remote command" {
   expect reading("gate {remote}").starts_with("the remote command runs `ssh`")
 }
 
-test "a mark with no partner hides nothing" {
-  option = each(`-l o'brien`, `-l o\'brien`, `-i "key`)
-  expect reading("{option} -D1 gate {each("", "'uptime'", "'echo hi'")}") == "-D 1, to gate"
+test "a mark with no partner is refused, unless it's escaped" {
+  remote = each("", "'uptime'", "'echo hi'")
+  expect reading("{each(`-l o'brien`, `-i "key`)} -D1 gate {remote}").ends_with("on one line")
+  expect reading("{each(`-i 'my key'`, `-i"my key"`)} o'brien@gate -D1").ends_with("on one line")
+  expect reading("-l o\\'brien -D1 gate {remote}") == "-D 1, to gate"
   expect reading(`-l o\'brien -D1 -i o\'brien.pem gate`) == "-D 1, to gate"
-  expect reading("{each(`-i 'my key'`, `-i"my key"`)} o'brien@gate -D1") == "to gate, -D 1"
 }
