@@ -931,3 +931,12 @@ test "what only looks like punctuation in a host, a remote ssh or an open quotat
     }
   })
 }
+
+test "a second --close is refused" with scenarios {
+  input = "ssh -L 5432:orders:5432 gate\nssh -L 6379:cache:6379 edge\n"
+  name = each("line2", "line1")
+  with_tool(() => {
+    expect run_command("list - --close line1 --close {name}", input: input)
+      == CommandResult { exit_code: 2, stderr: "tunnels: `--close {name}` is a second `--close`\n" }
+  })
+}
