@@ -940,3 +940,24 @@ test "a second --close is refused" with scenarios {
       == CommandResult { exit_code: 2, stderr: "tunnels: `--close {name}` is a second `--close`\n" }
   })
 }
+
+// These are the options that say what to show, in each spelling.
+const choices: List<Text> = ["--close prod", "--close=lab", "--to vault", "--to=lab-pi"]
+
+test "every option that says what to show has its effect, or the command is refused"
+    with scenarios {
+  command = each("list", "draw")
+  options: List<Text> = [choices[each(0..choices.size)], choices[each(0..choices.size)]]
+  with_tool(() => {
+    both = run_command("{command} {options[0]} office {options[1]}")
+    if both.exit_code == 0 {
+      for option in options {
+        expect both.stdout != run_command("{command} office {option}").stdout
+      }
+    } else {
+      expect both.exit_code == 2 and both.stdout == ""
+      expect both.stderr.contains("`{options[1].replace("=", " ")}` is a second")
+      expect options[0].first_bytes(4) == options[1].first_bytes(4)
+    }
+  })
+}
