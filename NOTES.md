@@ -81,4 +81,5 @@ None.
 - `--to` shows a `port taken` or `wrong address` forward if it would lead to HOST, with its note.
 - `--to` takes an IPv6 address with or without brackets. A second `--to` is refused even if it names
   the same machine.
+- A second `--out` replaces the first.
 - With `--to`, the picture's counts move down a line, and begin `In the whole list:`.

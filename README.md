@@ -19,7 +19,8 @@ connects to anything.
     pgrep -ax ssh | out/tunnels list -
 
 `draw` makes an SVG, and `list` gives just its tables, as text. Both print unless you give `-o`, both
-take `--close SESSION` and `--to HOST`, and both read standard input if the file is `-`.
+take `--close SESSION` and `--to HOST`, and both read standard input if the file is `-`. A second
+`--close` is refused, even if it names the same session.
 
 The exit code is 0 if all is well, and 1 if something was flagged, as in tangle.tunnels. The output
 is still made then, and the reasons go to standard error. It's 2 for a bad list or command line, and

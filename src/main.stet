@@ -17,9 +17,9 @@ type Command =
   | list(file: cli.FileOrDash, Options)  // say where each port leads, as text
 
 data Options {
-  close: Text?,    // mark all that would drop if this session closed
-  to: List<Text>,  // show only the ports that lead to this host
-  out: cli.File?,  // save to this file instead of printing
+  close: List<Text>,  // mark all that would drop if this session closed
+  to: List<Text>,     // show only the ports that lead to this host
+  out: cli.File?,     // save to this file instead of printing
 }
 
 Command is cli.Cli
@@ -40,14 +40,22 @@ fn read_network(file: cli.FileOrDash) -> Network {
   tunnels.resolve(listed)
 }
 
-fn choose_closing(network: Network, session: Text?) -> Closing {
-  name = session else return closing.nothing(network)
+// The value of an option that may only be given once.
+fn only_value(option: Str, values: [Text]) -> Text? {
+  if values.get(1) is some(second) {
+    fail Failure.bad_input("`{option} {second}` is a second `{option}`")
+  }
+
+  values.first()
+}
+
+fn choose_closing(network: Network, close: [Text]) -> Closing {
+  name = only_value("--close", close) else return closing.nothing(network)
   closing.close(network, name) else fail Failure.bad_input("there's no session called {name}")
 }
 
 fn choose_view(network: Network, chosen: Closing, to: [Text]) -> View {
-  name = to.first() else return view.whole(network, chosen)
-  if to.get(1) is some(second) { fail Failure.bad_input("`--to {second}` is a second `--to`") }
+  name = only_value("--to", to) else return view.whole(network, chosen)
   host = network.listed.find_host(name)
     else fail Failure.bad_input("`--to {name}` doesn't name one machine in the list")
   view.leading_to(network, chosen, host)
@@ -107,7 +115,7 @@ fn main() -> u8 {
   command = cli.read<Command>("tunnels", prints_help: false) catch e {
     if e.reason != :help { return cli.report(e) }
 
-    // --to is only a list so that a second one can be refused.
+    // --close and --to are only lists so that a second one can be refused.
     for line in e.help { Console.print("{line}".trim_suffix(" (can be repeated)")) }
     return 0
   }

@@ -806,10 +806,13 @@ test "with --to, a row keeps its notes, and the whole list is still flagged" wit
   })
 }
 
-test "the help doesn't offer a second --to" with scenarios {
+test "the help doesn't offer a second --close or --to" with scenarios {
   with_tool(() => {
     printed = run_command("list --help")
     expect printed.exit_code == 0
+    expect printed.stdout.contains(
+      "  --close SESSION  mark all that would drop if this session closed\n"
+    )
     expect printed.stdout.contains(
       "  --to HOST        show only the ports that lead to this host\n"
     )
