@@ -964,3 +964,27 @@ test "every option that says what to show has its effect, or the command is refu
     }
   })
 }
+
+test "a typed value or destination ends where a shell would end it" with scenarios {
+  input = [
+    `ssh -i my\ key -L 5432:localhost:5432 bastion`,
+    `ssh bastion -o 'RemoteCommand ""' -L 5433:db:5432`,
+    `ssh -o 'RemoteCommand ""' -p2201 -L5434:localhost:5432 "John Doe@gate"`,
+  ].join("\n")
+  with_tool(() => {
+    expect run_command("list -", input: input) == CommandResult {
+      stdout: """
+        LISTENS ON  COMES OUT AT  THROUGH  RULE
+        here:5432   bastion:5432  line1    -L 5432:localhost:5432
+        here:5433   db:5432       line2    -L 5433:db:5432
+        here:5434   gate:5432     line3    -L 5434:localhost:5432
+
+        SESSION  ENDS AT     THROUGH  FROM
+        line1    bastion:22  -        here
+        line2    bastion:22  -        here
+        line3    gate:2201   -        here
+
+        """,
+    }
+  })
+}
