@@ -51,9 +51,7 @@ fn answer(list: Str) -> Text {
 fn lines_with(script: Str) -> List<Text> {
   ["7 {outer} {script}"]
     + Quoting.all.map(quoting => "{outer} {quoted(script, quoting)}")
-    + [Quoting.single, :double].map(
-      quoting => "{outer} -o {quoted("RemoteCommand={script}", quoting)}"
-    )
+    + Quoting.all.map(quoting => "{outer} -o {quoted("RemoteCommand={script}", quoting)}")
 }
 
 test "a remote command is refused if it runs ssh, however it's quoted" (seed: u64) {
