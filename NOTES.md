@@ -59,7 +59,10 @@ None.
 - `--out` never overwrites the list, even one that's read by `- < FILE`. It can't see through a pipe.
 - In a command, `#` begins a comment only at the start of a word, and on a typed line only if it's
   unquoted. On pgrep's line, a comment is searched for `ssh` as a remote command is.
-- A value's quotation marks pair up as in a shell, where `\"` isn't one, and `""` is a value.
+- On a typed line, `$(…)`, `${…}`, `$'…'`, `<(…)`, `>(…)` and backticks keep a word whole too, and one
+  that's left open is refused as an open quotation is. `""` is a word.
+- An unquoted `;`, `&` or `|` stays in its word, so `-L 1:db:2&` is refused as `bastion&` is. After the
+  destination, one in a value also ends the options, and the rest is treated as a remote command.
 - A command is a helper from its `-W` on, and nothing else in it is checked. But an unknown option or
   a ProxyCommand before the `-W` is refused, since the `-W` could be part of its value. So is a typed
   helper that goes on to the next line.
@@ -67,7 +70,8 @@ None.
 - A `--` that's an option's value never ends the options, though ssh lets it just before the
   destination.
 - A port after the first is passed over, even if it isn't a number.
-- `-o KEY = VALUE` is read as ssh reads it, and `-o KEY=` is refused as a missing value.
+- `-o KEY = VALUE` is read as ssh reads it, and `-o KEY=` or `-o "KEY "` is refused as a missing
+  value.
 - Quotation marks and backslashes inside a remote command don't hide its `ssh`, as in `sh -c "ssh db"`.
 - On pgrep's line, a destination called `ssh` is refused after `-o RemoteCommand`, since it's likely
   to be more of that value.

@@ -98,8 +98,9 @@ is still made then, and the reasons go to standard error. It's 2 for a bad list 
   Loopback, `localhost` and a listener's address never make a host.
 - Options may be bundled, attached, and before or after the destination, which is `[USER@]HOST`. They
   stop at `--` or at the remote command, which is ignored.
-- On a line with no process number, an option's quoted value stays whole, as in `-i "my key"` or
-  `-o "Port 2201"`. Elsewhere, quotation marks are just dropped.
+- A line with no process number is taken to be typed. An option's value or the destination ends where
+  a shell would end that word, as in `-i my\ key`, `-o "Port 2201"` or `"John Doe@bastion"`. An
+  unquoted `-o KEY VALUE` is understood too. An unquoted `#` begins a comment.
 - `-L`, `-R` and `-D` are forwards. The first `-p` or `-o Port` gives the port. `-g` puts the `-L` and
   `-D` listeners on `*`, unless they have an address.
 - `-J` or `-o ProxyJump` takes `none` or `[USER@]HOST[:PORT],…`. The jumps are sessions, named `4121/1`,
@@ -134,8 +135,9 @@ The limits:
 - pgrep doesn't show quotation marks, so on a line with a process number they count for nothing.
   `-o KEY VALUE` is understood, but any other space in a value splits it. Its second word is then taken
   for an option, the destination or the start of the remote command, and the answer may be wrong with
-  no warning. On any line, the same goes for a space in the destination, or one that only has a
-  backslash before it.
+  no warning. The same goes for a space in a user's name there.
+- Variables aren't expanded. One in a host's place is refused, but any options that one holds after the
+  destination are missing, with no warning.
 
 ## Only the ports that lead to one host
 
@@ -212,7 +214,8 @@ Those proofs rely on these answers, which are only tested:
 - Which forwards are in a loop. If one were wrongly taken to be, its route would stop short, and
   `--close` and `--to` would miss the rest of that route.
 
-Checked on every run: no tunnel is inside itself. The program stops if it finds one that is.
+Checked on every run: no tunnel is inside itself. The program stops if it finds one that is. Each
+machine's name is checked for punctuation too, since the list of machines can't hold one that has any.
 
 Only tested:
 - Reading the list, and the tables. They're compared with a separate model that opens random
@@ -221,6 +224,8 @@ Only tested:
 - That a command gives the same answers as `host` and `session` lines, and that its forwards and jumps
   are all shown, with none read from a value or the remote command. Random commands, in many
   spellings and with quoted values, are compared with the same connections written out.
+- Where a typed word ends, and that a remote ssh or a continued line is refused. Random words and
+  remote commands are tried in each kind of quoting.
 - That duplicates, tunnels that depend on themselves, missed listeners and names that fit several
   forwards are flagged. What any message says, and the exit code. That a `wrong address` forward isn't
   called a duplicate.

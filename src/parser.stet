@@ -91,10 +91,9 @@ fn Parser.declare(edit self, text: Str, words: [Str]) -> Line {
 
 // Returns none if the line isn't a command.
 fn Parser.declare_command(edit self, text: Str) -> Line? {
-  written = text.words().list()
-  var words = Words.printed(written), name = try words.next()
+  var words = Words.printed(text), name = try words.next()
   if not name.bytes.all(byte => byte.is_digit()) {
-    words = Words.typed(written)
+    words = Words.typed(text)
     name = "line{@line}"
   }
 

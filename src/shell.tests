@@ -33,6 +33,7 @@ const pieces: List<Text> = [
   `$(echo ')' -D9)`,
   `${KEY:-my key}`,
   `<(cat -D9)`,
+  `>(tee -a log)`,
   "`ls -t keys`",
 ]
 

@@ -53,7 +53,7 @@ pub fn is_ssh(word: Str) -> Bool { word == "ssh" or word.ends_with("/ssh") }
 pub fn read_command(take words: Words) -> Command? {
   if words.left_open is some(mark) {
     fail BadCommand {
-      message: "a shell would go on to the next line because of `{Char(mark)}`, so put the command on one line",
+      message: "a shell would go on to the next line because of `{mark}`, so put the command on one line",
     }
   }
 
@@ -73,8 +73,8 @@ fn Command.add(edit self, argument: Argument) {
     :option("-p", port) => @offer_port(port)
     :option("-J", list) => @add_jumps("-J", list)
     :setting(key, value) => match key.lower_ascii() {
-      "port" => @offer_port(value)
-      "proxyjump" => @add_jumps(key, value)
+      "port" => @offer_port(unquoted(value))
+      "proxyjump" => @add_jumps(key, unquoted(value))
       "remotecommand" => check_remote(value)
       lower if refused_keys.has(lower) => fail refused_key(key)
       else => {}
@@ -83,6 +83,16 @@ fn Command.add(edit self, argument: Argument) {
     :remote(text) => check_remote(text)
     :flag(_) | :option(_, _) => {}
   }
+}
+
+// ssh lets a setting's value have quotation marks of its own. One with no partner is left in.
+fn unquoted(value: Str) -> Text {
+  var text = copy value
+  for mark in ["\"", "'"] {
+    if text.count(mark) % 2 == 0 { text = text.replace(mark, "") }
+  }
+
+  text.trim()
 }
 
 fn Command.offer_port(edit self, port: Str) {
@@ -136,8 +146,10 @@ fn without_user(word: Str) -> Str {
   host
 }
 
+// `attached` is what's left of the option's own word.
 fn read_value(edit words: Words, option: Str, attached: Str = "") -> Text {
-  words.value(attached) else fail missing_value(option)
+  if not attached.is_empty() { return attached }
+  words.next() else fail missing_value(option)
 }
 
 fn missing_value(option: Str) -> BadCommand { BadCommand { message: "`{option}` needs a value" } }
@@ -151,6 +163,12 @@ fn split_arguments(take words: Words) -> List<Argument>? {
       reads_options = false
     } else if reads_options and word.starts_with("-") and word != "-" {
       found.append(try read_options(word, edit words))
+
+      // What follows `-i key;` is no more this command's than what follows `-i key ;`.
+      if has_destination and words.past_command() is some(rest) {
+        reads_options = false
+        found.push(:remote(rest))
+      }
     } else if has_destination {
       reads_options = false
       found.push(:remote(word))
@@ -184,7 +202,13 @@ fn read_options(word: Str, edit words: Words) -> List<Argument>? {
     } else if flags_with_values.contains("{letter}") {
       value = read_value(edit words, word, attached)
       if letter == 'W' { return none }
-      found.push(if letter == 'o' { read_setting(value, edit words) } else { :option(flag, value) })
+      found.push(
+        if letter == 'o' {
+          read_setting(value.trim_start(), edit words)
+        } else {
+          :option(flag, value.trim())
+        }
+      )
       break
     } else {
       place = if word == flag { "" } else { " in `{word}`" }
@@ -195,9 +219,12 @@ fn read_options(word: Str, edit words: Words) -> List<Argument>? {
   found
 }
 
+const key_ends = ascii_set(" \t=")
+
 // Reads KEY=VALUE, `KEY VALUE` or `KEY = VALUE`. If that wasn't quoted, `text` is its first word.
 fn read_setting(text: Str, edit words: Words) -> Argument {
-  key = text.cut(' ').0.cut('=').0
+  key_size = text.find_in(key_ends) else text.size
+  (key, attached) = (without_marks(text[..key_size]), text[key_size..])
   if key.is_empty() {
     fail BadCommand { message: "expected `-o KEY=VALUE`, but found `{text}`" }
   }
@@ -205,9 +232,8 @@ fn read_setting(text: Str, edit words: Words) -> Argument {
   // This can't wait, since a -W in its value would make the whole command look like a helper.
   if key.lower_ascii() == "proxycommand" { fail refused_key(key) }
 
-  var rest = copy text[key.size..].trim_start()
-  if rest == "=" { fail missing_value(text) }
-  if rest.is_empty() { rest = read_value(edit words, key) }
-  if rest == "=" { return :setting(key, read_value(edit words, key)) }
-  :setting(key, rest.trim_prefix("=").trim_start())
+  if not attached.is_empty() and attached.trim() is "" | "=" { fail missing_value(text) }
+  rest = read_value(edit words, key, attached)
+  if rest.trim() == "=" { return :setting(key, read_value(edit words, key)) }
+  :setting(key, rest.trim_start().trim_prefix("="))
 }

@@ -1,7 +1,6 @@
 // What's read from a command's arguments, or why they're refused.
 fn reading(arguments: Str) -> Text {
-  written = arguments.words().list()
-  read = read_command(Words.typed(written)) catch e { return e.message }
+  read = read_command(Words.typed(arguments)) catch e { return e.message }
   command = read else return "helper"
   var found = command.parts.map(part => match part {
     :forward(flag, spec) => "{flag} {spec}"
@@ -45,7 +44,9 @@ test "each letter is read, passed over or refused, as the ticket lists them" {
     expect found == "-D 1, to gate"
   } else if "BbcEeFIilmSw".contains("{letter}") {
     expect found == "to gate"
-  } else if letter is '"' | '\'' {
+  } else if letter == '\\' {
+    expect found == "`- ` in `- -D1` isn't an option that can be read"  // It escapes the space.
+  } else if letter is '"' | '\'' | '`' {
     expect found.ends_with("put the command on one line")
   } else if not "-LRDpgoJW".contains("{letter}") {
     expect found == "`-{letter}` isn't an option that can be read"
@@ -149,12 +150,22 @@ test "the marks may be around the option or its key too, or around nothing" {
 }
 
 test "a quoted setting is still read" {
-  port = each(`-o "Port 1"`, `-o'Port=1'`, `-o " Port = 1 "`, `-o "Port= 1"`, `"-o Port 1"`)
+  port = each(
+    `-o "Port 1"`,
+    `-o'Port=1'`,
+    `-o " Port = 1 "`,
+    `-o "Port= 1"`,
+    `"-o Port 1"`,
+    `-o '"Port" "1"'`,
+    "-o 'Port\t1'",
+    `-o "Port" 1`,
+  )
   expect reading("{port} gate") == "to gate, port 1"
   expect reading(`-o "ProxyJump ann smith@edge" gate`) == "via edge, to gate"
   expect reading(`-o "ProxyCommand ssh -W %h:%p edge" gate`).starts_with("`ProxyCommand` changes")
   expect reading(`-o "LocalForward 1 db:1" gate`).starts_with("`LocalForward` changes")
   expect reading(`-o "User =" -D1 gate`) == "`User =` needs a value"
+  expect reading(`-o "User " -D1 gate`) == "`User ` needs a value"
 }
 
 test "ssh is found anywhere in a quoted remote command" {
