@@ -1,7 +1,10 @@
 # Notes
 
 ## Open questions
-None.
+- **Should pgrep's lines with `-o RemoteCommand` be refused altogether?** pgrep doesn't show where that
+  value ends, so in `7 ssh -o RemoteCommand=hop -L 1:db:1 gate` the forward could be part of it, against
+  rule 10. It's read as ssh's own, since the ticket has pgrep's values read as before. The line is only
+  refused if a later word is `ssh`.
 
 ## Rules that must always hold
 1. A port is never said to lead anywhere but where a connection to it finally comes out.
@@ -73,8 +76,8 @@ None.
 - `-o KEY = VALUE` is read as ssh reads it, and `-o KEY=` or `-o "KEY "` is refused as a missing
   value.
 - Quotation marks and backslashes inside a remote command don't hide its `ssh`, as in `sh -c "ssh db"`.
-- On pgrep's line, a destination called `ssh` is refused after `-o RemoteCommand`, since it's likely
-  to be more of that value.
+- On pgrep's line, every word after `-o RemoteCommand` is searched for `ssh`, since any of them may be
+  more of that value. They're otherwise read as options and the destination.
 - A destination may be an IPv6 address with or without brackets. A jump needs them.
 - A command's hosts appear in the order of its words, after the one that it runs on. Each is shown as
   it was first spelled. `here` is a host only if a command runs on it or names it.

@@ -175,19 +175,10 @@ fn split_arguments(take words: Words) -> List<Argument>? {
     } else {
       has_destination = true
       found.push(:destination(word))
-
-      // pgrep doesn't show where a value ends, so this word may be more of a RemoteCommand.
-      if not words.is_typed and found.any(argument => argument.is_remote_setting()) {
-        found.push(:remote(word))
-      }
     }
   }
 
   found + words.comment.map(word => Argument.remote(word))
-}
-
-fn Argument.is_remote_setting(self) -> Bool {
-  self is :setting(key, _) and key.lower_ascii() == "remotecommand"
 }
 
 // Reads a word such as -fNL. The first option that needs a value takes what's left of the word, or
@@ -234,6 +225,16 @@ fn read_setting(text: Str, edit words: Words) -> Argument {
 
   if not attached.is_empty() and attached.trim() is "" | "=" { fail missing_value(text) }
   rest = read_value(edit words, key, attached)
-  if rest.trim() == "=" { return :setting(key, read_value(edit words, key)) }
-  :setting(key, rest.trim_start().trim_prefix("="))
+  value: Text = if rest.trim() == "=" {
+    read_value(edit words, key)
+  } else {
+    rest.trim_start().trim_prefix("=")
+  }
+
+  // pgrep doesn't show where a value ends, so an ssh in any later word may be part of this one.
+  if key.lower_ascii() == "remotecommand" and not words.is_typed {
+    return :setting(key, "{value} {words.unread()}")
+  }
+
+  :setting(key, value)
 }

@@ -36,6 +36,8 @@ pub fn Words.next(edit self) -> Text? {
   word.text
 }
 
+pub fn Words.unread(self) -> Text { @all[@taken..].map(word => word.text).join(" ") }
+
 // If a shell would end the command inside the word that was just read, this is the rest of that
 // word.
 pub fn Words.past_command(self) -> Str? {
