@@ -68,7 +68,8 @@
   destination, one in a value also ends the options, and the rest is treated as a remote command.
 - A command is a helper from its `-W` on, and nothing else in it is checked. But an unknown option or
   a ProxyCommand before the `-W` is refused, since the `-W` could be part of its value. So is a typed
-  helper that goes on to the next line.
+  helper that goes on to the next line, and pgrep's if `-o RemoteCommand` comes before the `-W` and
+  has an `ssh` after it.
 - `-J none` counts as a list of jumps, so another `-J` or ProxyJump is refused.
 - A `--` that's an option's value never ends the options, though ssh lets it just before the
   destination.

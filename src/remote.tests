@@ -81,8 +81,9 @@ test "a typed command is refused wherever it's broken across lines" (seed: u64) 
   expect found.starts_with("2: ") and found.ends_with("put the command on one line")
 }
 
-test "pgrep can't hide an ssh in RemoteCommand by making it look like a destination or a value" {
+test "pgrep can't hide an ssh in RemoteCommand by making it look like more options" {
   start = each("sudo", "cd /tmp;", "exec -t", "sudo -E")
   expect answer("7 ssh -o RemoteCommand={start} ssh -L 6000:db:5432 app bastion").starts_with("1: ")
+  expect answer("7 ssh -D 1 -o RemoteCommand=ssh -W db:22 app bastion").starts_with("1: the remote")
   expect answer("7 ssh -i /keys/ssh -o RemoteCommand=top -D 1 bastion") == "-D 1"
 }

@@ -94,3 +94,9 @@ test "a quotation mark or a space that a shell keeps is no part of a host" {
   expect tables_of("ssh {place.replace("%", word)}")
     .ends_with("`{host}` isn't a host name or an IP address")
 }
+
+test "a typed line is split at the same spaces as pgrep's" {
+  space = Char(u8(each(1..=32)))
+  text = "{space}a{space}{space}b{space}"
+  expect split(text).words.map(word => word.text) == text.words().map(word => "{word}")
+}

@@ -231,9 +231,9 @@ fn read_setting(text: Str, edit words: Words) -> Argument {
     rest.trim_start().trim_prefix("=")
   }
 
-  // pgrep doesn't show where a value ends, so an ssh in any later word may be part of this one.
+  // pgrep doesn't show where a value ends, so any later word may be part of this one, even a -W.
   if key.lower_ascii() == "remotecommand" and not words.is_typed {
-    return :setting(key, "{value} {words.unread()}")
+    check_remote("{value} {words.unread()}")
   }
 
   :setting(key, value)
