@@ -1,11 +1,5 @@
 # Notes
 
-## Open questions
-- **Should pgrep's lines with `-o RemoteCommand` be refused altogether?** pgrep doesn't show where that
-  value ends, so in `7 ssh -o RemoteCommand=hop -L 1:db:1 gate` the forward could be part of it, against
-  rule 10. It's read as ssh's own, since the ticket has pgrep's values read as before. The line is only
-  refused if a later word is `ssh`.
-
 ## Rules that must always hold
 1. A port is never said to lead anywhere but where a connection to it finally comes out.
 2. `localhost` means the machine where that tunnel comes out.
@@ -22,7 +16,8 @@
    `host` and `session` lines.
 10. Helpers and `--to` aside, every forward and jump in a command is shown, or the list is refused.
     None is read from another option's value, or from the remote command, however that's quoted or
-    laid out.
+    laid out. The exception is pgrep's line, which doesn't show where a value ends. There an option
+    inside `-o RemoteCommand`'s value is read as ssh's own, unless an `ssh` word has the line refused.
 11. `--close` never shows one of a command's sessions going down while another stays up.
 12. With `--to HOST`, every port that leads to HOST is shown, with the same destination and route as
     without it.
