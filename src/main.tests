@@ -988,3 +988,194 @@ test "a typed value or destination ends where a shell would end it" with scenari
     }
   })
 }
+
+test "a loop's ports drop with their session, and so does a port that leads into it"
+    with scenarios {
+  input = """
+    host laptop
+    host gate
+    session edge from laptop to gate
+      -L 3000:localhost:2000
+      -L 1000:localhost:2000
+      -R 2000:localhost:1000
+    """
+  with_tool(() => {
+    expect run_command("list - --close edge", input: input) == CommandResult {
+      exit_code: 1,
+      stdout: """
+        LISTENS ON   COMES OUT AT  THROUGH  RULE                    NOTE
+        laptop:1000  nowhere       edge     -L 1000:localhost:2000  loops, drops
+        laptop:3000  nowhere       edge     -L 3000:localhost:2000  loops, drops
+        gate:2000    nowhere       edge     -R 2000:localhost:1000  loops, drops
+
+        SESSION  ENDS AT  THROUGH  FROM    NOTE
+        edge     gate:22  -        laptop  closes
+
+        """,
+      stderr: """
+        -:5: -L 1000:localhost:2000 depends on itself: laptop:1000 > gate:2000 > laptop:1000
+
+        """,
+    }
+  })
+}
+
+test "a session that never opens can be closed, and nothing drops with it" with scenarios {
+  input = """
+    host laptop
+    host gate
+    host app
+    session edge from laptop to gate -D 1080
+    session knot from laptop to localhost:2222 -L 2222:app:22 -R 9000:localhost:3000
+    session inner from laptop to app via knot
+    session slip from laptop to localhost:1080
+    """
+  with_tool(() => {
+    expect run_command("list - --close knot", input: input) == CommandResult {
+      exit_code: 1,
+      stdout: """
+        LISTENS ON   COMES OUT AT        THROUGH  RULE                    NOTE
+        laptop:1080  anywhere from gate  edge     -D 1080
+        laptop:2222  nowhere             knot     -L 2222:app:22          never opens
+        ?:9000       nowhere             knot     -R 9000:localhost:3000  never opens
+
+        SESSION  ENDS AT  THROUGH  FROM    NOTE
+        edge     gate:22  -        laptop
+        knot     nowhere  -        laptop  never opens, closes
+        inner    nowhere  -        laptop  never opens
+        slip     nowhere  -        laptop  never opens
+
+        """,
+      stderr: """
+        -:5: session knot depends on itself, so it can't open
+        -:6: session inner needs knot, which never opens
+        -:7: session slip dials a SOCKS proxy and not an SSH server, so it can't open
+
+        """,
+    }
+  })
+}
+
+test "a session ends beyond a reverse tunnel that's listed after it" with scenarios {
+  input = """
+    host laptop
+    host gate
+    host pi
+    session visit from laptop to localhost:2222 via edge -L 5432:localhost:5432
+    session edge from laptop to gate
+    session home from pi to gate -R 2222:localhost:22
+    """
+  with_tool(() => {
+    expect run_command("list -", input: input) == CommandResult {
+      stdout: """
+        LISTENS ON   COMES OUT AT  THROUGH              RULE
+        laptop:5432  pi:5432       edge > home > visit  -L 5432:localhost:5432
+        gate:2222    pi:22         home                 -R 2222:localhost:22
+
+        SESSION  ENDS AT  THROUGH      FROM
+        visit    pi:22    edge > home  laptop
+        edge     gate:22  -            laptop
+        home     gate:22  -            pi
+
+        """,
+    }
+  })
+}
+
+test "--to takes an IPv6 address in brackets, and a doubt on the way there is still flagged"
+    with scenarios {
+  input = """
+    on gate
+    ssh -L [::1]:5432:[fd00::5]:5432 ann@[fd00::9]
+    ssh -L 127.0.0.1:5432:orders:5432 app
+    on laptop
+    ssh -L 15432:localhost:5432 gate
+    """
+  with_tool(() => {
+    expect run_command("list - --to [FD00:0::5]", input: input) == CommandResult {
+      exit_code: 1,
+      stdout: """
+        LISTENS ON       COMES OUT AT    THROUGH        RULE
+        gate:5432 (::1)  [fd00::5]:5432  line2          -L [::1]:5432:[fd00::5]:5432
+        laptop:15432     [fd00::5]:5432  line5 > line2  -L 15432:localhost:5432
+
+        SESSION  ENDS AT       THROUGH  FROM
+        line2    [fd00::9]:22  -        gate
+        line5    gate:22       -        laptop
+
+        """,
+      stderr: """
+        -:5: -L 15432:localhost:5432 dials gate:5432, which is shown as -L [::1]:5432:[fd00::5]:5432 on line 2, but could be -L 127.0.0.1:5432:orders:5432 on line 3
+
+        """,
+    }
+  })
+}
+
+test "a substitution stays whole, a ; ends the options, and ssh drops its own quotation marks"
+    with scenarios {
+  input = """
+    ssh -i $(ls -t keys | head -1) -L 5432:orders:5432 gate
+    ssh edge -L 6379:cache:6379 -i key;tee -D 1080
+    ssh -o 'ProxyJump "edge"' -o 'Port="2201"' -L 8080:localhost:80 app
+    """
+  with_tool(() => {
+    expect run_command("list -", input: input) == CommandResult {
+      stdout: """
+        LISTENS ON  COMES OUT AT  THROUGH          RULE
+        here:5432   orders:5432   line1            -L 5432:orders:5432
+        here:6379   cache:6379    line2            -L 6379:cache:6379
+        here:8080   app:80        line3/1 > line3  -L 8080:localhost:80
+
+        SESSION  ENDS AT   THROUGH  FROM
+        line1    gate:22   -        here
+        line2    edge:22   -        here
+        line3/1  edge:22   -        here
+        line3    app:2201  line3/1  here
+
+        """,
+    }
+  })
+}
+
+test "on pgrep's line, quotation marks and comments are dropped, and an earlier ssh isn't remote"
+    with scenarios {
+  input = """
+    7 ssh -i /keys/ssh -o RemoteCommand=top -L 5432:orders:5432 gate
+    8 ssh -i key#2 -L "6379:cache:6379" edge # -D 1080
+    """
+  with_tool(() => {
+    expect run_command("list -", input: input) == CommandResult {
+      stdout: """
+        LISTENS ON  COMES OUT AT  THROUGH  RULE
+        here:5432   orders:5432   7        -L 5432:orders:5432
+        here:6379   cache:6379    8        -L 6379:cache:6379
+
+        SESSION  ENDS AT  THROUGH  FROM
+        7        gate:22  -        here
+        8        edge:22  -        here
+
+        """,
+    }
+  })
+}
+
+test "on pgrep's line, a remote ssh's -W doesn't make a helper" with scenarios {
+  input = """
+    7 ssh -D 1080 -o RemoteCommand=sudo -E ssh -W db:22 app gate
+    """
+  expect_refusal(
+    input,
+    "-:1: the remote command runs `ssh`, so list that one by itself, under `on HOST`",
+  )
+}
+
+test "a session line can't use a host that only a command names" with scenarios {
+  input = """
+    host laptop
+    on laptop
+    ssh -L 5432:orders:5432 gate
+    session spare from laptop to gate
+    """
+  expect_refusal(input, "-:4: no `host` line has the name `gate`")
+}
