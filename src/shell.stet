@@ -1,4 +1,5 @@
-// Splits a typed line into words as a shell does, and drops its quoting. Nothing is expanded.
+// Splits a typed line into words as the local shell does, and drops that shell's quoting. Nothing
+// is expanded. What's left for ssh and the remote shell is dropped by unquote.stet.
 //
 // shlex won't do, since it ends a word inside $(…), and doesn't say which punctuation was quoted.
 

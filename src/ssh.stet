@@ -1,5 +1,6 @@
 // Reads an ssh command's arguments as OpenSSH does. Its hosts, ports and forwards are left as text.
-import ./words { Words, without_marks }
+import ./unquote
+import ./words { Words }
 
 pub data Command {
   parts: List<Part> = [],  // in the order that they were written, with just one destination
@@ -73,8 +74,8 @@ fn Command.add(edit self, argument: Argument) {
     :option("-p", port) => @offer_port(port)
     :option("-J", list) => @add_jumps("-J", list)
     :setting(key, value) => match key.lower_ascii() {
-      "port" => @offer_port(unquoted(value))
-      "proxyjump" => @add_jumps(key, unquoted(value))
+      "port" => @offer_port(unquote.ssh_value(value))
+      "proxyjump" => @add_jumps(key, unquote.ssh_value(value))
       "remotecommand" => check_remote(value)
       lower if refused_keys.has(lower) => fail refused_key(key)
       else => {}
@@ -83,16 +84,6 @@ fn Command.add(edit self, argument: Argument) {
     :remote(text) => check_remote(text)
     :flag(_) | :option(_, _) => {}
   }
-}
-
-// ssh lets a setting's value have quotation marks of its own. One with no partner is left in.
-fn unquoted(value: Str) -> Text {
-  var text = copy value
-  for mark in ["\"", "'"] {
-    if text.count(mark) % 2 == 0 { text = text.replace(mark, "") }
-  }
-
-  text.trim()
 }
 
 fn Command.offer_port(edit self, port: Str) {
@@ -119,9 +110,8 @@ fn refused_key(key: Str) -> BadCommand {
 const word_breaks =
   ascii_set_where(byte => byte.is_space() or byte is ';' | '&' | '|' | '(' | ')' | '`')
 
-// The remote shell drops the quotation marks and backslashes that are still in the text.
 fn check_remote(text: Str) {
-  bare = without_marks(text).replace("\\", "")
+  bare = unquote.remote_command(text)
   word = bare.split_in(word_breaks).first_where(word => is_ssh(word)) else return
   fail BadCommand {
     message: "the remote command runs `{word}`, so list that one by itself, under `on HOST`",
@@ -215,7 +205,7 @@ const key_ends = ascii_set(" \t=")
 // Reads KEY=VALUE, `KEY VALUE` or `KEY = VALUE`. If that wasn't quoted, `text` is its first word.
 fn read_setting(text: Str, edit words: Words) -> Argument {
   key_size = text.find_in(key_ends) else text.size
-  (key, attached) = (without_marks(text[..key_size]), text[key_size..])
+  (key, attached) = (unquote.ssh_key(text[..key_size]), text[key_size..])
   if key.is_empty() {
     fail BadCommand { message: "expected `-o KEY=VALUE`, but found `{text}`" }
   }

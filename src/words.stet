@@ -1,5 +1,6 @@
 // Reads a command's line a word at a time, whether it was typed to a shell or printed by pgrep.
 import ./shell { Word }
+import ./unquote
 
 pub type Words {
   all: List<Word>,
@@ -23,12 +24,10 @@ pub fn Words.printed(text: Str) -> Words {
   // with one would be lost.
   end = written.find_where(word => word.starts_with("#")) else written.size
   all = written[..end]
-    .map(word => Word { text: without_marks(word) })
+    .map(word => Word { text: unquote.pgrep_word(word) })
     .filter(word => not word.text.is_empty())
   Words { all, is_typed: false, comment: written[end..].map(word => "{word}") }
 }
-
-pub fn without_marks(text: Str) -> Text { text.replace("\"", "").replace("'", "") }
 
 pub fn Words.next(edit self) -> Text? {
   word = try @all.get(@taken)
