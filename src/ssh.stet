@@ -31,20 +31,13 @@ pub data BadCommand { message: Text }
 const plain_flags = "46AaCfgKkMNnqsTtvXxYy"
 const flags_with_values = "BbcDEeFIiJLlmopRSWw"
 
-// Each of these changes where a command connects or what it forwards, as ProxyCommand does.
-const refused_keys: List<Text> = [
-  "hostname",
-  "gatewayports",
-  "clearallforwardings",
-  "localforward",
-  "remoteforward",
-  "dynamicforward",
-]
-
+// What an option or a word asks for. Those that are passed over have none.
 type Argument =
-  | flag(Text)
-  | option(flag: Text, value: Text)
-  | setting(key: Text, value: Text)  // -o
+  | share_ports
+  | forward(flag: Text, spec: Text)
+  | port(Text)
+  | jumps(option: Text, list: Text)
+  | untraceable(key: Text)
   | destination(Text)
   | remote(Text)  // some of the remote command
 
@@ -69,25 +62,14 @@ pub fn read_command(take words: Words) -> Command? {
 
 fn Command.add(edit self, argument: Argument) {
   match argument {
-    :flag("-g") => @shares_ports = true
-    :option(flag, spec) if flag is "-L" | "-R" | "-D" => @parts.push(:forward(flag, spec))
-    :option("-p", port) => @offer_port(port)
-    :option("-J", list) => @add_jumps("-J", list)
-    :setting(key, value) => match key.lower_ascii() {
-      "port" => @offer_port(unquote.ssh_value(value))
-      "proxyjump" => @add_jumps(key, unquote.ssh_value(value))
-      "remotecommand" => check_remote(value)
-      lower if refused_keys.has(lower) => fail refused_key(key)
-      else => {}
-    }
+    :share_ports => @shares_ports = true
+    :forward(flag, spec) => @parts.push(:forward(flag, spec))
+    :port(port) => if @port is none { @port = port }
+    :jumps(option, list) => @add_jumps(option, list)
+    :untraceable(key) => fail refused_key(key)
     :destination(word) => @parts.push(:destination(read_destination(word)))
     :remote(text) => check_remote(text)
-    :flag(_) | :option(_, _) => {}
   }
-}
-
-fn Command.offer_port(edit self, port: Str) {
-  if @port is none { @port = port }
 }
 
 fn Command.add_jumps(edit self, option: Str, list: Str) {
@@ -179,17 +161,18 @@ fn read_options(word: Str, edit words: Words) -> List<Argument>? {
     flag = "-{letter}"
     attached = attached[letter.utf8_size()..]
     if plain_flags.contains("{letter}") {
-      found.push(:flag(flag))
+      if letter == 'g' { found.push(:share_ports) }
     } else if flags_with_values.contains("{letter}") {
       value = read_value(edit words, word, attached)
-      if letter == 'W' { return none }
-      found.push(
-        if letter == 'o' {
-          read_setting(value.trim_start(), edit words)
-        } else {
-          :option(flag, value.trim())
-        }
-      )
+      match letter {
+        'L' | 'R' | 'D' => found.push(:forward(flag, value.trim()))
+        'p' => found.push(:port(value.trim()))
+        'J' => found.push(:jumps(flag, value.trim()))
+        'o' => if read_setting(value.trim_start(), edit words) is some(asked) { found.push(asked) }
+        'W' => return none
+        else => {}
+      }
+
       break
     } else {
       place = if word == flag { "" } else { " in `{word}`" }
@@ -202,29 +185,53 @@ fn read_options(word: Str, edit words: Words) -> List<Argument>? {
 
 const key_ends = ascii_set(" \t=")
 
-// Reads KEY=VALUE, `KEY VALUE` or `KEY = VALUE`. If that wasn't quoted, `text` is its first word.
-fn read_setting(text: Str, edit words: Words) -> Argument {
+// What follows `-o`: KEY=VALUE, `KEY VALUE` or `KEY = VALUE`. If that wasn't quoted, `text` is only
+// its first word.
+type Setting { text: Str, key: Text, after_key: Str }
+
+fn Setting.of(text: Str) -> Setting {
   key_size = text.find_in(key_ends) else text.size
-  (key, attached) = (unquote.ssh_key(text[..key_size]), text[key_size..])
+  key = unquote.ssh_key(text[..key_size])
   if key.is_empty() {
     fail BadCommand { message: "expected `-o KEY=VALUE`, but found `{text}`" }
   }
 
-  // This can't wait, since a -W in its value would make the whole command look like a helper.
-  if key.lower_ascii() == "proxycommand" { fail refused_key(key) }
+  Setting { text, key, after_key: text[key_size..] }
+}
 
-  if not attached.is_empty() and attached.trim() is "" | "=" { fail missing_value(text) }
-  rest = read_value(edit words, key, attached)
-  value: Text = if rest.trim() == "=" {
-    read_value(edit words, key)
-  } else {
-    rest.trim_start().trim_prefix("=")
+fn Setting.read_value(self, edit words: Words) -> Text {
+  if not @after_key.is_empty() and @after_key.trim() is "" | "=" { fail missing_value(@text) }
+  rest = read_value(edit words, @key, @after_key)
+  if rest.trim() == "=" { read_value(edit words, @key) } else { rest.trim_start().trim_prefix("=") }
+}
+
+// Every key is judged here. Returns none for one that's passed over.
+fn read_setting(text: Str, edit words: Words) -> Argument? {
+  setting = Setting.of(text)
+  match setting.key.lower_ascii() {
+    "port" => :port(unquote.ssh_value(setting.read_value(edit words)))
+    "proxyjump" => :jumps(setting.key, unquote.ssh_value(setting.read_value(edit words)))
+    "remotecommand" => {
+      value = setting.read_value(edit words)
+
+      // pgrep doesn't show where a value ends, so any later word may be part of this one, even
+      // a -W.
+      if not words.is_typed { check_remote("{value} {words.unread()}") }
+      :remote(value)
+    }
+
+    // These are only refused once it's known that the command isn't a helper.
+    "hostname" | "gatewayports" | "clearallforwardings" | "localforward" | "remoteforward"
+        | "dynamicforward" => {
+      _ = setting.read_value(edit words)
+      :untraceable(setting.key)
+    }
+
+    // This can't wait, since a -W in its value would make the whole command look like a helper.
+    "proxycommand" => fail refused_key(setting.key)
+    else => {
+      _ = setting.read_value(edit words)
+      none
+    }
   }
-
-  // pgrep doesn't show where a value ends, so any later word may be part of this one, even a -W.
-  if key.lower_ascii() == "remotecommand" and not words.is_typed {
-    check_remote("{value} {words.unread()}")
-  }
-
-  :setting(key, value)
 }
