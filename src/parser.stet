@@ -3,8 +3,8 @@ import addr
 import unicode
 import ./address { HostId, Interface, Port, Socket, Target, canonical }
 import ./inventory { Forward, HostName, Inventory, Rule, Session, SessionId }
+import ./pasted
 import ./ssh { Command }
-import ./words { Words }
 
 pub data BadLine { line: Int, message: Text }
 
@@ -91,16 +91,9 @@ fn Parser.declare(edit self, text: Str, words: [Str]) -> Line {
 
 // Returns none if the line isn't a command.
 fn Parser.declare_command(edit self, text: Str) -> Line? {
-  var words = Words.printed(text), name = try words.next()
-  if not name.bytes.all(byte => byte.is_digit()) {
-    words = Words.typed(text)
-    name = "line{@line}"
-  }
-
-  if not ssh.is_ssh(try words.next()) { return none }
-
-  found = ssh.read_command(words) catch e { fail @error(e.message) }
-  command = found else return :helper
+  found = try (pasted.read(text) catch e { fail @error(e.message) })
+  command = found.command else return :helper
+  name = found.process else "line{@line}"
   for jump in 1..=command.parts.count(part => part is :jump(_)) {
     @declare_session(jump_name(name, jump))
   }

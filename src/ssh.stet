@@ -1,6 +1,6 @@
-// Reads an ssh command's arguments as OpenSSH does. Its hosts, ports and forwards are left as text.
+// Reads an ssh command's arguments as OpenSSH does, from words that have already been split. Its
+// hosts, ports and forwards are left as text.
 import ./unquote
-import ./words { Words }
 
 pub data Command {
   parts: List<Part> = [],  // in the order that they were written, with just one destination
@@ -43,23 +43,6 @@ type Argument =
 
 pub fn is_ssh(word: Str) -> Bool { word == "ssh" or word.ends_with("/ssh") }
 
-// `words` are those after `ssh`. Returns none for the helper that ssh starts for a jump.
-pub fn read_command(take words: Words) -> Command? {
-  if words.left_open is some(mark) {
-    fail BadCommand {
-      message: "a shell would go on to the next line because of `{mark}`, so put the command on one line",
-    }
-  }
-
-  var command = Command {}
-  for argument in try split_arguments(words) { command.add(argument) }
-  if not command.parts.any(part => part is :destination(_)) {
-    fail BadCommand { message: "`ssh` needs a destination" }
-  }
-
-  command
-}
-
 fn Command.add(edit self, argument: Argument) {
   match argument {
     :share_ports => @shares_ports = true
@@ -92,7 +75,7 @@ fn refused_key(key: Str) -> BadCommand {
 const word_breaks =
   ascii_set_where(byte => byte.is_space() or byte is ';' | '&' | '|' | '(' | ')' | '`')
 
-fn check_remote(text: Str) {
+pub fn check_remote(text: Str) {
   bare = unquote.remote_command(text)
   word = bare.split_in(word_breaks).first_where(word => is_ssh(word)) else return
   fail BadCommand {
@@ -118,58 +101,91 @@ fn without_user(word: Str) -> Str {
   host
 }
 
+// Tells the options and their values from the destination and the remote command. It goes a step at
+// a time, so that its caller can act on what it knows about the words that were just read.
+pub type Reader {
+  words: List<Str>,  // those after `ssh`
+  pub readonly taken: Size = 0,
+  pub readonly has_destination: Bool = false,
+  reads_options: Bool = true,
+  is_helper: Bool = false,
+  found: List<Argument> = [],
+}
+
+// What one step has read.
+pub type Step =
+  | options                      // a word of options, and any value
+  | remote_setting(value: Text)  // the same, if it ends in -o RemoteCommand
+  | no_option                    // `--`, the destination or a word of the remote command
+
+pub fn Reader.new(take words: List<Str>) -> Reader { Reader { words } }
+
+// Returns none after the last word, and at a -W, so that nothing else about a helper is refused.
+pub fn Reader.step(edit self) -> Step? {
+  word = try @next_word()
+  if @reads_options and word == "--" {
+    @reads_options = false
+  } else if @reads_options and word.starts_with("-") and word != "-" {
+    return @read_options(word)
+  } else if @has_destination {
+    @end_options(word)
+  } else {
+    @has_destination = true
+    @found.push(:destination(word))
+  }
+
+  :no_option
+}
+
+// Takes this text, and every word after it, for the remote command.
+pub fn Reader.end_options(edit self, remote: Str) {
+  @reads_options = false
+  @found.push(:remote(remote))
+}
+
+// Returns none for the helper that ssh starts for a jump.
+pub fn Reader.finish(self) -> Command? {
+  if @is_helper { return none }
+  var command = Command {}
+  for argument in @found { command.add(argument) }
+  if not @has_destination { fail BadCommand { message: "`ssh` needs a destination" } }
+  command
+}
+
+fn Reader.next_word(edit self) -> Text? {
+  word = try @words.get(@taken)
+  @taken += 1
+  word
+}
+
 // `attached` is what's left of the option's own word.
-fn read_value(edit words: Words, option: Str, attached: Str = "") -> Text {
+fn Reader.read_value(edit self, option: Str, attached: Str = "") -> Text {
   if not attached.is_empty() { return attached }
-  words.next() else fail missing_value(option)
+  @next_word() else fail missing_value(option)
 }
 
 fn missing_value(option: Str) -> BadCommand { BadCommand { message: "`{option}` needs a value" } }
 
-// Tells the options and their values from the destination and the remote command. Returns none at
-// a -W, so that nothing else about a helper is refused.
-fn split_arguments(take words: Words) -> List<Argument>? {
-  var found = List<Argument>(), has_destination = false, reads_options = true
-  while words.next() is some(word) {
-    if reads_options and word == "--" {
-      reads_options = false
-    } else if reads_options and word.starts_with("-") and word != "-" {
-      found.append(try read_options(word, edit words))
-
-      // What follows `-i key;` is no more this command's than what follows `-i key ;`.
-      if has_destination and words.past_command() is some(rest) {
-        reads_options = false
-        found.push(:remote(rest))
-      }
-    } else if has_destination {
-      reads_options = false
-      found.push(:remote(word))
-    } else {
-      has_destination = true
-      found.push(:destination(word))
-    }
-  }
-
-  found + words.comment.map(word => Argument.remote(word))
-}
-
 // Reads a word such as -fNL. The first option that needs a value takes what's left of the word, or
 // else the next one.
-fn read_options(word: Str, edit words: Words) -> List<Argument>? {
-  var found = List<Argument>(), attached = word[1..]
+fn Reader.read_options(edit self, word: Str) -> Step? {
+  var attached = word[1..]
   for letter in word[1..].chars {
     flag = "-{letter}"
     attached = attached[letter.utf8_size()..]
     if plain_flags.contains("{letter}") {
-      if letter == 'g' { found.push(:share_ports) }
+      if letter == 'g' { @found.push(:share_ports) }
     } else if flags_with_values.contains("{letter}") {
-      value = read_value(edit words, word, attached)
+      value = @read_value(word, attached)
       match letter {
-        'L' | 'R' | 'D' => found.push(:forward(flag, value.trim()))
-        'p' => found.push(:port(value.trim()))
-        'J' => found.push(:jumps(flag, value.trim()))
-        'o' => if read_setting(value.trim_start(), edit words) is some(asked) { found.push(asked) }
-        'W' => return none
+        'L' | 'R' | 'D' => @found.push(:forward(flag, value.trim()))
+        'p' => @found.push(:port(value.trim()))
+        'J' => @found.push(:jumps(flag, value.trim()))
+        'o' => return @read_setting(Setting.of(value.trim_start()))
+        'W' => {
+          @is_helper = true
+          return none
+        }
         else => {}
       }
 
@@ -180,7 +196,7 @@ fn read_options(word: Str, edit words: Words) -> List<Argument>? {
     }
   }
 
-  found
+  :options
 }
 
 const key_ends = ascii_set(" \t=")
@@ -199,39 +215,34 @@ fn Setting.of(text: Str) -> Setting {
   Setting { text, key, after_key: text[key_size..] }
 }
 
-fn Setting.read_value(self, edit words: Words) -> Text {
-  if not @after_key.is_empty() and @after_key.trim() is "" | "=" { fail missing_value(@text) }
-  rest = read_value(edit words, @key, @after_key)
-  if rest.trim() == "=" { read_value(edit words, @key) } else { rest.trim_start().trim_prefix("=") }
+fn Reader.read_setting_value(edit self, setting: Setting) -> Text {
+  attached = setting.after_key
+  if not attached.is_empty() and attached.trim() is "" | "=" { fail missing_value(setting.text) }
+  rest = @read_value(setting.key, attached)
+  if rest.trim() == "=" { @read_value(setting.key) } else { rest.trim_start().trim_prefix("=") }
 }
 
-// Every key is judged here. Returns none for one that's passed over.
-fn read_setting(text: Str, edit words: Words) -> Argument? {
-  setting = Setting.of(text)
-  match setting.key.lower_ascii() {
-    "port" => :port(unquote.ssh_value(setting.read_value(edit words)))
-    "proxyjump" => :jumps(setting.key, unquote.ssh_value(setting.read_value(edit words)))
-    "remotecommand" => {
-      value = setting.read_value(edit words)
+// Every key is judged here.
+fn Reader.read_setting(edit self, setting: Setting) -> Step {
+  key = setting.key.lower_ascii()
 
-      // pgrep doesn't show where a value ends, so any later word may be part of this one, even
-      // a -W.
-      if not words.is_typed { check_remote("{value} {words.unread()}") }
-      :remote(value)
+  // This can't wait, since a -W in its value would make the whole command look like a helper.
+  if key == "proxycommand" { fail refused_key(setting.key) }
+
+  value = @read_setting_value(setting)
+  match key {
+    "port" => @found.push(:port(unquote.ssh_value(value)))
+    "proxyjump" => @found.push(:jumps(setting.key, unquote.ssh_value(value)))
+    "remotecommand" => {
+      @found.push(:remote(value))
+      return :remote_setting(value)
     }
 
     // These are only refused once it's known that the command isn't a helper.
     "hostname" | "gatewayports" | "clearallforwardings" | "localforward" | "remoteforward"
-        | "dynamicforward" => {
-      _ = setting.read_value(edit words)
-      :untraceable(setting.key)
-    }
-
-    // This can't wait, since a -W in its value would make the whole command look like a helper.
-    "proxycommand" => fail refused_key(setting.key)
-    else => {
-      _ = setting.read_value(edit words)
-      none
-    }
+      | "dynamicforward" => @found.push(:untraceable(setting.key))
+    else => {}
   }
+
+  :options
 }

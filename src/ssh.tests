@@ -1,7 +1,9 @@
 // What's read from a command's arguments, or why they're refused.
+import ./pasted
+
 fn reading(arguments: Str) -> Text {
-  read = read_command(Words.typed(arguments)) catch e { return e.message }
-  command = read else return "helper"
+  read = pasted.read("ssh {arguments}") catch e { return e.message }
+  command = (read else panic("it begins with ssh")).command else return "helper"
   var found = command.parts.map(part => match part {
     :forward(flag, spec) => "{flag} {spec}"
     :jump(server) => "via {server}"
