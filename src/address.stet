@@ -9,6 +9,9 @@ pub fn canonical(name: Str) -> Text {
   if addr.parse(name) is some(ip) { "{ip.unmapped()}" } else { name.lower_ascii().trim_suffix(".") }
 }
 
+// An IPv6 address has brackets around it wherever a port could follow.
+pub fn without_brackets(name: Str) -> Str { name.strip_prefix("[")?.strip_suffix("]") else name }
+
 // Which of a machine's addresses is meant.
 pub type Interface =
   | all             // `*`, for a listener

@@ -57,7 +57,7 @@ pub fn Inventory.host_name(self, host: HostId) -> Str { @hosts[Int(host)] }
 
 // Takes any of a machine's names or addresses. An IPv6 address may be in brackets.
 pub fn Inventory.find_host(self, name: Str) -> HostId? {
-  @host_ids.get(address.canonical(name.strip_prefix("[")?.strip_suffix("]") else name))
+  @host_ids.get(address.canonical(address.without_brackets(name)))
 }
 
 pub fn Inventory.find_session(self, name: Str) -> SessionId? {

@@ -213,16 +213,10 @@ fn Parser.read_bind_address(self, name: Str) -> Interface {
 fn colon_fields(text: Str) -> List<Str>? {
   var fields = List<Str>(), rest = text
   loop {
-    if rest.strip_prefix("[") is some(inside) {
-      (ip, some(after)) = inside.cut(']') else return none
-      fields.push(ip)
-      if after.is_empty() { return fields }
-      rest = try after.strip_prefix(":")
-    } else {
-      (field, after) = rest.cut(':')
-      fields.push(field)
-      rest = after else return fields
-    }
+    size = if rest.starts_with("[") { (try rest.find(']')) + 1 } else { rest.find_or_end(':') }
+    fields.push(address.without_brackets(rest[..size]))
+    if size == rest.size { return fields }
+    rest = try rest[size..].strip_prefix(":")
   }
 }
 

@@ -1,5 +1,6 @@
 // Reads an ssh command's arguments as OpenSSH does, from words that have already been split. Its
 // hosts, ports and forwards are left as text.
+import ./address
 import ./unquote
 
 pub data Command {
@@ -83,11 +84,11 @@ pub fn check_remote(text: Str) {
   }
 }
 
-// Returns the host, without the brackets that an IPv6 address may have.
+// Returns the host.
 fn read_destination(word: Str) -> Str {
   host = without_user(word)
   if host.starts_with("-") { fail bad_destination(word) }
-  host.strip_prefix("[")?.strip_suffix("]") else host
+  address.without_brackets(host)
 }
 
 fn bad_destination(word: Str) -> BadCommand {
