@@ -5,6 +5,7 @@ import ./address { HostId, Interface, Port, Socket, Target, canonical }
 import ./inventory { Forward, HostName, Inventory, Rule, Session, SessionId }
 import ./pasted
 import ./ssh { Command }
+import ./written
 
 pub data BadLine { line: Int, message: Text }
 
@@ -139,7 +140,7 @@ fn Parser.make_hosts(edit self, line: Line) {
     :command(_, client, command) => {
       @make_host(client)
       for part in command.parts {
-        host = dialed_host(part) else continue
+        host = part.host() else continue
         if @interface_of(canonical(host)) is not :outside(_, _) | :by_name { continue }
         @make_host(host) catch e { fail e.within(part) }
       }
@@ -150,18 +151,6 @@ fn Parser.make_hosts(edit self, line: Line) {
 
 fn Parser.make_host(edit self, name: Str) {
   if not @inventory.host_ids.has(canonical(name)) { @declare_host([name]) }
-}
-
-// This is none for a SOCKS proxy, and for a part that will be refused when it's read.
-fn dialed_host(part: ssh.Part) -> Str? {
-  match part {
-    :destination(host) => host
-    :jump(server) => (try colon_fields(server)).first()
-    :forward(_, spec) => match try colon_fields(spec) {
-      [_, host, _] | [_, _, host, _] => host
-      else => none
-    }
-  }
 }
 
 fn Parser.declare_session(edit self, name: Str) {
@@ -209,29 +198,18 @@ fn Parser.read_bind_address(self, name: Str) -> Interface {
   interface
 }
 
-// Splits at the colons that aren't inside an IPv6 address's brackets, and drops the brackets.
-fn colon_fields(text: Str) -> List<Str>? {
-  var fields = List<Str>(), rest = text
-  loop {
-    size = if rest.starts_with("[") { (try rest.find(']')) + 1 } else { rest.find_or_end(':') }
-    fields.push(address.without_brackets(rest[..size]))
-    if size == rest.size { return fields }
-    rest = try rest[size..].strip_prefix(":")
-  }
-}
-
 fn Parser.read_command(edit self, name: Str, client_name: Str, command: Command) {
   @is_command = true
   client = @find_host(client_name)
   id = @session_ids.get(name) else panic("it was declared")
   var via: SessionId? = none
-  for index, jump in command.parts.filter(part => part is :jump(_)) {
-    target = @read_server(jump.text(), "expected `[USER@]HOST[:PORT]`") catch e {
-      fail e.within(jump)
-    }
-
+  var jumps = 0
+  for part in command.parts {
+    :jump(server) = part else continue
+    jumps += 1
+    target = @read_server(server, "expected `[USER@]HOST[:PORT]`") catch e { fail e.within(part) }
     session = Session {
-      name: jump_name(name, index + 1),
+      name: jump_name(name, jumps),
       line: @line,
       client,
       target,
@@ -248,9 +226,9 @@ fn Parser.read_command(edit self, name: Str, client_name: Str, command: Command)
   @inventory.sessions.push(Session { name, line: @line, client, target, via, command: id })
 
   for part in command.parts {
-    :forward(flag, spec) = part else continue
-    usual_address = if command.shares_ports and flag != "-R" { "*" } else { "localhost" }
-    forward = @read_forward(flag, spec, usual_address) catch e { fail e.within(part) }
+    :forward(rule) = part else continue
+    usual_address = if command.shares_ports and rule.flag != "-R" { "*" } else { "localhost" }
+    forward = @read_forward(rule, usual_address) catch e { fail e.within(part) }
     @inventory.forwards.push(forward)
   }
 }
@@ -265,7 +243,7 @@ fn Parser.read_session(edit self, words: [Str]) {
     rest = rest[2..]
   }
 
-  target = @read_server(server, session_form)
+  target = @read_server(written.Server.of(server), session_form)
   command = SessionId(@inventory.sessions.size)
   @inventory.sessions.push(Session {
     name,
@@ -279,12 +257,12 @@ fn Parser.read_session(edit self, words: [Str]) {
   @read_forwards(rest)
 }
 
-// Reads HOST[:PORT], or fails with `complaint`.
-fn Parser.read_server(self, server: Str, complaint: Str) -> Target {
-  fields = colon_fields(server) else fail @error(complaint)
-  match fields {
-    [host] => @read_target(host, ssh_port)
-    [host, port] => @read_target(host, @read_port(port))
+// Fails with `complaint` unless it's HOST[:PORT].
+fn Parser.read_server(self, server: written.Server, complaint: Str) -> Target {
+  host = server.host else fail @error(complaint)
+  match server.after_host {
+    [] => @read_target(host, ssh_port)
+    [port] => @read_target(host, @read_port(port))
     else => fail @error(complaint)
   }
 }
@@ -301,7 +279,7 @@ fn Parser.read_forwards(edit self, words: [Str]) {
       fail @error("`{flag} {spec}` has to be on its command's own line")
     }
 
-    forward = @read_forward(flag, spec, "localhost")
+    forward = @read_forward(written.Forward.of(flag, spec), "localhost")
     @inventory.forwards.push(forward)
   }
 }
@@ -312,24 +290,22 @@ fn forward_form(flag: Str) -> Text {
 }
 
 // `usual_address` is where it listens if it doesn't say.
-fn Parser.read_forward(self, flag: Str, spec: Str, usual_address: Str) -> Forward {
+fn Parser.read_forward(self, forward: written.Forward, usual_address: Str) -> Forward {
   if @inventory.sessions.is_empty() { fail @error("a forward has to come after its session") }
-  var fields = colon_fields(spec) else fail @error(forward_form(flag))
-  if fields.size is 1 | 3 { fields.insert(0, usual_address) }
-
-  rule: Rule = match fields {
-    [_, _] if flag == "-D" => :socks
-    [_, _, host, port] if flag == "-L" => :local(@read_target(host, @read_port(port)))
-    [_, _, host, port] if flag == "-R" => :remote(@read_target(host, @read_port(port)))
-    else => fail @error(forward_form(flag))
+  listens = forward.listens else fail @error(forward_form(forward.flag))
+  rule: Rule = match forward.dials {
+    none if forward.flag == "-D" => :socks
+    some(to) if forward.flag == "-L" => :local(@read_target(to.host, @read_port(to.port)))
+    some(to) if forward.flag == "-R" => :remote(@read_target(to.host, @read_port(to.port)))
+    else => fail @error(forward_form(forward.flag))
   }
 
   Forward {
     session: SessionId(@inventory.sessions.size - 1),
     line: @line,
-    text: "{flag} {spec}",
-    interface: @read_bind_address(fields[0]),
-    port: @read_port(fields[1]),
+    text: forward.text,
+    interface: @read_bind_address(listens.address else usual_address),
+    port: @read_port(listens.port),
     rule,
   }
 }

@@ -2,6 +2,7 @@
 // hosts, ports and forwards are left as text.
 import ./address
 import ./unquote
+import ./written
 
 pub data Command {
   parts: List<Part> = [],  // in the order that they were written, with just one destination
@@ -11,12 +12,22 @@ pub data Command {
 }
 
 // What may name a host.
-pub type Part = forward(flag: Text, spec: Text) | jump(server: Text) | destination(host: Text)
+pub type Part = forward(written.Forward) | jump(written.Server) | destination(host: Text)
 
-pub fn Part.text(self) -> Text {
+pub fn Part.text(self) -> Str {
   match self {
-    :forward(flag, spec) => "{flag} {spec}"
-    :jump(text) | :destination(text) => text
+    :forward(forward) => forward.text
+    :jump(server) => server.text
+    :destination(host) => host
+  }
+}
+
+// This is none for a SOCKS proxy, and for a part that's too malformed to have a host.
+pub fn Part.host(self) -> Str? {
+  match self {
+    :forward(forward) => (try forward.dials).host
+    :jump(server) => try server.host
+    :destination(host) => host
   }
 }
 
@@ -47,7 +58,7 @@ pub fn is_ssh(word: Str) -> Bool { word == "ssh" or word.ends_with("/ssh") }
 fn Command.add(edit self, argument: Argument) {
   match argument {
     :share_ports => @shares_ports = true
-    :forward(flag, spec) => @parts.push(:forward(flag, spec))
+    :forward(flag, spec) => @parts.push(:forward(written.Forward.of(flag, spec)))
     :port(port) => if @port is none { @port = port }
     :jumps(option, list) => @add_jumps(option, list)
     :untraceable(key) => fail refused_key(key)
@@ -65,7 +76,7 @@ fn Command.add_jumps(edit self, option: Str, list: Str) {
   if list.lower_ascii() == "none" { return }
   for jump in list.split(',') {
     if jump.is_empty() { fail BadCommand { message: "`{list}` has an empty jump" } }
-    @parts.push(:jump(without_user(jump)))
+    @parts.push(:jump(written.Server.of(without_user(jump))))
   }
 }
 

@@ -5,8 +5,8 @@ fn reading(arguments: Str) -> Text {
   read = pasted.read("ssh {arguments}") catch e { return e.message }
   command = (read else panic("it begins with ssh")).command else return "helper"
   var found = command.parts.map(part => match part {
-    :forward(flag, spec) => "{flag} {spec}"
-    :jump(server) => "via {server}"
+    :forward(forward) => "{forward.text}"
+    :jump(server) => "via {server.text}"
     :destination(host) => "to {host}"
   })
 
