@@ -18,7 +18,6 @@ type Parser {
   session_ids: Map<Text, SessionId> = Map(),
   line: Int = 0,
   runs_on: Text = "here",
-  is_command: Bool = false,  // whether the nearest session, on this line or above it, is a command
 }
 
 type Line =
@@ -28,6 +27,13 @@ type Line =
   | command(name: Text, client: Text, Command)
   | session(words: [Str])
   | forwards(words: [Str])
+
+// Which hosts a line may use. A `session` line and its forwards need real `host` lines, so that a
+// typo is an error and not a new machine.
+type Allowed = listed_hosts | any_host
+
+// What a forward on a line of its own comes below.
+type Above = nothing | session(SessionId) | command
 
 pub fn parse(text: Str) -> Inventory {
   var parser = Parser {}, lines = List<Line>()
@@ -46,14 +52,18 @@ pub fn parse(text: Str) -> Inventory {
     parser.make_hosts(line)
   }
 
+  var above = Above.nothing
   for index, line in lines {
     parser.line = index + 1
     match line {
       :skipped | :on(_) => {}
-      :helper => parser.is_command = true
-      :command(name, client, command) => parser.read_command(name, client, command)
-      :session(rest) => parser.read_session(rest)
-      :forwards(rest) => parser.read_forwards(rest)
+      :helper => above = :command
+      :command(name, client, command) => {
+        parser.read_command(name, client, command)
+        above = :command
+      }
+      :session(rest) => above = :session(parser.read_session(rest))
+      :forwards(rest) => parser.read_forwards(rest, above)
     }
   }
 
@@ -162,9 +172,9 @@ fn Parser.declare_session(edit self, name: Str) {
   @session_ids[name] = SessionId(@session_ids.size)
 }
 
-fn Parser.find_host(self, name: Str) -> HostId {
+fn Parser.find_host(self, name: Str, allowed: Allowed) -> HostId {
   if @inventory.host_ids.get(canonical(name)) is some(id)
-      and (@is_command or Int(id) < @host_lines) {
+      and (allowed == :any_host or Int(id) < @host_lines) {
     return id
   }
 
@@ -176,14 +186,14 @@ fn Parser.read_port(self, text: Str) -> Port {
   fail @error("`{text}` isn't a port from 1 to 65535")
 }
 
-fn Parser.read_target(self, name: Str, port: Port) -> Target {
+fn Parser.read_target(self, name: Str, port: Port, allowed: Allowed) -> Target {
   interface = @interface_of(canonical(name))
   match interface {
     // Dialing 0.0.0.0 reaches 127.0.0.1, and dialing :: reaches ::1.
     :wildcard(:v4(_)) => :own(:loopback(address.localhost_v4), port)
     :wildcard(:v6(_, _)) => :own(:loopback(address.localhost_v6), port)
     :localhost | :loopback(_) => :own(interface, port)
-    :outside(_, _) | :by_name => :named(Socket { host: @find_host(name), interface, port })
+    :outside(_, _) | :by_name => :named(Socket { host: @find_host(name, allowed), interface, port })
     :all => panic("only a listener's address is read as *")
   }
 }
@@ -199,15 +209,17 @@ fn Parser.read_bind_address(self, name: Str) -> Interface {
 }
 
 fn Parser.read_command(edit self, name: Str, client_name: Str, command: Command) {
-  @is_command = true
-  client = @find_host(client_name)
+  client = @find_host(client_name, :any_host)
   id = @session_ids.get(name) else panic("it was declared")
   var via: SessionId? = none
   var jumps = 0
   for part in command.parts {
     :jump(server) = part else continue
     jumps += 1
-    target = @read_server(server, "expected `[USER@]HOST[:PORT]`") catch e { fail e.within(part) }
+    target = @read_server(server, "expected `[USER@]HOST[:PORT]`", :any_host) catch e {
+      fail e.within(part)
+    }
+
     session = Session {
       name: jump_name(name, jumps),
       line: @line,
@@ -222,19 +234,18 @@ fn Parser.read_command(edit self, name: Str, client_name: Str, command: Command)
   }
 
   port = if command.port is some(text) { @read_port(text) } else { ssh_port }
-  target = @read_target(command.destination(), port)
+  target = @read_target(command.destination(), port, :any_host)
   @inventory.sessions.push(Session { name, line: @line, client, target, via, command: id })
 
   for part in command.parts {
     :forward(rule) = part else continue
     usual_address = if command.shares_ports and rule.flag != "-R" { "*" } else { "localhost" }
-    forward = @read_forward(rule, usual_address) catch e { fail e.within(part) }
+    forward = @read_forward(rule, id, usual_address, :any_host) catch e { fail e.within(part) }
     @inventory.forwards.push(forward)
   }
 }
 
-fn Parser.read_session(edit self, words: [Str]) {
-  @is_command = false
+fn Parser.read_session(edit self, words: [Str]) -> SessionId {
   [_, name, "from", client, "to", server, ..] = words else fail @error(session_form)
   var via: SessionId? = none, rest = words[6..]
   if rest is ["via", ..] {
@@ -243,31 +254,32 @@ fn Parser.read_session(edit self, words: [Str]) {
     rest = rest[2..]
   }
 
-  target = @read_server(written.Server.of(server), session_form)
-  command = SessionId(@inventory.sessions.size)
+  target = @read_server(written.Server.of(server), session_form, :listed_hosts)
+  id = SessionId(@inventory.sessions.size)
   @inventory.sessions.push(Session {
     name,
     line: @line,
-    client: @find_host(client),
+    client: @find_host(client, :listed_hosts),
     target,
     via,
-    command,
+    command: id,
   })
 
-  @read_forwards(rest)
+  @read_forwards(rest, :session(id))
+  id
 }
 
 // Fails with `complaint` unless it's HOST[:PORT].
-fn Parser.read_server(self, server: written.Server, complaint: Str) -> Target {
+fn Parser.read_server(self, server: written.Server, complaint: Str, allowed: Allowed) -> Target {
   host = server.host else fail @error(complaint)
   match server.after_host {
-    [] => @read_target(host, ssh_port)
-    [port] => @read_target(host, @read_port(port))
+    [] => @read_target(host, ssh_port, allowed)
+    [port] => @read_target(host, @read_port(port), allowed)
     else => fail @error(complaint)
   }
 }
 
-fn Parser.read_forwards(edit self, words: [Str]) {
+fn Parser.read_forwards(edit self, words: [Str], above: Above) {
   for pair in words.chunks(2) {
     flag = pair[0]
     if flag is not "-L" | "-R" | "-D" {
@@ -275,11 +287,13 @@ fn Parser.read_forwards(edit self, words: [Str]) {
     }
 
     spec = pair.get(1) else fail @error(forward_form(flag))
-    if @is_command {
-      fail @error("`{flag} {spec}` has to be on its command's own line")
+    session = match above {
+      :session(id) => id
+      :command => fail @error("`{flag} {spec}` has to be on its command's own line")
+      :nothing => fail @error("a forward has to come after its session")
     }
 
-    forward = @read_forward(written.Forward.of(flag, spec), "localhost")
+    forward = @read_forward(written.Forward.of(flag, spec), session, "localhost", :listed_hosts)
     @inventory.forwards.push(forward)
   }
 }
@@ -290,18 +304,23 @@ fn forward_form(flag: Str) -> Text {
 }
 
 // `usual_address` is where it listens if it doesn't say.
-fn Parser.read_forward(self, forward: written.Forward, usual_address: Str) -> Forward {
-  if @inventory.sessions.is_empty() { fail @error("a forward has to come after its session") }
+fn Parser.read_forward(
+  self,
+  forward: written.Forward,
+  session: SessionId,
+  usual_address: Str,
+  allowed: Allowed,
+) -> Forward {
   listens = forward.listens else fail @error(forward_form(forward.flag))
   rule: Rule = match forward.dials {
     none if forward.flag == "-D" => :socks
-    some(to) if forward.flag == "-L" => :local(@read_target(to.host, @read_port(to.port)))
-    some(to) if forward.flag == "-R" => :remote(@read_target(to.host, @read_port(to.port)))
+    some(to) if forward.flag == "-L" => :local(@read_target(to.host, @read_port(to.port), allowed))
+    some(to) if forward.flag == "-R" => :remote(@read_target(to.host, @read_port(to.port), allowed))
     else => fail @error(forward_form(forward.flag))
   }
 
   Forward {
-    session: SessionId(@inventory.sessions.size - 1),
+    session,
     line: @line,
     text: forward.text,
     interface: @read_bind_address(listens.address else usual_address),
