@@ -35,41 +35,61 @@ type Allowed = listed_hosts | any_host
 // What a forward on a line of its own comes below.
 type Above = nothing | session(SessionId) | command
 
+// A line may mention what's listed below it, so this takes three passes. Each goes through the
+// whole list, and so a mistake that an earlier pass finds is reported first, wherever it is.
 pub fn parse(text: Str) -> Inventory {
-  var parser = Parser {}, lines = List<Line>()
+  var parser = Parser {}
   texts = text.trim_prefix("\u{feff}").lines()
   words = texts.map(line => line.cut('#').0.words().list())
+  lines = parser.declare_names(texts, words)
+  parser.make_missing_hosts(lines)
+  parser.read_tunnels(lines)
 
-  // Names are collected first, so that a line can mention what's listed below it.
-  for index, line in texts {
-    parser.line = index + 1
-    lines.push(parser.declare(line, words[index]))
+  // `via` may name a later session, so this has to wait until they've all been read.
+  for session in parser.inventory.sessions { check_jump(parser.inventory, session) }
+
+  take parser.inventory
+}
+
+// The first pass tells what kind each line is, and collects the `host` lines and the sessions'
+// names.
+fn Parser.declare_names(edit self, texts: [Str], words: [List<Str>]) -> List<Line> {
+  var lines = List<Line>()
+  for index, text in texts {
+    @line = index + 1
+    lines.push(@declare(text, words[index]))
   }
 
-  parser.host_lines = parser.inventory.hosts.size
+  lines
+}
+
+// The second pass adds the hosts that only a command or `on` names. It can't tell which those are
+// until every `host` line is known.
+fn Parser.make_missing_hosts(edit self, lines: [Line]) {
+  @host_lines = @inventory.hosts.size
   for index, line in lines {
-    parser.line = index + 1
-    parser.make_hosts(line)
+    @line = index + 1
+    @make_hosts(line)
   }
+}
 
+// The third pass reads the sessions and forwards. It comes last because a listener may be on the
+// address of a host that the second pass made.
+fn Parser.read_tunnels(edit self, lines: [Line]) {
   var above = Above.nothing
   for index, line in lines {
-    parser.line = index + 1
+    @line = index + 1
     match line {
       :skipped | :on(_) => {}
       :helper => above = :command
       :command(name, client, command) => {
-        parser.read_command(name, client, command)
+        @read_command(name, client, command)
         above = :command
       }
-      :session(rest) => above = :session(parser.read_session(rest))
-      :forwards(rest) => parser.read_forwards(rest, above)
+      :session(words) => above = :session(@read_session(words))
+      :forwards(words) => @read_forwards(words, above)
     }
   }
-
-  for session in parser.inventory.sessions { check_jump(parser.inventory, session) }
-
-  take parser.inventory
 }
 
 fn Parser.error(self, message: Str) -> BadLine { BadLine { line: @line, message } }
