@@ -2,6 +2,7 @@
 // them.
 import graph { Graph }
 import ./address { Socket }
+import ./cycles
 import ./inventory { ForwardId, SessionId }
 import ./tunnels { Network }
 
@@ -30,7 +31,7 @@ fn session_faults(network: Network) -> List<Finding> {
   })
 
   var found = List<Finding>(), in_loop = Set<Int>()
-  for members in tunnels.cycles(waits) {
+  for members in cycles.find(waits) {
     in_loop.extend(members)
     group = members.sorted().map(index => network.listed.sessions[index])
     others = group[1..].map(session => session.name).join(", ")

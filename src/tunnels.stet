@@ -3,6 +3,7 @@ part proofs/routing
 
 import graph { Graph }
 import ./address { HostId, Socket }
+import ./cycles
 import ./inventory { ForwardId, Inventory, SessionId }
 import ./listeners { Listener }
 import ./opening { Opening, Outcome }
@@ -156,15 +157,7 @@ fn route_all(listed: Inventory, opened: Opening, loops: [List<ForwardId>]) -> Li
 
 fn find_loops(dialed: SideTable<ForwardId, ForwardId?>) -> List<List<ForwardId>> {
   links = Graph.of(dialed.items, (edges, next) => if next is some(id) { edges.add(Int(id)) })
-  cycles(links).map(nodes => nodes.map(node => ForwardId(node)))
-}
-
-// Returns the groups of nodes that lead back to themselves, each in the order that they're reached.
-pub fn cycles(links: Graph) -> List<List<Int>> {
-  components = links.strongly_connected_components()
-  components.to_lists()
-    .filter(members => links.is_on_cycle(components, Size(members[0])))
-    .map(members => members.reversed())
+  cycles.find(links).map(nodes => nodes.map(node => ForwardId(node)))
 }
 
 // Until they're sorted, the tunnels are the sessions and then the forwards.
