@@ -5,6 +5,9 @@ import ./address { HostId, Interface, Port, Socket, Target }
 pub type SessionId = index of Inventory.sessions
 pub type ForwardId = index of Inventory.forwards
 
+// What a tunnel is listed as.
+pub type Source = session(SessionId) | forward(ForwardId)
+
 pub type HostName = Text where is_host_name(it)
 
 const name_bytes = ascii_set_where(c => c is 'a'..='z' | 'A'..='Z' | '0'..='9' | '.' | '-' | '_')

@@ -6,7 +6,7 @@ part proofs/following, proofs/settling, proofs/binding
 
 import graph
 import ./address { HostId, Port, Socket }
-import ./inventory { Forward, ForwardId, Inventory, SessionId }
+import ./inventory { Forward, ForwardId, Inventory, SessionId, Source }
 import ./listeners { Listener, Listeners }
 
 // Where a connection finally comes out.
@@ -66,6 +66,23 @@ pub fn Opening.dialer(self, listed: Inventory, id: SessionId) -> HostId? {
   session = listed.sessions[id]
   via = session.via else return session.client
   @ends(listed, via)?.server
+}
+
+// Where a tunnel's own connection arrives, before any listener there passes it on. This is none for
+// a SOCKS proxy, and until the tunnel's jump or session is open.
+pub fn Opening.dialed_by(self, listed: Inventory, source: Source) -> Socket? {
+  match source {
+    :session(id) => listed.sessions[id].target.seen_from(try @dialer(listed, id))
+    :forward(id) => {
+      forward = listed.forwards[id]
+      (try @ends(listed, forward.session)).destination(forward)
+    }
+  }
+}
+
+// The forward whose listener that connection goes into.
+pub fn Opening.entered_by(self, listed: Inventory, source: Source) -> ForwardId? {
+  @listeners.find(try @dialed_by(listed, source))?.forward
 }
 
 // What a forward does with a connection: it dials a socket, or is a proxy. This is none unless its
@@ -218,32 +235,21 @@ type TooEarly { session: SessionId, sighting: Sighting }
 // places.
 data Sighting { listener: Listener, relies_on: Set<SessionId> }
 
-type Link = session(SessionId) | forward(ForwardId)
-
 // An open session, and all those that its traffic travels through.
 fn Opening.sessions_behind(self, listed: Inventory, id: SessionId) -> Set<SessionId> {
-  links = graph.reachable([Link.session(id)], link => {
-    (carrier, dialed): (SessionId?, Socket?) = match link {
-      :session(each) => {
-        session = listed.sessions[each]
-        (session.via, @dialer(listed, each).map(dialer => session.target.seen_from(dialer)))
-      }
-      :forward(each) => {
-        forward = listed.forwards[each]
-        (forward.session, @ends(listed, forward.session)?.destination(forward))
-      }
+  behind = graph.reachable([Source.session(id)], source => {
+    carrier: SessionId? = match source {
+      :session(each) => listed.sessions[each].via
+      :forward(each) => listed.forwards[each].session
     }
 
-    var next = List<Link>()
+    var next = List<Source>()
     if carrier is some(session) { next.push(:session(session)) }
-    if dialed is some(socket) and @listeners.find(socket) is some(listener) {
-      next.push(:forward(listener.forward))
-    }
-
+    if @entered_by(listed, source) is some(forward) { next.push(:forward(forward)) }
     next
   })
 
-  Set.of(links.filter_map(link => if link is :session(session) { session } else { none }))
+  Set.of(behind.filter_map(source => if source is :session(session) { session } else { none }))
 }
 
 // Opens the sessions in the order of the list, except that each waits for those that it needs.
@@ -362,8 +368,8 @@ fn Opening.attempt(self, listed: Inventory, id: SessionId, expected: Expected) -
 
   session = listed.sessions[id]
   if session.via is some(via) and @fates[via] is not :open(_) { return :waits_for([via]) }
-  dialer = @dialer(listed, id) else panic("its jump is open")
-  server = match @follow(listed, session.target.seen_from(dialer)) {
+  start = @dialed_by(listed, :session(id)) else panic("its jump is open")
+  server = match @follow(listed, start) {
     :reaches(socket) => socket
     :proxy(_) => return :dials_proxy
     :circles => return :dials_loop

@@ -4,11 +4,9 @@ part proofs/routing
 import graph { Graph }
 import ./address { HostId, Socket }
 import ./cycles
-import ./inventory { ForwardId, Inventory, SessionId }
+import ./inventory { ForwardId, Inventory, SessionId, Source }
 import ./listeners { Listener }
 import ./opening { Opening, Outcome }
-
-pub type Source = session(SessionId) | forward(ForwardId)
 
 // A route has three parts, any of which may be missing. The tunnel runs the whole length of
 // `first`, then alone along `hop`, and then the whole length of `second`.
@@ -111,12 +109,7 @@ pub fn resolve(take listed: Inventory) -> Network {
   claim result.listed == old listed
 
   opened = opening.open_all(listed)
-  dialed = SideTable<ForwardId, ForwardId?>.filled_by(listed.forwards, forward => {
-    destination = try (try opened.ends(listed, forward.session)).destination(forward)
-    opened.listeners.find(destination)?.forward
-  })
-
-  loops = find_loops(dialed)
+  loops = find_loops(listed, opened)
   tunnels = sort_carriers_first(route_all(listed, opened, loops))
   Network { tunnels, listed, opening: opened, loops }
 }
@@ -155,8 +148,10 @@ fn route_all(listed: Inventory, opened: Opening, loops: [List<ForwardId>]) -> Li
   tunnels
 }
 
-fn find_loops(dialed: SideTable<ForwardId, ForwardId?>) -> List<List<ForwardId>> {
-  links = Graph.of(dialed.items, (edges, next) => if next is some(id) { edges.add(Int(id)) })
+fn find_loops(listed: Inventory, opened: Opening) -> List<List<ForwardId>> {
+  entered =
+    List.filled_by(listed.forwards.size, at => opened.entered_by(listed, :forward(ForwardId(at))))
+  links = Graph.of(entered, (edges, next) => if next is some(id) { edges.add(Int(id)) })
   cycles.find(links).map(nodes => nodes.map(node => ForwardId(node)))
 }
 
@@ -180,15 +175,14 @@ fn route_session(listed: Inventory, opened: Opening, id: SessionId) -> Tunnel {
 
   :open(server) = opened.fates[id] else return unopened
 
-  dialer = opened.dialer(listed, id) else panic("an open session's jump is open")
-  arrival = session.target.seen_from(dialer)
+  arrival = opened.dialed_by(listed, :session(id)) else panic("an open session's jump is open")
   proof finds_holder(listed, opened, arrival)
   proof if session.via is some(via) { finds(listed, :session(via)) }
   Tunnel {
     ..unopened,
     first: session.via.map(via => Size(Int(via))),
-    hop: Hop { from: dialer, to: arrival.host },
-    second: opened.listeners.find(arrival).map(found => forward_position(listed, found.forward)),
+    hop: Hop { from: opened.dialer(listed, id), to: arrival.host },
+    second: opened.entered_by(listed, :session(id)).map(next => forward_position(listed, next)),
     outcome: :reaches(server),
   }
 }
@@ -217,7 +211,7 @@ fn route_forward(listed: Inventory, opened: Opening, id: ForwardId, is_in_loop: 
   ends = opened.ends(listed, forward.session) else return unopened
 
   from = ends.exit(forward)
-  destination = ends.destination(forward)
+  destination = opened.dialed_by(listed, :forward(id))
   proof if destination is some(socket) { finds_holder(listed, opened, socket) }
   (to, outcome) = match destination {
     some(socket) => (socket.host, opened.follow(listed, socket))
@@ -226,10 +220,8 @@ fn route_forward(listed: Inventory, opened: Opening, id: ForwardId, is_in_loop: 
 
   // The forwards of a loop can't each be inside the next, so their routes stop at its listener.
   var second: Size? = none
-  if not is_in_loop
-      and destination is some(socket)
-      and opened.listeners.find(socket) is some(next) {
-    second = forward_position(listed, next.forward)
+  if not is_in_loop and opened.entered_by(listed, :forward(id)) is some(next) {
+    second = forward_position(listed, next)
   }
 
   Tunnel { ..unopened, hop: Hop { from, to }, second, start: ends.entrance(forward), outcome }
@@ -323,16 +315,9 @@ pub fn Network.clashes(self) -> List<Clash> {
   })
 }
 
-// Where a tunnel's own connection arrives, before any listener there passes it on.
+// Where a tunnel's own connection arrives, if its session opens.
 pub fn Network.dialed(self, tunnel: Tunnel) -> Socket? {
-  if tunnel.outcome is none { return none }
-  match tunnel.source {
-    :session(id) => @listed.sessions[id].target.seen_from(try tunnel.hop.from)
-    :forward(id) => {
-      forward = @listed.forwards[id]
-      (try @opening.ends(@listed, forward.session)).destination(forward)
-    }
-  }
+  if tunnel.outcome is none { none } else { @opening.dialed_by(@listed, tunnel.source) }
 }
 
 // Why a tunnel doesn't work.
