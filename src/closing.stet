@@ -1,6 +1,7 @@
 // What would happen if one session closed.
 import ./inventory { SessionId }
-import ./tunnels { Network, Tunnel }
+import ./routing { Tunnel }
+import ./tunnels { Network }
 
 pub table Effect | label: Str {
   closes         | "closes"

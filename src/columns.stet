@@ -1,7 +1,7 @@
 // Puts the hosts in order from left to right, so that pipes seldom have to turn back.
 import graph { Graph }
 import ./address { HostId }
-import ./tunnels { Tunnel }
+import ./routing { Tunnel }
 
 pub table Heading | sign: Int {
   left            | -1

@@ -1,4 +1,5 @@
 import ./parser
+import ./tunnels
 
 fn ordered(sessions: Str) -> Text {
   network =

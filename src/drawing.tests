@@ -4,8 +4,9 @@ import ./closing { Effect }
 import ./parser
 import ./picture
 import ./report
+import ./routing { Tunnel }
 import ./svg
-import ./tunnels { Network, Tunnel }
+import ./tunnels { Network }
 import ./view
 import ./worlds { Style }
 

@@ -1,5 +1,6 @@
 import ./parser
-import ./tunnels { Tunnel }
+import ./routing { Tunnel }
+import ./tunnels
 import ./worlds
 
 // The hosts come last, so that the first session is on line 1.

@@ -3,7 +3,7 @@ import ./address { HostId }
 import ./columns { Heading }
 import ./lanes { clearance }
 import ./plumbing { Course, Mouth, Plumbing, Turn }
-import ./tunnels { Tunnel }
+import ./routing { Tunnel }
 
 const padding = 10
 const min_gap = 40

@@ -3,6 +3,7 @@ import ./closing
 import ./parser
 import ./view
 import ./worlds
+import ./tunnels
 
 data Area { left: Int, right: Int, top: Int, bottom: Int }
 

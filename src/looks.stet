@@ -2,8 +2,9 @@
 import addr
 import ./address { HostId }
 import ./closing { Closing }
+import ./routing { Tunnel }
 import ./svg { Paint }
-import ./tunnels { Network, Tunnel }
+import ./tunnels { Network }
 import ./view { View }
 
 pub data Look {

@@ -7,7 +7,7 @@
 import ./address { HostId }
 import ./columns { Heading }
 import ./lanes { Fit }
-import ./tunnels { Tunnel }
+import ./routing { Tunnel }
 import ./view { View }
 
 const row_gap = 28

@@ -1,5 +1,6 @@
 import ./closing
 import ./parser
+import ./tunnels
 
 // Describes the named tunnel's course, as its first column, its own turns and its last column.
 fn course(name: Str, sessions: Str) -> Text {

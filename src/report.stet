@@ -2,7 +2,8 @@
 import unicode
 import ./closing { Effect }
 import ./inventory { ForwardId }
-import ./tunnels { Network, Tunnel }
+import ./routing { Tunnel }
+import ./tunnels { Network }
 import ./view { View }
 
 pub const notes_heading = "NOTE"

@@ -1,7 +1,8 @@
 // The part of a network that the tables and the picture show.
 import ./address { HostId, Socket }
 import ./closing { Closing, Effect, is_marked }
-import ./tunnels { Network, Tunnel }
+import ./routing { Tunnel }
+import ./tunnels { Network }
 
 pub type View {
   pub readonly network: read Network,

@@ -1,5 +1,5 @@
 // Terms and lemmas for the proof that tunnels get the right carriers, and keep them when sorted.
-part of tunnels
+part of routing
 
 // Where a tunnel is before they're sorted.
 spec fn position(listed: Inventory, source: Source) -> Int {
