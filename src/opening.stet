@@ -2,7 +2,7 @@
 //
 // A session that dials a forwarded port ends wherever that forward leads, and a -R forward listens
 // wherever its session ends, so neither can be read from the list alone.
-part proofs/following, proofs/settling, proofs/binding
+part hindsight, proofs/following, proofs/settling, proofs/binding
 
 import graph
 import ./address { HostId, Port, Socket }
@@ -228,47 +228,16 @@ pub spec fn Opening.has_right_listeners(self, listed: Inventory) -> Bool {
     }
 }
 
-// A session took a port for an SSH server's, and then a -R forward asked for that port.
-type TooEarly { session: SessionId, sighting: Sighting }
-
-// Where a -R forward asked to listen, which is only right if these sessions ended in the right
-// places.
-data Sighting { listener: Listener, relies_on: Set<SessionId> }
-
-// An open session, and all those that its traffic travels through.
-fn Opening.sessions_behind(self, listed: Inventory, id: SessionId) -> Set<SessionId> {
-  behind = graph.reachable([Source.session(id)], source => {
-    carrier: SessionId? = match source {
-      :session(each) => listed.sessions[each].via
-      :forward(each) => listed.forwards[each].session
-    }
-
-    var next = List<Source>()
-    if carrier is some(session) { next.push(:session(session)) }
-    if @entered_by(listed, source) is some(forward) { next.push(:forward(forward)) }
-    next
-  })
-
-  Set.of(behind.filter_map(source => if source is :session(session) { session } else { none }))
-}
-
-// Opens the sessions in the order of the list, except that each waits for those that it needs.
+// Opens the sessions in the order of the list, except that each waits for those that it needs. It
+// starts again if one turns out to have opened too early, as hindsight.stet explains.
 pub fn open_all(listed: Inventory) -> Opening {
   claim result.is_settled(listed)
   claim result.has_right_listeners(listed)
 
-  var sightings = List<Sighting>(), mistakes = Set<(SessionId, ForwardId)>()
-
-  // This ends because every round adds a sighting, and only a new mistake removes any.
+  var hindsight = Hindsight {}
   loop {
-    return try_opening(listed, sightings.map(seen => seen.listener)) catch early {
-      mistake = (early.session, early.sighting.listener.forward)
-      if not mistakes.has(mistake) {
-        mistakes.add(mistake)
-        sightings.retain(seen => not seen.relies_on.has(early.session))
-      }
-
-      sightings.push(early.sighting)
+    return try_opening(listed, hindsight.listeners()) catch early {
+      hindsight.learn(early)
       continue
     }
   }

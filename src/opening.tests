@@ -1,8 +1,10 @@
 import ./parser
 
+const hosts = "host laptop\nhost gate\nhost app\nhost pi\n"
+
 // Says where each session ends, or which ones it's still waiting for.
 fn fates(sessions: Str) -> Text {
-  listed = parser.parse("host laptop\nhost gate\nhost app\nhost pi\n{sessions}")
+  listed = parser.parse("{hosts}{sessions}")
   open_all(listed).fates.items
     .map(fate => match fate {
       :open(server) => listed.socket_name(server)
@@ -126,4 +128,49 @@ test "a session can't open through a SOCKS port or a loop of forwards" {
     session b from laptop to localhost:1
     """)
     == "gate:22, proxy, loop"
+}
+
+// For each round that fails, says who was too early, and which listeners the next round expects.
+fn failed_rounds(sessions: Str) -> List<Text> {
+  listed = parser.parse("{hosts}{sessions}")
+  var hindsight = Hindsight {}, rounds = List<Text>()
+  loop {
+    _ = try_opening(listed, hindsight.listeners()) catch early {
+      hindsight.learn(early)
+      expected = hindsight.listeners().map(seen => listed.host_and_port(seen.socket)).join(" and ")
+      rounds.push("{listed.sessions[early.session].name} was early, so expect {expected}")
+      continue
+    }
+
+    return rounds
+  }
+}
+
+test "a round fails only if a reverse tunnel is listed after the session that uses it" {
+  visit = "session visit from laptop to gate:2222\n"
+  home = "session home from pi to gate -R *:2222:localhost:22\n"
+  expect failed_rounds(visit + home) == ["visit was early, so expect gate:2222"]
+  expect failed_rounds(home + visit).is_empty()
+}
+
+test "a sighting is forgotten when a session that it relies on was too early" {
+  expect failed_rounds("""
+    session edge from laptop to gate:2222
+    session visit from laptop to gate:2223 -R *:2222:app:22
+    session relay from laptop to gate via edge -R *:2223:pi:22
+    """)
+    == ["edge was early, so expect gate:2222", "visit was early, so expect gate:2223"]
+}
+
+test "the same mistake forgets nothing the second time, so the rounds end" {
+  sessions = """
+    session one from laptop to gate:2222 -R *:2223:gate:22
+    session two from laptop to gate:2223 -R *:2222:gate:22
+    """
+  expect failed_rounds(sessions) == [
+    "one was early, so expect gate:2222",
+    "two was early, so expect gate:2223",
+    "one was early, so expect gate:2223 and gate:2222",
+  ]
+  expect fates(sessions) == "waits for two, waits for one"
 }
