@@ -1,6 +1,7 @@
 // Measures the SVG that `draw` prints, and compares it with the routes.
 import ./canvas { Area, Canvas, Piece, Point, Shape, Stroke }
 import ./closing { Effect }
+import ./findings
 import ./parser
 import ./picture
 import ./report
@@ -38,7 +39,7 @@ fn scene_of(list: Str, closed: Str? = none, to: Str? = none) -> Scene {
     view.whole(network, chosen)
   }
 
-  read = canvas.read_back(picture.draw(shown))
+  read = canvas.read_back(picture.draw(shown, findings.find(network)))
   expect read.titles.size == if to is none { network.tunnels.size } else { shown.tunnels.size }
 
   var tubes = List<Tube>()

@@ -90,16 +90,16 @@ fn run(command: Command) -> u8 {
   network = read_network(file)
   chosen = choose_closing(network, options.close)
   shown = choose_view(network, chosen, options.to)
+  flagged = findings.find(network)
   contents = match command {
     :list(_, _) => report.text(shown)
-    :draw(_, _) => picture.draw(shown) catch lanes.TooThick(_) {
+    :draw(_, _) => picture.draw(shown, flagged) catch lanes.TooThick(_) {
       fail Failure.bad_input("the pipes are too thick to draw, but `list` can still trace them")
     }
   }
 
   write(options.out, contents)
 
-  flagged = findings.find(network)
   for finding in flagged {
     io.print_error("{file.text()}:{finding.line}: {finding.message}")
   }

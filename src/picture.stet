@@ -1,7 +1,7 @@
 // Puts the whole picture together.
 import ./captions
 import ./diagram
-import ./findings
+import ./findings { Finding }
 import ./looks
 import ./plumbing
 import ./report
@@ -10,10 +10,9 @@ import ./view { View }
 
 const title = "Tunnels inside tunnels"
 
-pub fn draw(shown: View) -> Text {
+pub fn draw(shown: View, flagged: [Finding]) -> Text {
   plan = plumbing.plan(shown)
   styles = looks.of_all(shown, plan.hosts)
-  flagged = findings.find(shown.network)
 
   var panels: List<Panel> = [captions.heading(title, shown, flagged)]
   if not flagged.is_empty() { panels.push(captions.warnings(flagged)) }

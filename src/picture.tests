@@ -12,8 +12,12 @@ fn drawn(list: Str, closed: Str? = none, to: Str? = none) -> Text {
     closing.nothing(network)
   }
 
-  name = to else return draw(view.whole(network, chosen))
-  draw(view.leading_to(network, chosen, network.listed.find_host(name) else panic("a test's host")))
+  flagged = findings.find(network)
+  name = to else return draw(view.whole(network, chosen), flagged)
+  draw(
+    view.leading_to(network, chosen, network.listed.find_host(name) else panic("a test's host")),
+    flagged,
+  )
 }
 
 // The lines of text, from the title on.

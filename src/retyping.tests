@@ -198,5 +198,5 @@ test "commands give the same answers as host and session lines" (seed: u64) {
   // Messages have line numbers, and a picture shows them.
   flagged = findings.find(typed).size
   expect flagged == findings.find(retyped).size
-  if flagged == 0 { expect picture.draw(one) == picture.draw(other) }
+  if flagged == 0 { expect picture.draw(one, []) == picture.draw(other, []) }
 }
