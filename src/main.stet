@@ -2,6 +2,7 @@
 import cli
 import io
 import system
+import ./arguments { Command, Options }
 import ./closing { Closing }
 import ./findings
 import ./lanes
@@ -10,23 +11,6 @@ import ./picture
 import ./report
 import ./tunnels { Network }
 import ./view { View }
-
-// Traces where each forwarded port finally comes out.
-type Command =
-  | draw(file: cli.FileOrDash, Options)  // draw the tunnels as SVG
-  | list(file: cli.FileOrDash, Options)  // say where each port leads, as text
-
-data Options {
-  close: List<Text>,  // mark all that would drop if this session closed
-  to: List<Text>,     // show only the ports that lead to this host
-  out: cli.File?,     // save to this file instead of printing
-}
-
-Command is cli.Cli
-
-Options is cli.Cli {
-  close as "--close SESSION", to as "--to HOST", out as "-o --out"
-}
 
 type Failure = bad_input(Text) | lost_output(Text)
 
@@ -40,22 +24,13 @@ fn read_network(file: cli.FileOrDash) -> Network {
   tunnels.resolve(listed)
 }
 
-// The value of an option that may only be given once.
-fn only_value(option: Str, values: [Text]) -> Text? {
-  if values.get(1) is some(second) {
-    fail Failure.bad_input("`{option} {second}` is a second `{option}`")
-  }
-
-  values.first()
-}
-
-fn choose_closing(network: Network, close: [Text]) -> Closing {
-  name = only_value("--close", close) else return closing.nothing(network)
+fn choose_closing(network: Network, options: Options) -> Closing {
+  name = options.closed_session() else return closing.nothing(network)
   closing.close(network, name) else fail Failure.bad_input("there's no session called {name}")
 }
 
-fn choose_view(network: Network, chosen: Closing, to: [Text]) -> View {
-  name = only_value("--to", to) else return view.whole(network, chosen)
+fn choose_view(network: Network, chosen: Closing, options: Options) -> View {
+  name = options.only_to() else return view.whole(network, chosen)
   host = network.listed.find_host(name)
     else fail Failure.bad_input("`--to {name}` doesn't name one machine in the list")
   view.leading_to(network, chosen, host)
@@ -88,8 +63,8 @@ fn run(command: Command) -> u8 {
   (:draw(file, options) | :list(file, options)) = command
   check_output(file, options.out)
   network = read_network(file)
-  chosen = choose_closing(network, options.close)
-  shown = choose_view(network, chosen, options.to)
+  chosen = choose_closing(network, options)
+  shown = choose_view(network, chosen, options)
   flagged = findings.find(network)
   contents = match command {
     :list(_, _) => report.text(shown)
@@ -112,18 +87,12 @@ fn complain(exit_code: u8, message: Str) -> u8 {
 }
 
 fn main() -> u8 {
-  command = cli.read<Command>("tunnels", prints_help: false) catch e {
-    if e.reason != :help { return cli.report(e) }
-
-    // --close and --to are only lists so that a second one can be refused.
-    for line in e.help { Console.print("{line}".trim_suffix(" (can be repeated)")) }
-    return 0
-  }
-
+  command = arguments.read() catch e { return arguments.report(e) }
   run(command) catch failure {
     match failure {
-      :bad_input(message) => complain(2, message)
-      :lost_output(message) => complain(3, message)
+      Failure(:bad_input(message)) => complain(2, message)
+      Failure(:lost_output(message)) => complain(3, message)
+      arguments.Repeated(repeated) => complain(2, repeated.message)
     }
   }
 }
