@@ -1,6 +1,6 @@
 import ./address { Socket }
 import ./inventory { ForwardId }
-import ./parser
+import ./traced { network_of }
 import ./worlds
 
 const listed = """
@@ -14,7 +14,7 @@ const listed = """
   """
 
 fn affected(name: Str, list: Str = listed) -> Text {
-  network = tunnels.resolve(parser.parse(list))
+  network = network_of(list)
   closing = close(network, name) else return "no such session"
   var marked = List<Text>()
   for at, effect in closing.effects {
@@ -108,7 +108,7 @@ fn Network.expected_effect(self, tunnel: Tunnel, closed: Str) -> Effect? {
 }
 
 test "in any tangle, what's marked is what sends its traffic through the session" (seed: u64) {
-  network = tunnels.resolve(parser.parse(worlds.tangle(seed, each(worlds.Style.all))))
+  network = network_of(worlds.tangle(seed, each(worlds.Style.all)))
   for session in network.listed.sessions {
     expect close(network, session.name)?.effects
       == network.tunnels.map(tunnel => network.expected_effect(tunnel, session.name))

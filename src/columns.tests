@@ -1,9 +1,7 @@
-import ./parser
-import ./tunnels
+import ./traced { network_of }
 
 fn ordered(sessions: Str) -> Text {
-  network =
-    tunnels.resolve(parser.parse("host db\nhost pi\nhost app\nhost gate\nhost laptop\n{sessions}"))
+  network = network_of("host db\nhost pi\nhost app\nhost gate\nhost laptop\n{sessions}")
   order_hosts(network.listed.hosts.size, network.tunnels)
     .map(host => network.listed.host_name(host))
     .join(" ")

@@ -1,14 +1,11 @@
 // Measures the SVG that `draw` prints, and compares it with the routes.
 import ./canvas { Area, Canvas, Piece, Point, Shape, Stroke }
 import ./closing { Effect }
-import ./findings
-import ./parser
-import ./picture
 import ./report
 import ./routing { Tunnel }
 import ./svg
+import ./traced { Traced, times_inside }
 import ./tunnels { Network }
-import ./view
 import ./worlds { Style }
 
 // A pipe is two strokes along one line: its walls, and its bore over them.
@@ -26,20 +23,10 @@ data Scene {
 }
 
 fn scene_of(list: Str, closed: Str? = none, to: Str? = none) -> Scene {
-  network = tunnels.resolve(parser.parse(list))
-  chosen = if closed is some(name) {
-    closing.close(network, name) else panic("a test's session")
-  } else {
-    closing.nothing(network)
-  }
-
-  shown = if to is some(name) {
-    view.leading_to(network, chosen, network.listed.find_host(name) else panic("a test's host"))
-  } else {
-    view.whole(network, chosen)
-  }
-
-  read = canvas.read_back(picture.draw(shown, findings.find(network)))
+  resolved = Traced(list, closed, to)
+  network = resolved.network
+  shown = resolved.shown()
+  read = canvas.read_back(resolved.drawn())
   expect read.titles.size == if to is none { network.tunnels.size } else { shown.tunnels.size }
 
   var tubes = List<Tube>()
@@ -74,12 +61,6 @@ fn tangle(seed: u64, closed: Str? = none) -> Scene {
   scene_of(worlds.tangle(seed, each(Style.all)), closed, to)
 }
 
-// How many times the route of `inner` runs the length of `outer`. It runs its own length once.
-fn Scene.times_inside(self, inner: Int, outer: Int) -> Int {
-  if inner == outer { return 1 }
-  @routes[inner].carriers().sum(carrier => @times_inside(carrier, outer))
-}
-
 // Whether two strokes run along together for any distance. Crossing doesn't count.
 fn runs_along(one: Piece, one_width: F64, other: Piece, other_width: F64) -> Bool {
   if one.center is some(center) {
@@ -111,8 +92,8 @@ fn fits_through(inner: Piece, width: F64, outer: Piece, bore: F64) -> Bool {
 fn Scene.expect_nesting(self) {
   for outer, carrier in @tubes {
     for inner, tube in @tubes {
-      if inner != outer and @times_inside(outer, inner) > 0 { continue }
-      times = @times_inside(inner, outer)
+      if inner != outer and times_inside(@routes, outer, inner) > 0 { continue }
+      times = times_inside(@routes, inner, outer)
       for around in carrier.line {
         inside = tube.line.filter(piece => runs_along(around, carrier.width, piece, tube.width))
         expect inside.size == times

@@ -1,11 +1,10 @@
-import ./parser
 import ./routing { Tunnel }
-import ./tunnels
+import ./traced { network_of }
 import ./worlds
 
 // The hosts come last, so that the first session is on line 1.
 fn flagged(sessions: Str) -> List<Text> {
-  network = tunnels.resolve(parser.parse("{sessions}\nhost laptop\nhost gate\nhost app"))
+  network = network_of("{sessions}\nhost laptop\nhost gate\nhost app")
   find(network).map(finding => "{finding.line}: {finding.message}")
 }
 
@@ -127,7 +126,7 @@ test "where a connection leads depends on the order of two listeners only if tha
     {each("-L 2:{target}", "session inner from laptop to {target} via edge")}
 
     """
-  networks = [one + two, two + one].map(rest => tunnels.resolve(parser.parse(start + rest)))
+  networks = [one + two, two + one].map(rest => network_of(start + rest))
   outcomes = networks.map(
     network => network.tunnels.first_where(tunnel => network.line(tunnel) == 5)?.outcome
   )
@@ -142,14 +141,14 @@ test "where a connection leads depends on the order of two listeners only if tha
 test "a machine's name reaches its host line's addresses and the wildcards, and misses the rest" {
   listed = each("", "10.0.0.1", "fd00::1", "10.0.0.2 10.0.0.1 fd00::1")
   address = each(addresses + ["*"])
-  network = tunnels.resolve(parser.parse("""
+  network = network_of("""
     {each("session in from app to gate -R", "session in from gate to app -L")} {address}:1:app:7
     session edge from laptop to app
     {each("-L 2:gate:1", "-R 2:Gate.Example:1", "session inner from laptop to gate:1 via edge")}
     host gate gate.example {listed}
     host laptop
     host app
-    """))
+    """)
   reaches = address is "*" | "0.0.0.0" | "[::]"
     or listed.words().has(address.trim_prefix("[").trim_suffix("]"))
   dialer = network.tunnels.first_where(tunnel => network.line(tunnel) == 3)
@@ -170,7 +169,7 @@ fn Network.slip(self, tunnel: Tunnel) -> (Text, Text)? {
 test "in any tangle, just the listeners on another machine's address are flagged for it" (
   seed: u64,
 ) {
-  network = tunnels.resolve(parser.parse(worlds.tangle(seed, :with_addresses)))
+  network = network_of(worlds.tangle(seed, :with_addresses))
   found = find(network).filter(finding => finding.message.starts_with("wrong address"))
   for tunnel in network.tunnels {
     messages = found.filter(finding => finding.line == network.line(tunnel))
@@ -187,7 +186,7 @@ data Wish { socket: Socket, line: Int, is_working: Bool, is_flagged: Bool }
 test "in any tangle, one of every two listeners on a port is flagged and isn't working" (
   seed: u64,
 ) {
-  network = tunnels.resolve(parser.parse(worlds.tangle(seed, each(worlds.Style.all))))
+  network = network_of(worlds.tangle(seed, each(worlds.Style.all)))
   found = find(network).filter(finding => finding.message.starts_with("duplicate"))
   listeners = network.tunnels.filter_map(tunnel => {
     :forward(id) = tunnel.source else return none
@@ -219,7 +218,7 @@ test "in any tangle, one of every two listeners on a port is flagged and isn't w
 }
 
 test "in any tangle, a session ends where its port now leads, or else it's flagged" (seed: u64) {
-  network = tunnels.resolve(parser.parse(worlds.tangle(seed, each(worlds.Style.all))))
+  network = network_of(worlds.tangle(seed, each(worlds.Style.all)))
   found = session_faults(network)
   for tunnel in network.tunnels {
     if tunnel.source is not :session(_) { continue }
@@ -250,7 +249,7 @@ fn Network.leads_back(self, start: ForwardId) -> Bool {
 test "in any tangle, the forwards that are named in loops are those that lead back to themselves" (
   seed: u64,
 ) {
-  network = tunnels.resolve(parser.parse(worlds.tangle(seed, each(worlds.Style.all))))
+  network = network_of(worlds.tangle(seed, each(worlds.Style.all)))
   named = find(network)
     .filter_map(finding => finding.message.cut_text("depends on itself: ").1)
     .flat_map(ports => Set.of(ports.split_text(" > ").map(port => "{port}")).keys())
@@ -262,7 +261,7 @@ test "in any tangle, the forwards that are named in loops are those that lead ba
 }
 
 test "in any tangle, something is flagged if anything doesn't work" (seed: u64) {
-  network = tunnels.resolve(parser.parse(worlds.tangle(seed, each(worlds.Style.all))))
+  network = network_of(worlds.tangle(seed, each(worlds.Style.all)))
   expect network.tunnels.any(tunnel => network.fault(tunnel) is not none) == find(network).any(
     finding => not ["but misses", "but could be"].any(words => finding.message.contains(words))
   )

@@ -1,11 +1,6 @@
-import ./closing
-import ./parser
-import ./tunnels
+import ./traced { Traced }
 
-fn fits(sessions: Str) -> List<Fit> {
-  network = tunnels.resolve(parser.parse("host a\nhost b\n{sessions}"))
-  fit_all(view.whole(network, closing.nothing(network)))
-}
+fn fits(sessions: Str) -> List<Fit> { fit_all(Traced("host a\nhost b\n{sessions}").shown()) }
 
 test "a pipe is as thick as its strip and its contents, at every depth" {
   found = fits("""

@@ -1,9 +1,6 @@
 // Measures the finished pipes, and compares them with the routes.
-import ./closing
-import ./parser
-import ./view
+import ./traced { Traced, times_inside }
 import ./worlds
-import ./tunnels
 
 data Area { left: Int, right: Int, top: Int, bottom: Int }
 
@@ -32,8 +29,9 @@ fn Jog.area(self, thickness: Int) -> Area {
 const label_width = 50
 
 fn laid_out(seed: u64, style: worlds.Style) -> (List<Tunnel>, Layout) {
-  network = tunnels.resolve(parser.parse(worlds.tangle(seed, style)))
-  plan = plumbing.plan(view.whole(network, closing.nothing(network)))
+  resolved = Traced(worlds.tangle(seed, style))
+  network = resolved.network
+  plan = plumbing.plan(resolved.shown())
   rooms = network.tunnels.map(_ => Room { start: label_width, end: label_width, along: 70 })
   (network.tunnels, place(network.tunnels, plan, rooms, plan.hosts.map(_ => 30)))
 }
@@ -45,15 +43,6 @@ fn Layout.column_at(self, x: Int) -> Column {
 // The host where a tunnel's route ends.
 fn last_host(routes: [Tunnel], at: Int) -> HostId? {
   if routes[at].second is some(second) { last_host(routes, second) } else { routes[at].hop.to }
-}
-
-// How many times the route of `inner` runs the length of `outer`. It runs its own length once.
-fn times_inside(routes: [Tunnel], inner: Int, outer: Int) -> Int {
-  if inner == outer {
-    1
-  } else {
-    routes[inner].carriers().sum(carrier => times_inside(routes, carrier, outer))
-  }
 }
 
 test "each pipe is one unbroken line, from its first host to its last" (seed: u64) {

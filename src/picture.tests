@@ -1,23 +1,9 @@
 import ./canvas
-import ./closing
-import ./parser
-import ./tunnels
+import ./traced { Traced }
 import ./worlds
 
 fn drawn(list: Str, closed: Str? = none, to: Str? = none) -> Text {
-  network = tunnels.resolve(parser.parse(list))
-  chosen = if closed is some(name) {
-    closing.close(network, name) else panic("a test's session")
-  } else {
-    closing.nothing(network)
-  }
-
-  flagged = findings.find(network)
-  name = to else return draw(view.whole(network, chosen), flagged)
-  draw(
-    view.leading_to(network, chosen, network.listed.find_host(name) else panic("a test's host")),
-    flagged,
-  )
+  Traced(list, closed, to).drawn()
 }
 
 // The lines of text, from the title on.

@@ -1,13 +1,12 @@
-import ./closing
-import ./parser
-import ./tunnels
+import ./traced { Traced }
 
 // Describes the named tunnel's course, as its first column, its own turns and its last column.
 fn course(name: Str, sessions: Str) -> Text {
-  network = tunnels.resolve(parser.parse("host a\nhost b\nhost c\n{sessions}"))
+  resolved = Traced("host a\nhost b\nhost c\n{sessions}")
+  network = resolved.network
   at = network.tunnels.find_where(tunnel => network.name(tunnel) == name)
     else panic("a test's name")
-  found = plan(view.whole(network, closing.nothing(network))).courses[at]
+  found = plan(resolved.shown()).courses[at]
   turns = found.turns.map(turn => if turn.enters == turn.leaves { " step" } else { " U-turn" })
   "{found.start.column}{turns.join("")} {found.end.column}"
 }

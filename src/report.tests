@@ -1,8 +1,6 @@
 // Compares the tables with a model of four machines, on which sessions are opened one by one.
 import random { Rng }
-import ./closing
-import ./parser
-import ./tunnels
+import ./traced { Traced }
 import ./worlds { Dial, MadeForward, MadeSession, Style }
 
 data Trip {
@@ -356,20 +354,8 @@ fn Model.port_row(self, listener: Bound, is_duplicate: Bool, down: Set<Text>) ->
 
 // Returns the rows in the order that they're printed.
 fn printed_rows(sessions: [MadeSession], closed: Str?, to: Str?) -> List<Text> {
-  network = tunnels.resolve(parser.parse(worlds.list_of(sessions)))
-  chosen = if closed is some(name) {
-    closing.close(network, name) else panic("it's in the list")
-  } else {
-    closing.nothing(network)
-  }
-
-  shown = if to is some(name) {
-    view.leading_to(network, chosen, network.listed.find_host(name) else panic("it has a line"))
-  } else {
-    view.whole(network, chosen)
-  }
-
-  tables(shown).flat_map(table => table.rows.map(row => row.cells.join("|")))
+  resolved = Traced(worlds.list_of(sessions), closed, to)
+  tables(resolved.shown()).flat_map(table => table.rows.map(row => row.cells.join("|")))
 }
 
 fn program_rows(sessions: [MadeSession], closed: Str) -> List<Text> {

@@ -1,13 +1,11 @@
 // Makes up ssh commands, spelled in all the ways that ssh allows, and compares them with the same
 // connections as `host` and `session` lines.
 import random { Rng }
-import ./closing
 import ./findings
 import ./parser
-import ./picture
 import ./report
+import ./traced { Traced, network_of }
 import ./tunnels
-import ./view
 import ./worlds { Dial, MadeForward, MadeSession, Style }
 
 // `dials` are in the order that they're written in.
@@ -181,7 +179,7 @@ fn some_lists(seed: u64, style: Style, has_numbers: Bool) -> Lists {
 
 test "commands give the same answers as host and session lines" (seed: u64) {
   lists = some_lists(seed, each(Style.all), has_numbers: each(true, false))
-  typed = tunnels.resolve(parser.parse(lists.typed))
+  typed = network_of(lists.typed)
   expect typed.listed.forwards.map(forward => forward.text) == lists.rules
 
   // With -g, a rule is retyped with a * that the command doesn't show.
@@ -191,12 +189,11 @@ test "commands give the same answers as host and session lines" (seed: u64) {
 
   expect typed.listed.hosts == retyped.listed.hosts
   expect typed.tunnels == retyped.tunnels
-  unmarked = closing.nothing(typed)
-  (one, other) = (view.whole(typed, unmarked), view.whole(retyped, unmarked))
-  expect report.text(one) == report.text(other)
+  (one, other) = (Traced.of(typed), Traced.of(retyped))
+  expect report.text(one.shown()) == report.text(other.shown())
 
   // Messages have line numbers, and a picture shows them.
   flagged = findings.find(typed).size
   expect flagged == findings.find(retyped).size
-  if flagged == 0 { expect picture.draw(one, []) == picture.draw(other, []) }
+  if flagged == 0 { expect one.drawn() == other.drawn() }
 }

@@ -1,10 +1,9 @@
 // Makes up words as they'd be typed to a shell, and checks that each is read as one word.
 import random { Rng }
-import ./closing
 import ./parser
 import ./report
+import ./traced { Traced }
 import ./tunnels
-import ./view
 
 // Each of these is all or part of one word, and so is any run of them.
 const pieces: List<Text> = [
@@ -43,8 +42,7 @@ fn some_word(edit rng: Rng) -> Text {
 
 fn tables_of(command: Str) -> Text {
   listed = parser.parse(command) catch e { return e.message }
-  network = tunnels.resolve(listed)
-  report.text(view.whole(network, closing.nothing(network)))
+  report.text(Traced.of(tunnels.resolve(listed)).shown())
 }
 
 // Each place for a word that makes no difference to the answer, with % for the word.

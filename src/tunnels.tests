@@ -1,7 +1,7 @@
-import ./parser
+import ./traced { network_of }
 
 fn network(sessions: Str) -> Network {
-  resolve(parser.parse("host laptop\nhost gate\nhost app\nhost db\n{sessions}"))
+  network_of("host laptop\nhost gate\nhost app\nhost db\n{sessions}")
 }
 
 // Spells a route with its carriers in brackets.
