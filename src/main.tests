@@ -1,5 +1,6 @@
 // These tests run the real main on a simulated machine.
 import server/scenarios { CommandResult, run_command }
+import ./worlds
 
 const office: [u8] = embed "../examples/office.tunnels"
 
@@ -133,12 +134,7 @@ test "a host that's named by its address isn't given it twice" with scenarios {
 }
 
 test "pipes that are too thick to draw exit with 2, and can still be listed" with scenarios {
-  var input = "host a\nhost b\nsession s0 from a to b -R 1000:b:22\n"
-  for level in 1..=30 {
-    input.add("session s{level} from a to localhost:{999 + level} via s{level - 1}")
-    input.add(" -R {1000 + level}:b:22\n")
-  }
-
+  input = "host a\nhost b\n{worlds.doubling("a", "b", 30)}"
   with_tool(() => {
     expect run_command("draw -", input: input) == CommandResult {
       exit_code: 2,

@@ -127,11 +127,6 @@ test "if no port leads there, the picture has only its heading and what's flagge
 }
 
 test "pipes that are too thick don't matter if --to leaves them out" {
-  var list = "{orders}\nsession s0 from me to gate -R 1000:gate:22\n"
-  for level in 1..=30 {
-    list.add("session s{level} from me to localhost:{999 + level} via s{level - 1}")
-    list.add(" -R {1000 + level}:gate:22\n")
-  }
-
+  list = "{orders}\n{worlds.doubling("me", "gate", 30)}"
   expect drawn(list, to: "orders").count("<g><title>") == 2
 }

@@ -1,16 +1,15 @@
 // Makes up remote commands, and writes each in the ways that a shell or pgrep could have it.
 import random { Rng }
 import ./parser
+import ./worlds { pick }
 
 const outer = "ssh -t -L 5432:localhost:6000 bastion"
-
-fn one_of(edit rng: Rng, choices: [Str]) -> Text { choices[rng.below(choices.size)] }
 
 // What the remote shell gets. It has a forward, and runs `program` somewhere.
 fn some_script(edit rng: Rng, program: Str) -> Text {
   var script = "cd"
   for _ in 0..rng.below(3) {
-    script.add(one_of(edit rng, [" /etc/ssh/", " #2", " #", " it's", ";ls", " -D 9", " -W a:9"]))
+    script.add(pick(edit rng, [" /etc/ssh/", " #2", " #", " it's", ";ls", " -D 9", " -W a:9"]))
   }
 
   (before, after) = [
@@ -24,7 +23,7 @@ fn some_script(edit rng: Rng, program: Str) -> Text {
     (" sh -c '", "'"),
     (" sh -c \"", "\""),
   ][rng.below(9)]
-  arguments = one_of(edit rng, ["", " -N -L 6000:db:5432 app"])
+  arguments = pick(edit rng, ["", " -N -L 6000:db:5432 app"])
   "{script}{before}{program}{arguments}{after} -L 6001:db:5432"
 }
 

@@ -6,7 +6,7 @@ import ./parser
 import ./report
 import ./traced { Traced, network_of }
 import ./tunnels
-import ./worlds { Dial, MadeForward, MadeSession, Style }
+import ./worlds { Dial, MadeForward, MadeSession, Style, pick }
 
 // `dials` are in the order that they're written in.
 data Phrase { text: Text, dials: List<Dial> = [], forward: MadeForward? = none }
@@ -21,27 +21,25 @@ data Lists {
   rules: List<Text> = [],
 }
 
-fn one_of(edit rng: Rng, choices: [Str]) -> Text { choices[rng.below(choices.size)] }
-
 // Something that would change the answer if it were read as an option.
 fn decoy(edit rng: Rng) -> Text {
-  one_of(edit rng, ["-L9:x:9", "-D9", "-Jx", "-Wx:9", "-p9", "-g", "-oPort=9", "-Z", "--", "x"])
+  pick(edit rng, ["-L9:x:9", "-D9", "-Jx", "-Wx:9", "-p9", "-g", "-oPort=9", "-Z", "--", "x"])
 }
 
 fn quoted(edit rng: Rng, text: Str) -> Text {
-  mark = one_of(edit rng, ["", "", "'", "\""])
+  mark = pick(edit rng, ["", "", "'", "\""])
   "{mark}{text}{mark}"
 }
 
 fn option(edit rng: Rng, letter: Str, value: Str) -> Text {
-  bundle = one_of(edit rng, ["", "", "fN", "4v", "qTt"])
-  space = one_of(edit rng, ["", " "])
+  bundle = pick(edit rng, ["", "", "fN", "4v", "qTt"])
+  space = pick(edit rng, ["", " "])
   "-{bundle}{letter}{space}{quoted(edit rng, value)}"
 }
 
 fn setting(edit rng: Rng, key: Str, value: Str) -> Text {
-  spelling = one_of(edit rng, [key, key.lower_ascii(), key.upper_ascii()])
-  between = one_of(edit rng, ["=", " ", " = "])
+  spelling = pick(edit rng, [key, key.lower_ascii(), key.upper_ascii()])
+  between = pick(edit rng, ["=", " ", " = "])
   option(edit rng, "o", "{spelling}{between}{value}")
 }
 
@@ -50,12 +48,12 @@ fn option_or_setting(edit rng: Rng, letter: Str, key: Str, value: Str) -> Text {
 }
 
 fn passed_over(edit rng: Rng, keeps_quotes: Bool) -> Phrase {
-  letter = one_of(edit rng, ["B", "b", "c", "E", "e", "F", "I", "i", "l", "m", "S", "w"])
+  letter = pick(edit rng, ["B", "b", "c", "E", "e", "F", "I", "i", "l", "m", "S", "w"])
   value = decoy(edit rng)
   if keeps_quotes and rng.below(2) == 0 {
-    start = one_of(edit rng, ["-{letter}", "-N{letter} ", "-o User=", "-o User "])
-    mark = one_of(edit rng, ["'", "\""])
-    more = one_of(edit rng, [" ", " # ", " ssh "]) + decoy(edit rng)
+    start = pick(edit rng, ["-{letter}", "-N{letter} ", "-o User=", "-o User "])
+    mark = pick(edit rng, ["'", "\""])
+    more = pick(edit rng, [" ", " # ", " ssh "]) + decoy(edit rng)
     return Phrase { text: "{start}{mark}{value}{more}{mark}" }
   }
 
@@ -66,7 +64,7 @@ fn passed_over(edit rng: Rng, keeps_quotes: Bool) -> Phrase {
 fn is_typed(made: MadeSession) -> Bool { made.name.starts_with("line") }
 
 fn with_user(edit rng: Rng, host: Str) -> Text {
-  one_of(edit rng, ["", "ann@", "ann@example@"]) + host
+  pick(edit rng, ["", "ann@", "ann@example@"]) + host
 }
 
 // `sessions` are a command's jumps and then itself.
@@ -95,11 +93,11 @@ fn phrases_of(edit rng: Rng, sessions: [MadeSession], shares_ports: Bool) -> Lis
 
   if made.dial.port != 22 or rng.below(4) == 0 {
     first = option_or_setting(edit rng, "p", "Port", "{made.dial.port}")
-    phrases.push(Phrase { text: first + one_of(edit rng, ["", " -p 9", " -o Port=9"]) })
+    phrases.push(Phrase { text: first + pick(edit rng, ["", " -p 9", " -o Port=9"]) })
   }
 
   if shares_ports {
-    phrases.push(Phrase { text: one_of(edit rng, ["-g", "-fgN"]) })
+    phrases.push(Phrase { text: pick(edit rng, ["-g", "-fgN"]) })
   }
 
   for _ in 0..rng.below(3) { phrases.push(passed_over(edit rng, is_typed(made))) }
@@ -111,7 +109,7 @@ fn phrases_of(edit rng: Rng, sessions: [MadeSession], shares_ports: Bool) -> Lis
   } else {
     phrases.insert(rng.below(phrases.size + 1), Phrase { text: destination, dials: [made.dial] })
     if rng.below(2) == 0 {
-      phrases.push(Phrase { text: "{one_of(edit rng, ["--", "top", "#"])} {decoy(edit rng)}" })
+      phrases.push(Phrase { text: "{pick(edit rng, ["--", "top", "#"])} {decoy(edit rng)}" })
     }
   }
 
@@ -165,7 +163,7 @@ fn some_lists(seed: u64, style: Style, has_numbers: Bool) -> Lists {
       forwards.push(worlds.some_forward(edit rng, style, port, 104))
     }
 
-    client = worlds.pick(edit rng, worlds.machines)
+    client = pick(edit rng, worlds.machines)
     dial = worlds.some_dial(edit rng, style, 104)
     made = MadeSession { name: "", client, dial, via: none, forwards }
     name = if has_numbers { "{number}" } else { "line{lists.typed.lines().size + 2}" }

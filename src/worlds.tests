@@ -25,7 +25,7 @@ pub data MadeSession {
 
 pub fn MadeSession.is_jump(self) -> Bool { @command is some(number) and number != @name }
 
-pub fn pick<T: Copy + Owned>(edit rng: Rng, choices: [T]) -> T { choices[rng.below(choices.size)] }
+pub fn pick<T: Copy>(edit rng: Rng, choices: [T]) -> T { choices[rng.below(choices.size)] }
 
 fn ipv4(machine: Str) -> Text { "10.0.0.{machine.bytes[0]}" }
 fn ipv6(machine: Str) -> Text { "fd00::{machine}" }
@@ -95,7 +95,7 @@ fn some_bind_address(edit rng: Rng, style: Style) -> Address {
 
 pub fn some_forward(edit rng: Rng, style: Style, port: Int, top_port: Int) -> MadeForward {
   MadeForward {
-    flag: pick(edit rng, ["-L", "-L", "-L", "-R", "-R", "-R", "-D"].map(flag => "{flag}")),
+    flag: pick(edit rng, ["-L", "-L", "-L", "-R", "-R", "-R", "-D"]),
     address: some_bind_address(edit rng, style),
     port,
     dial: some_dial(edit rng, style, top_port),
@@ -185,4 +185,16 @@ pub fn tangle(seed: u64, style: Style) -> Text {
   }
 
   list_of(sessions)
+}
+
+// Each session goes out through the one before and comes back through it, so that the pipes double
+// in thickness at each level. The two machines still need their `host` lines.
+pub fn doubling(client: Str, server: Str, levels: Int) -> Text {
+  var text = "session s0 from {client} to {server} -R 1000:{server}:22\n"
+  for level in 1..=levels {
+    text.add("session s{level} from {client} to localhost:{999 + level} via s{level - 1}")
+    text.add(" -R {1000 + level}:{server}:22\n")
+  }
+
+  text
 }
