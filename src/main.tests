@@ -8,10 +8,21 @@ const office: [u8] = embed "../examples/office.tunnels"
 const office_picture: Str = embed "../examples/office.svg"
 const orders_picture: Str = embed "../examples/office-to-orders.svg"
 
-fn with_tool(scene: fn()) {
+pub fn with_tool(scene: fn()) {
   scenarios.run(main, autostart: false, () => {
     scenarios.write_file("office", office)
     scene()
+  })
+}
+
+// What the program gives for a bad list or command line.
+pub fn refusal(message: Str) -> CommandResult {
+  CommandResult { exit_code: 2, stderr: "tunnels: {message}\n" }
+}
+
+pub fn expect_refusal(input: Str, message: Str) {
+  with_tool(() => {
+    expect run_command("list -", input: input) == refusal(message)
   })
 }
 
@@ -43,13 +54,11 @@ test "list says where each port leads and each session ends" with scenarios {
 
 test "a list that can't be read exits with 2" with scenarios {
   with_tool(() => {
-    expect run_command("list x")
-      == CommandResult { exit_code: 2, stderr: "tunnels: \"x\": no such file or folder\n" }
+    expect run_command("list x") == refusal("\"x\": no such file or folder")
     expect run_command("list -", input: "host a\nsession s from a to b")
-      == CommandResult { exit_code: 2, stderr: "tunnels: -:2: no `host` line has the name `b`\n" }
+      == refusal("-:2: no `host` line has the name `b`")
     scenarios.write_file("binary", [u8(0xff)])
-    expect run_command("list binary")
-      == CommandResult { exit_code: 2, stderr: "tunnels: binary: the list isn't UTF-8\n" }
+    expect run_command("list binary") == refusal("binary: the list isn't UTF-8")
   })
 }
 
@@ -101,8 +110,7 @@ test "--close marks what would drop" with scenarios {
       "call-home bastion:22 - lab-pi closes",
       "lab lab-pi:22 edge > call-home laptop drops",
     ]
-    expect run_command("list office --close app")
-      == CommandResult { exit_code: 2, stderr: "tunnels: there's no session called app\n" }
+    expect run_command("list office --close app") == refusal("there's no session called app")
   })
 }
 
@@ -117,8 +125,7 @@ test "draw prints the picture, or saves the same one" with scenarios {
 
 test "the list is never overwritten, and output that can't be saved exits with 3" with scenarios {
   with_tool(() => {
-    expect run_command("draw office -o office")
-      == CommandResult { exit_code: 2, stderr: "tunnels: --out would overwrite the list\n" }
+    expect run_command("draw office -o office") == refusal("--out would overwrite the list")
     expect scenarios.read_file_bytes("office") == office
     expect run_command("draw office -o missing/out.svg").exit_code == 3
   })
@@ -136,10 +143,8 @@ test "a host that's named by its address isn't given it twice" with scenarios {
 test "pipes that are too thick to draw exit with 2, and can still be listed" with scenarios {
   input = "host a\nhost b\n{worlds.doubling("a", "b", 30)}"
   with_tool(() => {
-    expect run_command("draw -", input: input) == CommandResult {
-      exit_code: 2,
-      stderr: "tunnels: the pipes are too thick to draw, but `list` can still trace them\n",
-    }
+    expect run_command("draw -", input: input)
+      == refusal("the pipes are too thick to draw, but `list` can still trace them")
 
     expect run_command("list -", input: input).exit_code == 0
   })
@@ -474,25 +479,17 @@ test "a command with a ProxyCommand is refused" with scenarios {
     810 ssh -NL 8080:wiki:80 gate
     811 ssh -o ProxyCommand=corkscrew proxy 3128 %h %p -NL 5432:localhost:5432 app
     """
-  with_tool(() => {
-    expect run_command("list -", input: input) == CommandResult {
-      exit_code: 2,
-      stderr: "tunnels: -:2: `ProxyCommand` changes where connections go, and can't be traced\n",
-    }
-  })
+  expect_refusal(input, "-:2: `ProxyCommand` changes where connections go, and can't be traced")
 }
 
 test "a command that runs another ssh is refused" with scenarios {
   input = """
     ssh -t -L 5432:localhost:5432 gate "ssh -N -L 5432:db:5432 app"
     """
-  with_tool(() => {
-    expect run_command("list -", input: input) == CommandResult {
-      exit_code: 2,
-      stderr: "tunnels: -:1: the remote command runs `ssh`, "
-        + "so list that one by itself, under `on HOST`\n",
-    }
-  })
+  expect_refusal(
+    input,
+    "-:1: the remote command runs `ssh`, so list that one by itself, under `on HOST`",
+  )
 }
 
 test "jumps that never open are still listed just before their command" with scenarios {
@@ -738,10 +735,8 @@ test "--to refuses what isn't one machine, and writes nothing" with scenarios {
   command = each("list", "draw")
   name = each("ordres", "localhost", "127.0.0.1", "::1", "0.0.0.0", "here", "orders:5432")
   with_tool(() => {
-    expect run_command("{command} - --to {name} -o out", input: busy_day) == CommandResult {
-      exit_code: 2,
-      stderr: "tunnels: `--to {name}` doesn't name one machine in the list\n",
-    }
+    expect run_command("{command} - --to {name} -o out", input: busy_day)
+      == refusal("`--to {name}` doesn't name one machine in the list")
 
     expect scenarios.read_file("out") is none
   })
@@ -752,7 +747,7 @@ test "a second --to is refused" with scenarios {
   name = each("vault", "orders")
   with_tool(() => {
     expect run_command("{command} - --to orders --to={name}", input: busy_day)
-      == CommandResult { exit_code: 2, stderr: "tunnels: `--to {name}` is a second `--to`\n" }
+      == refusal("`--to {name}` is a second `--to`")
   })
 }
 
@@ -854,13 +849,6 @@ test "with --to, the picture still has the pipes that would drop" with scenarios
   })
 }
 
-fn expect_refusal(input: Str, message: Str) {
-  with_tool(() => {
-    expect run_command("list -", input: input)
-      == CommandResult { exit_code: 2, stderr: "tunnels: {message}\n" }
-  })
-}
-
 test "punctuation doesn't become part of a command's destination" with scenarios {
   (input, word) = each(
     (
@@ -936,7 +924,7 @@ test "a second --close is refused" with scenarios {
   name = each("line2", "line1")
   with_tool(() => {
     expect run_command("list - --close line1 --close {name}", input: input)
-      == CommandResult { exit_code: 2, stderr: "tunnels: `--close {name}` is a second `--close`\n" }
+      == refusal("`--close {name}` is a second `--close`")
   })
 }
 
