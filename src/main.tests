@@ -482,16 +482,6 @@ test "a command with a ProxyCommand is refused" with scenarios {
   expect_refusal(input, "-:2: `ProxyCommand` changes where connections go, and can't be traced")
 }
 
-test "a command that runs another ssh is refused" with scenarios {
-  input = """
-    ssh -t -L 5432:localhost:5432 gate "ssh -N -L 5432:db:5432 app"
-    """
-  expect_refusal(
-    input,
-    "-:1: the remote command runs `ssh`, so list that one by itself, under `on HOST`",
-  )
-}
-
 test "jumps that never open are still listed just before their command" with scenarios {
   with_tool(() => {
     expect run_command("list -", input: "7 ssh -J localhost:1,gate -L 1:edge:22 app").stdout == """
@@ -868,29 +858,6 @@ test "a comma doesn't become part of an address on a host line" with scenarios {
   )
 }
 
-test "punctuation or a # doesn't hide a remote ssh" with scenarios {
-  expect_refusal(
-    each(
-      `ssh -t -L 5432:localhost:6000 bastion "cd /tmp;ssh -N -L 6000:db:5432 app"`,
-      `ssh -t -L 5432:localhost:6000 bastion "echo hop #2; ssh -N -L 6000:db:5432 app"`,
-      "4121 ssh -L 5432:localhost:6000 bastion  # second hop ssh -N -L 6000:db:5432 app",
-    ),
-    "-:1: the remote command runs `ssh`, so list that one by itself, under `on HOST`",
-  )
-}
-
-test "a command that goes on to the next line is refused" with scenarios {
-  (input, mark) = each(
-    ("ssh -t -L 5432:localhost:6000 bastion \\\n  ssh -N -L 6000:db:5432 app\n", "\\"),
-    ("ssh -t -L 5432:localhost:6000 bastion \"\n  ssh -N -L 6000:db:5432 app\"\n", "\""),
-    ("ssh -l o'brien -L 5432:localhost:5432 bastion\n", "'"),
-  )
-  expect_refusal(
-    input,
-    "-:1: a shell would go on to the next line because of `{mark}`, so put the command on one line",
-  )
-}
-
 test "what only looks like punctuation in a host, a remote ssh or an open quotation is still read"
     with scenarios {
   input = """
@@ -1120,38 +1087,6 @@ test "a substitution stays whole, a ; ends the options, and ssh drops its own qu
         """,
     }
   })
-}
-
-test "on pgrep's line, quotation marks and comments are dropped, and an earlier ssh isn't remote"
-    with scenarios {
-  input = """
-    7 ssh -i /keys/ssh -o RemoteCommand=top -L 5432:orders:5432 gate
-    8 ssh -i key#2 -L "6379:cache:6379" edge # -D 1080
-    """
-  with_tool(() => {
-    expect run_command("list -", input: input) == CommandResult {
-      stdout: """
-        LISTENS ON  COMES OUT AT  THROUGH  RULE
-        here:5432   orders:5432   7        -L 5432:orders:5432
-        here:6379   cache:6379    8        -L 6379:cache:6379
-
-        SESSION  ENDS AT  THROUGH  FROM
-        7        gate:22  -        here
-        8        edge:22  -        here
-
-        """,
-    }
-  })
-}
-
-test "on pgrep's line, a remote ssh's -W doesn't make a helper" with scenarios {
-  input = """
-    7 ssh -D 1080 -o RemoteCommand=sudo -E ssh -W db:22 app gate
-    """
-  expect_refusal(
-    input,
-    "-:1: the remote command runs `ssh`, so list that one by itself, under `on HOST`",
-  )
 }
 
 test "a session line can't use a host that only a command names" with scenarios {

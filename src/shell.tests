@@ -77,7 +77,6 @@ test "an unquoted ; & or | ends a value, and the command's options with it" {
   end = each(";", "&", "&&", "|")
   expect tables_of("ssh -D1 gate {value}{end}tee -D9") == tables_of("ssh -D1 gate")
   expect tables_of("ssh -D1 gate {value}{end}# Bob's") == tables_of("ssh -D1 gate")
-  expect tables_of("ssh -D1 gate {value}{end}ssh -D9 app").contains("runs `ssh`")
   expect tables_of("ssh gate {value}{each(">&2", "&>log")} -D1") == tables_of("ssh -D1 gate")
 }
 

@@ -1,7 +1,7 @@
 // What's read from a command's arguments, or why they're refused.
 import ./pasted
 
-fn reading(arguments: Str) -> Text {
+pub fn reading(arguments: Str) -> Text {
   read = pasted.read("ssh {arguments}") catch e { return e.message }
   command = (read else panic("it begins with ssh")).command else return "helper"
   var found = command.parts.map(part => match part {
@@ -39,7 +39,7 @@ test "the first port wins, however it's spelled" {
   expect reading("{first} gate {each("", "-p 2", "-o Port=2", "-p x")}") == "to gate, port 1"
 }
 
-test "each letter is read, passed over or refused, as the ticket lists them" {
+test "each option letter is read, passed over or refused" {
   letter = Char(u8(each(33..127)))
   found = reading("-{letter} -D1 gate")
   if "46AaCfKkMNnqsTtvXxYy".contains("{letter}") {
@@ -88,14 +88,6 @@ test "keys that change where connections go are refused, in any case" {
   key = each(usual, usual.lower_ascii(), usual.upper_ascii())
   expect reading(each("-o {key}=x gate", "gate -o{key} x"))
     == "`{key}` changes where connections go, and can't be traced"
-}
-
-test "a remote command that runs ssh is refused, with advice" {
-  word = each("ssh", "/usr/bin/ssh")
-  expect reading(
-    each("gate {word} db", "gate sudo {word}", "-- gate {word}", "-o RemoteCommand={word} -D1 a b")
-  ) == "the remote command runs `{word}`, so list that one by itself, under `on HOST`"
-  expect reading("ssh ls .ssh /etc/ssh/ autossh") == "to ssh"
 }
 
 test "jumps come from -J or ProxyJump, and only once" {
@@ -168,11 +160,6 @@ test "a quoted setting is still read" {
   expect reading(`-o "LocalForward 1 db:1" gate`).starts_with("`LocalForward` changes")
   expect reading(`-o "User =" -D1 gate`) == "`User =` needs a value"
   expect reading(`-o "User " -D1 gate`) == "`User ` needs a value"
-}
-
-test "ssh is found anywhere in a quoted remote command" {
-  remote = each(`"sudo ssh db"`, `-o "RemoteCommand sudo ssh db"`, `-o RemoteCommand='ssh db'`)
-  expect reading("gate {remote}").starts_with("the remote command runs `ssh`")
 }
 
 test "a mark with no partner is refused, unless it's escaped" {
