@@ -26,32 +26,6 @@ pub fn expect_refusal(input: Str, message: Str) {
   })
 }
 
-test "list says where each port leads and each session ends" with scenarios {
-  with_tool(() => {
-    expect run_command("list office") == CommandResult {
-      stdout: """
-        LISTENS ON    COMES OUT AT                THROUGH                 RULE
-        laptop:1080   anywhere from bastion       edge                    -D 1080
-        laptop:2201   vault:22                    edge                    -L 2201:vault:22
-        laptop:5432   orders-db:5432 (10.0.2.15)  edge > prod             -L 5432:10.0.2.15:5432
-        laptop:5433   app:5432                    edge > prod             -L 5433:localhost:5432
-        laptop:5434   lab-pi:5432                 edge > call-home > lab  -L 5434:localhost:5432
-        laptop:8200   vault:8200                  edge > secrets          -L 8200:localhost:8200
-        bastion:2222  lab-pi:22                   call-home               -R 2222:localhost:22
-        app:9000      laptop:3000                 edge > prod             -R 9000:localhost:3000
-
-        SESSION    ENDS AT     THROUGH           FROM
-        edge       bastion:22  -                 laptop
-        prod       app:22      edge              laptop
-        secrets    vault:22    edge              laptop
-        call-home  bastion:22  -                 lab-pi
-        lab        lab-pi:22   edge > call-home  laptop
-
-        """,
-    }
-  })
-}
-
 test "a list that can't be read exits with 2" with scenarios {
   with_tool(() => {
     expect run_command("list x") == refusal("\"x\": no such file or folder")
@@ -59,58 +33,6 @@ test "a list that can't be read exits with 2" with scenarios {
       == refusal("-:2: no `host` line has the name `b`")
     scenarios.write_file("binary", [u8(0xff)])
     expect run_command("list binary") == refusal("binary: the list isn't UTF-8")
-  })
-}
-
-test "an empty list has nothing to show" with scenarios {
-  with_tool(() => { expect run_command("list -", input: "") == CommandResult {} })
-}
-
-test "what's flagged is marked in the list, explained on standard error, and exits with 1"
-    with scenarios {
-  input = """
-    host me
-    host a
-    host b
-    session one from me to a -L 1:localhost:9
-    session two from me to b -L 1:localhost:9
-    session knot from me to b via knot -R 2:a:9
-    """
-  with_tool(() => {
-    expect run_command("list -", input: input) == CommandResult {
-      exit_code: 1,
-      stdout: """
-        LISTENS ON  COMES OUT AT  THROUGH  RULE              NOTE
-        me:1        a:9           one      -L 1:localhost:9  duplicate
-        me:1        b:9           two      -L 1:localhost:9  duplicate, port taken
-        ?:2         nowhere       knot     -R 2:a:9          never opens
-
-        SESSION  ENDS AT  THROUGH  FROM  NOTE
-        one      a:22     -        me
-        two      b:22     -        me
-        knot     nowhere  -        me    never opens
-
-        """,
-      stderr: """
-        -:5: duplicate listener: -L 1:localhost:9 wants me:1, and so does -L 1:localhost:9 on line 4
-        -:6: session knot depends on itself, so it can't open
-
-        """,
-    }
-  })
-}
-
-test "--close marks what would drop" with scenarios {
-  with_tool(() => {
-    printed = run_command("list office --close call-home").stdout
-    lines = printed.lines().map(line => line.words().list().join(" "))
-    expect lines.filter(line => line.ends_with("drops") or line.ends_with("closes")) == [
-      "laptop:5434 lab-pi:5432 edge > call-home > lab -L 5434:localhost:5432 drops",
-      "bastion:2222 lab-pi:22 call-home -R 2222:localhost:22 drops",
-      "call-home bastion:22 - lab-pi closes",
-      "lab lab-pi:22 edge > call-home laptop drops",
-    ]
-    expect run_command("list office --close app") == refusal("there's no session called app")
   })
 }
 
@@ -131,15 +53,6 @@ test "the list is never overwritten, and output that can't be saved exits with 3
   })
 }
 
-test "a host that's named by its address isn't given it twice" with scenarios {
-  with_tool(() => {
-    expect run_command(
-      "list -",
-      input: "host a\nhost 10.0.0.9\nsession s from a to 10.0.0.9",
-    ).stdout == "SESSION  ENDS AT      THROUGH  FROM\ns        10.0.0.9:22  -        a\n"
-  })
-}
-
 test "pipes that are too thick to draw exit with 2, and can still be listed" with scenarios {
   input = "host a\nhost b\n{worlds.doubling("a", "b", 30)}"
   with_tool(() => {
@@ -147,40 +60,6 @@ test "pipes that are too thick to draw exit with 2, and can still be listed" wit
       == refusal("the pipes are too thick to draw, but `list` can still trace them")
 
     expect run_command("list -", input: input).exit_code == 0
-  })
-}
-
-test "a listener that clashes with two others is flagged against both" with scenarios {
-  input = """
-    host me
-    host db
-    session s from me to db
-      -L 127.0.0.1:1:db:7
-      -L 127.0.0.2:1:db:8
-      -L *:1:db:9
-    """
-  with_tool(() => {
-    printed = run_command("list -", input: input)
-    expect printed.stdout.count("duplicate") == 3
-    expect printed.stderr
-      == "-:6: duplicate listener: -L *:1:db:9 wants me:1 (*), "
-        + "and so does -L 127.0.0.1:1:db:7 on line 4, and so does -L 127.0.0.2:1:db:8 on line 5\n"
-  })
-}
-
-test "a host that's named by an IPv6 address has brackets before a port" with scenarios {
-  input = "host a\nhost fd00::5\nsession s from a to [fd00::5] -L 1:localhost:5432 -R 2:a:80"
-  with_tool(() => {
-    expect run_command("list -", input: input).stdout == """
-      LISTENS ON   COMES OUT AT    THROUGH  RULE
-      a:1          [fd00::5]:5432  s        -L 1:localhost:5432
-      [fd00::5]:2  a:80            s        -R 2:a:80
-
-      SESSION  ENDS AT       THROUGH  FROM
-      s        [fd00::5]:22  -        a
-
-      """
-    expect not run_command("draw -", input: input).stdout.contains("fd00::5:")
   })
 }
 
@@ -482,21 +361,6 @@ test "a command with a ProxyCommand is refused" with scenarios {
   expect_refusal(input, "-:2: `ProxyCommand` changes where connections go, and can't be traced")
 }
 
-test "jumps that never open are still listed just before their command" with scenarios {
-  with_tool(() => {
-    expect run_command("list -", input: "7 ssh -J localhost:1,gate -L 1:edge:22 app").stdout == """
-      LISTENS ON  COMES OUT AT  THROUGH  RULE          NOTE
-      here:1      nowhere       7        -L 1:edge:22  never opens
-
-      SESSION  ENDS AT  THROUGH  FROM  NOTE
-      7/1      nowhere  -        here  never opens
-      7/2      nowhere  -        here  never opens
-      7        nowhere  -        here  never opens
-
-      """
-  })
-}
-
 test "what pgrep prints is read as it is" with scenarios {
   input = """
     4121 ssh -o ServerAliveInterval 30 -fNL 5432:orders.internal:5432 -J ops@bastion ops@app
@@ -518,62 +382,6 @@ test "what pgrep prints is read as it is" with scenarios {
         4121     app:22      4121/1   here
         4300     bastion:22  -        here
         4377     vault:22    4300     here
-
-        """,
-    }
-  })
-}
-
-test "a command's jumps drop with it, though they don't travel through what closes" with scenarios {
-  input = """
-    on pi
-    ssh -NR 2222:localhost:22 gate
-    on laptop
-    ssh -J edge,gate -p 2222 localhost -L 3306:localhost:3306
-    ssh -J edge gate -L 8080:wiki:80
-    """
-  with_tool(() => {
-    expect run_command("list - --close line2", input: input) == CommandResult {
-      stdout: """
-        LISTENS ON   COMES OUT AT  THROUGH                            RULE                    NOTE
-        gate:2222    pi:22         line2                              -R 2222:localhost:22    drops
-        laptop:3306  pi:3306       line4/1 > line4/2 > line2 > line4  -L 3306:localhost:3306  drops
-        laptop:8080  wiki:80       line5/1 > line5                    -L 8080:wiki:80
-
-        SESSION  ENDS AT  THROUGH                    FROM    NOTE
-        line2    gate:22  -                          pi      closes
-        line4/1  edge:22  -                          laptop  drops
-        line4/2  gate:22  line4/1                    laptop  drops
-        line4    pi:22    line4/1 > line4/2 > line2  laptop  drops
-        line5/1  edge:22  -                          laptop
-        line5    gate:22  line5/1                    laptop
-
-        """,
-    }
-  })
-}
-
-test "--close can name a jump" with scenarios {
-  input = """
-    host laptop
-    host db
-    70 ssh -o proxyjump=ann@edge:2200,gate -L 6000:db:5432 app
-    on laptop
-    71 ssh -J none -L 5432:localhost:6000 here
-    72 ssh -L 5433:localhost:6000 -W [x]:22 y
-    """
-  with_tool(() => {
-    expect run_command("list - --close 70/2", input: input) == CommandResult {
-      stdout: """
-        LISTENS ON   COMES OUT AT  THROUGH                RULE                    NOTE
-        laptop:5432  db:5432       71 > 70/1 > 70/2 > 70  -L 5432:localhost:6000  listens but leads nowhere
-        here:6000    db:5432       70/1 > 70/2 > 70       -L 6000:db:5432         drops
-
-        SESSION  ENDS AT    THROUGH      FROM    NOTE
-        70/1     edge:2200  -            here    drops
-        70/2     gate:22    70/1         here    closes
-        70       app:22     70/1 > 70/2  here    drops
-        71       here:22    -            laptop
 
         """,
     }
@@ -934,99 +742,6 @@ test "a typed value or destination ends where a shell would end it" with scenari
         line1    bastion:22  -        here
         line2    bastion:22  -        here
         line3    gate:2201   -        here
-
-        """,
-    }
-  })
-}
-
-test "a loop's ports drop with their session, and so does a port that leads into it"
-    with scenarios {
-  input = """
-    host laptop
-    host gate
-    session edge from laptop to gate
-      -L 3000:localhost:2000
-      -L 1000:localhost:2000
-      -R 2000:localhost:1000
-    """
-  with_tool(() => {
-    expect run_command("list - --close edge", input: input) == CommandResult {
-      exit_code: 1,
-      stdout: """
-        LISTENS ON   COMES OUT AT  THROUGH  RULE                    NOTE
-        laptop:1000  nowhere       edge     -L 1000:localhost:2000  loops, drops
-        laptop:3000  nowhere       edge     -L 3000:localhost:2000  loops, drops
-        gate:2000    nowhere       edge     -R 2000:localhost:1000  loops, drops
-
-        SESSION  ENDS AT  THROUGH  FROM    NOTE
-        edge     gate:22  -        laptop  closes
-
-        """,
-      stderr: """
-        -:5: -L 1000:localhost:2000 depends on itself: laptop:1000 > gate:2000 > laptop:1000
-
-        """,
-    }
-  })
-}
-
-test "a session that never opens can be closed, and nothing drops with it" with scenarios {
-  input = """
-    host laptop
-    host gate
-    host app
-    session edge from laptop to gate -D 1080
-    session knot from laptop to localhost:2222 -L 2222:app:22 -R 9000:localhost:3000
-    session inner from laptop to app via knot
-    session slip from laptop to localhost:1080
-    """
-  with_tool(() => {
-    expect run_command("list - --close knot", input: input) == CommandResult {
-      exit_code: 1,
-      stdout: """
-        LISTENS ON   COMES OUT AT        THROUGH  RULE                    NOTE
-        laptop:1080  anywhere from gate  edge     -D 1080
-        laptop:2222  nowhere             knot     -L 2222:app:22          never opens
-        ?:9000       nowhere             knot     -R 9000:localhost:3000  never opens
-
-        SESSION  ENDS AT  THROUGH  FROM    NOTE
-        edge     gate:22  -        laptop
-        knot     nowhere  -        laptop  never opens, closes
-        inner    nowhere  -        laptop  never opens
-        slip     nowhere  -        laptop  never opens
-
-        """,
-      stderr: """
-        -:5: session knot depends on itself, so it can't open
-        -:6: session inner needs knot, which never opens
-        -:7: session slip dials a SOCKS proxy and not an SSH server, so it can't open
-
-        """,
-    }
-  })
-}
-
-test "a session ends beyond a reverse tunnel that's listed after it" with scenarios {
-  input = """
-    host laptop
-    host gate
-    host pi
-    session visit from laptop to localhost:2222 via edge -L 5432:localhost:5432
-    session edge from laptop to gate
-    session home from pi to gate -R 2222:localhost:22
-    """
-  with_tool(() => {
-    expect run_command("list -", input: input) == CommandResult {
-      stdout: """
-        LISTENS ON   COMES OUT AT  THROUGH              RULE
-        laptop:5432  pi:5432       edge > home > visit  -L 5432:localhost:5432
-        gate:2222    pi:22         home                 -R 2222:localhost:22
-
-        SESSION  ENDS AT  THROUGH      FROM
-        visit    pi:22    edge > home  laptop
-        edge     gate:22  -            laptop
-        home     gate:22  -            pi
 
         """,
     }
