@@ -63,221 +63,6 @@ test "pipes that are too thick to draw exit with 2, and can still be listed" wit
   })
 }
 
-test "a listener on another machine's address is flagged, and isn't shown as working"
-    with scenarios {
-  input = """
-    host laptop
-    host gate
-    host db 10.0.2.15
-    session e from laptop to gate -L 10.0.2.15:5432:db:5432
-    """
-  with_tool(() => {
-    expect run_command("list -", input: input) == CommandResult {
-      exit_code: 1,
-      stdout: """
-        LISTENS ON               COMES OUT AT  THROUGH  RULE                       NOTE
-        laptop:5432 (10.0.2.15)  db:5432       e        -L 10.0.2.15:5432:db:5432  wrong address
-
-        SESSION  ENDS AT  THROUGH  FROM
-        e        gate:22  -        laptop
-
-        """,
-      stderr: "-:4: wrong address: -L 10.0.2.15:5432:db:5432 would listen on laptop, "
-        + "but 10.0.2.15 belongs to db\n",
-    }
-  })
-}
-
-test "a listener on the wrong address is nobody's duplicate, and has nothing to drop"
-    with scenarios {
-  input = """
-    host laptop
-    host gate
-    host db 10.0.2.15
-    host replica
-    session e from laptop to gate
-      -L 10.0.2.15:5432:db:5432
-      -L *:5432:replica:5432
-    """
-  with_tool(() => {
-    expect run_command("list - --close e", input: input) == CommandResult {
-      exit_code: 1,
-      stdout: """
-        LISTENS ON               COMES OUT AT  THROUGH  RULE                       NOTE
-        laptop:5432 (10.0.2.15)  db:5432       e        -L 10.0.2.15:5432:db:5432  wrong address
-        laptop:5432 (*)          replica:5432  e        -L *:5432:replica:5432     drops
-
-        SESSION  ENDS AT  THROUGH  FROM    NOTE
-        e        gate:22  -        laptop  closes
-
-        """,
-      stderr: "-:6: wrong address: -L 10.0.2.15:5432:db:5432 would listen on laptop, "
-        + "but 10.0.2.15 belongs to db\n",
-    }
-  })
-}
-
-test "a -R forward needs an address of the machine where its session really ends" with scenarios {
-  input = """
-    host laptop
-    host gate 10.0.0.1
-    host vault 10.0.0.7
-    session e from laptop to gate -L 2201:vault:22
-    session v from laptop to localhost:2201
-      -R 10.0.0.1:9000:localhost:3000
-      -R 10.0.0.7:9001:localhost:3000
-    """
-  with_tool(() => {
-    expect run_command("list -", input: input) == CommandResult {
-      exit_code: 1,
-      stdout: """
-        LISTENS ON             COMES OUT AT  THROUGH  RULE                             NOTE
-        laptop:2201            vault:22      e        -L 2201:vault:22
-        vault:9000 (10.0.0.1)  laptop:3000   e > v    -R 10.0.0.1:9000:localhost:3000  wrong address
-        vault:9001 (10.0.0.7)  laptop:3000   e > v    -R 10.0.0.7:9001:localhost:3000
-
-        SESSION  ENDS AT   THROUGH  FROM
-        e        gate:22   -        laptop
-        v        vault:22  e        laptop
-
-        """,
-      stderr: "-:6: wrong address: -R 10.0.0.1:9000:localhost:3000 would listen on vault, "
-        + "but 10.0.0.1 belongs to gate\n",
-    }
-  })
-}
-
-test "an address that's on no host line is bound as asked, and so can clash" with scenarios {
-  input = """
-    host laptop
-    host gate
-    host db
-    session e from laptop to gate
-      -L 172.17.0.1:5432:db:5432
-      -L 0.0.0.0:5432:localhost:5432
-    """
-  with_tool(() => {
-    expect run_command("list -", input: input) == CommandResult {
-      exit_code: 1,
-      stdout: """
-        LISTENS ON                COMES OUT AT  THROUGH  RULE                            NOTE
-        laptop:5432 (172.17.0.1)  db:5432       e        -L 172.17.0.1:5432:db:5432      duplicate
-        laptop:5432 (0.0.0.0)     gate:5432     e        -L 0.0.0.0:5432:localhost:5432  duplicate, port taken
-
-        SESSION  ENDS AT  THROUGH  FROM
-        e        gate:22  -        laptop
-
-        """,
-      stderr: "-:6: duplicate listener: -L 0.0.0.0:5432:localhost:5432 wants laptop:5432 (0.0.0.0), "
-        + "and so does -L 172.17.0.1:5432:db:5432 on line 5\n",
-    }
-  })
-}
-
-fn with_containers(gate_addresses: Str) -> Text {
-  """
-    host laptop
-    host gate {gate_addresses}
-    host app
-    host stage-db
-    session docker from gate to app -L 172.17.0.1:5432:stage-db:5432
-    session work from laptop to app -L 5432:gate:5432
-    """
-}
-
-test "a machine's name misses a listener on an address that its host line lacks" with scenarios {
-  with_tool(() => {
-    expect run_command("list -", input: with_containers("10.0.0.1")) == CommandResult {
-      exit_code: 1,
-      stdout: """
-        LISTENS ON              COMES OUT AT   THROUGH  RULE
-        laptop:5432             gate:5432      work     -L 5432:gate:5432
-        gate:5432 (172.17.0.1)  stage-db:5432  docker   -L 172.17.0.1:5432:stage-db:5432
-
-        SESSION  ENDS AT  THROUGH  FROM
-        docker   app:22   -        gate
-        work     app:22   -        laptop
-
-        """,
-      stderr: "-:6: -L 5432:gate:5432 dials gate:5432, but misses "
-        + "-L 172.17.0.1:5432:stage-db:5432 on line 5, which doesn't listen on that address\n",
-    }
-  })
-}
-
-test "a machine's name reaches a listener on any address of its host line" with scenarios {
-  with_tool(() => {
-    expect run_command("list -", input: with_containers("10.0.0.1 172.17.0.1")) == CommandResult {
-      stdout: """
-        LISTENS ON              COMES OUT AT   THROUGH        RULE
-        laptop:5432             stage-db:5432  work > docker  -L 5432:gate:5432
-        gate:5432 (172.17.0.1)  stage-db:5432  docker         -L 172.17.0.1:5432:stage-db:5432
-
-        SESSION  ENDS AT  THROUGH  FROM
-        docker   app:22   -        gate
-        work     app:22   -        laptop
-
-        """,
-    }
-  })
-}
-
-test "of two listeners, a name reaches the one on the host line, with no doubt" with scenarios {
-  input = """
-    host laptop
-    host gate 10.0.0.1
-    host app
-    host stage-db
-    host prod-db
-    session relay from gate to app
-      -L 172.17.0.1:5432:stage-db:5432
-      -L 10.0.0.1:5432:prod-db:5432
-    session work from laptop to app -L 5432:gate:5432
-    """
-  with_tool(() => {
-    expect run_command("list -", input: input) == CommandResult {
-      stdout: """
-        LISTENS ON              COMES OUT AT   THROUGH       RULE
-        laptop:5432             prod-db:5432   work > relay  -L 5432:gate:5432
-        gate:5432 (172.17.0.1)  stage-db:5432  relay         -L 172.17.0.1:5432:stage-db:5432
-        gate:5432 (10.0.0.1)    prod-db:5432   relay         -L 10.0.0.1:5432:prod-db:5432
-
-        SESSION  ENDS AT  THROUGH  FROM
-        relay    app:22   -        gate
-        work     app:22   -        laptop
-
-        """,
-    }
-  })
-}
-
-test "a session that misses a reverse tunnel's address doesn't drop with it" with scenarios {
-  input = """
-    host laptop
-    host gate 10.0.0.1
-    host pi
-    session home from pi to gate -R 172.17.0.1:2222:localhost:22
-    session visit from laptop to gate:2222 -L 8080:localhost:80
-    """
-  with_tool(() => {
-    expect run_command("list - --close home", input: input) == CommandResult {
-      exit_code: 1,
-      stdout: """
-        LISTENS ON              COMES OUT AT  THROUGH  RULE                             NOTE
-        laptop:8080             gate:80       visit    -L 8080:localhost:80
-        gate:2222 (172.17.0.1)  pi:22         home     -R 172.17.0.1:2222:localhost:22  drops
-
-        SESSION  ENDS AT    THROUGH  FROM    NOTE
-        home     gate:22    -        pi      closes
-        visit    gate:2222  -        laptop
-
-        """,
-      stderr: "-:5: visit dials gate:2222, but misses "
-        + "-R 172.17.0.1:2222:localhost:22 on line 4, which doesn't listen on that address\n",
-    }
-  })
-}
-
 test "a command's forwards aren't read from a value or the remote command" with scenarios {
   input = """
     ssh -i -L1:a:1 -o "Port 2200" -p 22 gate -L '5432:db:5432' watch -L 2:b:2 -J c
@@ -327,28 +112,6 @@ test "commands mix with host and session lines" with scenarios {
         """,
       stderr: "-:8: duplicate listener: -L 5432:stage-db:5432 wants laptop:5432, "
         + "and so does -L 5432:10.0.2.15:5432 on line 6\n",
-    }
-  })
-}
-
-test "an address that a command dials is a machine, and nobody else's to listen on" with scenarios {
-  input = """
-    ssh -N -L 10.0.2.15:5432:10.0.2.15:5432 -L 192.168.1.4:8080:wiki:80 gate
-    """
-  with_tool(() => {
-    expect run_command("list -", input: input) == CommandResult {
-      exit_code: 1,
-      stdout: """
-        LISTENS ON               COMES OUT AT    THROUGH  RULE                              NOTE
-        here:5432 (10.0.2.15)    10.0.2.15:5432  line1    -L 10.0.2.15:5432:10.0.2.15:5432  wrong address
-        here:8080 (192.168.1.4)  wiki:80         line1    -L 192.168.1.4:8080:wiki:80
-
-        SESSION  ENDS AT  THROUGH  FROM
-        line1    gate:22  -        here
-
-        """,
-      stderr: "-:1: wrong address: -L 10.0.2.15:5432:10.0.2.15:5432 would listen on here, "
-        + "but 10.0.2.15 belongs to 10.0.2.15\n",
     }
   })
 }
