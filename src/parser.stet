@@ -259,8 +259,8 @@ fn Parser.read_command(edit self, name: Str, client_name: Str, command: Command)
 
   for part in command.parts {
     :forward(rule) = part else continue
-    usual_address = if command.shares_ports and rule.flag != "-R" { "*" } else { "localhost" }
-    forward = @read_forward(rule, id, usual_address, :any_host) catch e { fail e.within(part) }
+    usual: Interface = if command.shares_ports and rule.flag != "-R" { :all } else { :localhost }
+    forward = @read_forward(rule, id, usual, :any_host) catch e { fail e.within(part) }
     @inventory.forwards.push(forward)
   }
 }
@@ -313,7 +313,7 @@ fn Parser.read_forwards(edit self, words: [Str], above: Above) {
       :nothing => fail @error("a forward has to come after its session")
     }
 
-    forward = @read_forward(written.Forward.of(flag, spec), session, "localhost", :listed_hosts)
+    forward = @read_forward(written.Forward.of(flag, spec), session, :localhost, :listed_hosts)
     @inventory.forwards.push(forward)
   }
 }
@@ -323,12 +323,12 @@ fn forward_form(flag: Str) -> Text {
   "expected `{flag} [ADDRESS:]PORT{destination}`"
 }
 
-// `usual_address` is where it listens if it doesn't say.
+// `usual` is where it listens if it doesn't say.
 fn Parser.read_forward(
   self,
   forward: written.Forward,
   session: SessionId,
-  usual_address: Str,
+  usual: Interface,
   allowed: Allowed,
 ) -> Forward {
   listens = forward.listens else fail @error(forward_form(forward.flag))
@@ -343,7 +343,7 @@ fn Parser.read_forward(
     session,
     line: @line,
     text: forward.text,
-    interface: @read_bind_address(listens.address else usual_address),
+    interface: if listens.address is some(name) { @read_bind_address(name) } else { usual },
     port: @read_port(listens.port),
     rule,
   }

@@ -1,5 +1,5 @@
 // Reads an ssh command's arguments as OpenSSH does, from words that have already been split. Its
-// hosts, ports and forwards are left as text.
+// hosts, ports and forwards are left as they were written.
 import ./address
 import ./unquote
 import ./written
@@ -46,7 +46,7 @@ const flags_with_values = "BbcDEeFIiJLlmopRSWw"
 // What an option or a word asks for. Those that are passed over have none.
 type Argument =
   | share_ports
-  | forward(flag: Text, spec: Text)
+  | forward(written.Forward)
   | port(Text)
   | jumps(option: Text, list: Text)
   | untraceable(key: Text)
@@ -55,14 +55,14 @@ type Argument =
 
 pub fn is_ssh(word: Str) -> Bool { word == "ssh" or word.ends_with("/ssh") }
 
-fn Command.add(edit self, argument: Argument) {
-  match argument {
+fn Command.add(edit self, take argument: Argument) {
+  match take argument {
     :share_ports => @shares_ports = true
-    :forward(flag, spec) => @parts.push(:forward(written.Forward.of(flag, spec)))
+    :forward(forward) => @parts.push(:forward(forward))
     :port(port) => if @port is none { @port = port }
     :jumps(option, list) => @add_jumps(option, list)
     :untraceable(key) => fail refused_key(key)
-    :destination(word) => @parts.push(:destination(read_destination(word)))
+    :destination(word) => @parts.push(:destination(destination_host(word)))
     :remote(text) => check_remote(text)
   }
 }
@@ -95,8 +95,7 @@ pub fn check_remote(text: Str) {
   }
 }
 
-// Returns the host.
-fn read_destination(word: Str) -> Str {
+fn destination_host(word: Str) -> Str {
   host = without_user(word)
   if host.starts_with("-") { fail bad_destination(word) }
   address.without_brackets(host)
@@ -156,10 +155,10 @@ pub fn Reader.end_options(edit self, remote: Str) {
 }
 
 // Returns none for the helper that ssh starts for a jump.
-pub fn Reader.finish(self) -> Command? {
+pub fn Reader.finish(take self) -> Command? {
   if @is_helper { return none }
   var command = Command {}
-  for argument in @found { command.add(argument) }
+  for argument in take @found { command.add(argument) }
   if not @has_destination { fail BadCommand { message: "`ssh` needs a destination" } }
   command
 }
@@ -183,16 +182,16 @@ fn missing_value(option: Str) -> BadCommand { BadCommand { message: "`{option}` 
 fn Reader.read_options(edit self, word: Str) -> Step? {
   var attached = word[1..]
   for letter in word[1..].chars {
-    flag = "-{letter}"
-    attached = attached[letter.utf8_size()..]
-    if plain_flags.contains("{letter}") {
+    spelled = attached[..letter.utf8_size()]
+    attached = attached[spelled.size..]
+    if plain_flags.contains(spelled) {
       if letter == 'g' { @found.push(:share_ports) }
-    } else if flags_with_values.contains("{letter}") {
+    } else if flags_with_values.contains(spelled) {
       value = @read_value(word, attached)
       match letter {
-        'L' | 'R' | 'D' => @found.push(:forward(flag, value.trim()))
+        'L' | 'R' | 'D' => @found.push(:forward(written.Forward.of("-{letter}", value.trim())))
         'p' => @found.push(:port(value.trim()))
-        'J' => @found.push(:jumps(flag, value.trim()))
+        'J' => @found.push(:jumps("-J", value.trim()))
         'o' => return @read_setting(Setting.of(value.trim_start()))
         'W' => {
           @is_helper = true
@@ -203,6 +202,7 @@ fn Reader.read_options(edit self, word: Str) -> Step? {
 
       break
     } else {
+      flag = "-{letter}"
       place = if word == flag { "" } else { " in `{word}`" }
       fail BadCommand { message: "`{flag}`{place} isn't an option that can be read" }
     }

@@ -24,7 +24,11 @@ pub fn ssh_value(value: Str) -> Text {
 // Every level goes at once, since the remote shell may start another, as in `sh -c "ssh db"`.
 pub fn remote_command(text: Str) -> Text { without_marks(text).replace("\\", "") }
 
-fn without_marks(text: Str) -> Text { text.replace("\"", "").replace("'", "") }
+const marks = ascii_set("\"'")
+
+fn without_marks(text: Str) -> Text {
+  if text.find_in(marks) is none { text } else { text.replace("\"", "").replace("'", "") }
+}
 
 expect pgrep_word(`o'brien\"`) == `obrien\`
 expect ssh_key(`"Port"`) == "Port"
