@@ -74,12 +74,11 @@ fn run(command: Command) -> u8 {
   }
 
   write(options.out, contents)
+  if flagged.is_empty() { return 0 }
 
-  for finding in flagged {
-    io.print_error("{file.text()}:{finding.line}: {finding.message}")
-  }
-
-  if flagged.is_empty() { 0 } else { 1 }
+  reasons = flagged.map(finding => "{file.text()}:{finding.line}: {finding.message}")
+  io.print_error(reasons.join("\n"))
+  1
 }
 
 fn complain(exit_code: u8, message: Str) -> u8 {
