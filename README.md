@@ -1,32 +1,107 @@
 # Tunnels Inside Tunnels
 
-Which local port leads to which database? Paste your ssh commands, or list your hosts, SSH sessions
-and forwarding rules, and `tunnels` draws them as pipes within pipes, with where each port finally
-comes out. It also shows what would drop if a session closed, and flags duplicate listeners, listeners
-on the wrong address and tunnels that depend on themselves. It only reads your list, and never
+Which local port leads to which database? Give `tunnels` your ssh commands, and it works out where
+each forwarded port finally comes out, even through other tunnels. It prints that as a table, or draws
+it as pipes within pipes. It can show what would drop if a session closed, and it flags mistakes such
+as two listeners on one port, or a tunnel that depends on itself. It only reads your list, and never
 connects to anything.
 
 ![Five sessions and eight ports, drawn as nested pipes](examples/office.svg)
 
 ## Running it
 
+Build the program, and give it some commands:
+
     stet release -o out/tunnels
+
+    out/tunnels list - <<'END'
+    ssh -N -L 5432:orders:5432 -J bastion app
+    ssh -N -L 2201:vault:22 bastion
+    ssh -N -L 8200:localhost:8200 -p 2201 localhost
+    END
+
+It prints where each port leads, and where each session ends:
+
+    LISTENS ON  COMES OUT AT  THROUGH          RULE
+    here:2201   vault:22      line2            -L 2201:vault:22
+    here:5432   orders:5432   line1/1 > line1  -L 5432:orders:5432
+    here:8200   vault:8200    line2 > line3    -L 8200:localhost:8200
+
+    SESSION  ENDS AT     THROUGH  FROM
+    line1/1  bastion:22  -        here
+    line1    app:22      line1/1  here
+    line2    bastion:22  -        here
+    line3    vault:22    line2    here
+
+Your own machine is called `here`, each session is named for its line, and `line1/1` is the first
+command's jump. The third command dials a port that the second one forwards, so its `localhost:8200`
+is really on vault.
+
+To trace the sessions that are open now, run `pgrep -ax ssh | out/tunnels list -`. You can also keep a
+list in a file, and draw it. These make the picture above, then mark what would drop with one session,
+and then show only the ports that lead to one host:
 
     out/tunnels draw examples/office.tunnels -o out/office.svg
     out/tunnels draw examples/office.tunnels --close call-home -o out/closing.svg
     out/tunnels draw examples/office.tunnels --to orders-db -o out/orders.svg
-    out/tunnels list examples/tangle.tunnels
-    pgrep -ax ssh | out/tunnels list -
 
-`draw` makes an SVG, and `list` gives just its tables, as text. Both print unless you give `-o`, both
-take `--close SESSION` and `--to HOST`, and both read standard input if the file is `-`. A second
-`--close` is refused, even if it names the same session.
+`list` takes the same options as `draw`, and both print unless you give `-o`. The exit code is 0 if all
+is well. It's 1 if something was flagged, as in examples/tangle.tunnels, and then the output is still
+made and the reasons go to standard error. It's 2 for a bad list or command line, and 3 if the output
+couldn't be written.
 
-The exit code is 0 if all is well, and 1 if something was flagged, as in tangle.tunnels. The output
-is still made then, and the reasons go to standard error. It's 2 for a bad list or command line, and
-3 if the output couldn't be written.
+## Reading the picture
 
-## The list
+Each column is a host, and a gray pipe is a session. A colored pipe is a forward, which runs from its
+listening port to a signpost with its true destination, and has that host's color. Arrows show the way
+that connections are made, and a dashed pipe doesn't work. A pipe only touches a host where it starts,
+ends, turns, or enters or leaves another pipe.
+
+With `--close`, what would drop is red, and a port that would go on listening but lead nowhere is
+orange. What never opens, or didn't get its port, has nothing to lose and isn't marked.
+
+## What's proved, and what's only tested
+
+The proofs start from the list once it's been read, and stop before it's turned into text or SVG. So
+they don't help if a line is misread, or if your machines don't match the list. Here a tunnel is a
+session or a forward, and it carries the tunnels that travel inside it.
+
+These are proved for every list:
+- A connection to a working port comes out where it's said to lead, and an open session ends where
+  its own connection comes out. A port is said to loop only if a connection to it never comes out,
+  and following one always ends.
+- `localhost` is the machine where the tunnel comes out.
+- Each forward of an open session has its port on the right machine, unless it's marked `port taken`
+  or `wrong address`. No other port is held, and two forwards that overlap on one port are never both
+  working. Whether two IP addresses overlap is proved too.
+- A forward of an open session is marked `wrong address` just if its address is another machine's.
+  Its line is then flagged, and nothing goes into it.
+- A connection to a machine's name goes into a listener on `*`, `0.0.0.0`, `[::]` or an address on its
+  `host` line, if that port has one, and never into any other.
+- A forward is carried by its session, and an open session by its jump. Each is also carried by the
+  forward whose port it dials, unless it's a forward that was found to be in a loop.
+- `--close` marks the session that it names, all that's up and is carried by something marked, and the
+  open sessions of a marked one's command. It marks nothing else. A marked port is said to drop just
+  if its own session goes down.
+- `--to` keeps the forwards that come out on its machine, all that `--close` marks, all that carries
+  those, and nothing else. Each keeps its destination and its route.
+- A pipe is thick enough to hold its contents side by side. Finding and placing them is only tested.
+
+Those proofs rely on some answers that are only tested. These are which machine a name means, which
+addresses `localhost` covers, which listener is entered if a name fits several, and which command a
+jump belongs to. So are which forwards are in a loop, which sessions open and in what order, and so
+which of two duplicates has the port. It isn't proved that the search for that order ends.
+
+Every run checks that no tunnel is inside itself, and that no machine's name has punctuation in it.
+
+Everything else is only tested, including the messages, the exit code and every other flag. The tables
+are compared with a separate model that opens random sessions one by one. Random commands, in many
+spellings and kinds of quoting, are compared with the same connections written as `session` lines.
+Random pictures are read back from their SVG and measured, without a viewer.
+
+## Writing a list
+
+Besides commands, a list can have `host` and `session` lines, in any order:
 
     host laptop
     host bastion bastion.example.com     # a name, and then any other names and addresses
@@ -43,200 +118,84 @@ is still made then, and the reasons go to standard error. It's 2 for a bad list 
 
     session shell from laptop to localhost:2201 # found to travel through edge, and to end on app
 
-- Wherever the list names a host, it has to be an IP address, or have only letters, digits, `.`, `-`
-  and `_`. So `bastion&`, `$HOST` and `10.0.2.15,` are refused, though `bastion &` and `$USER@bastion`
-  are fine.
-- Forwards are spelled as for ssh: `-L` or `-R [ADDRESS:]PORT:HOST:PORT`, and `-D [ADDRESS:]PORT`.
-  They go on their session's line or below it. An IPv6 address goes in brackets there.
-- A listener is only on loopback unless it has an address, such as `*`. Dialing it by its machine's
-  name misses it, and that's flagged too. `0.0.0.0` is only for IPv4, and `[::]` only for IPv6.
-- Dialing a machine by name reaches a listener on one outside address only if that address is on the
-  machine's `host` line. Otherwise it misses, and is flagged. The limit is that nothing is looked up:
-  each of a machine's names is taken to mean all the addresses on its line, and no others. If a name
-  really resolves to an address that's left off, add it. If it doesn't resolve to one that's there,
-  it's still shown reaching that address's listener, with no warning.
-- A listener whose address is on another machine's `host` line is flagged as `wrong address`. For
-  `-R`, its own machine is the one where its session really ends. It's shown with where it would
-  lead, but it holds no port, so nothing goes into it and it's nobody's duplicate. Its session still
-  opens. An address that's on no `host` line is taken to be bound as asked. An address belongs to one
-  machine only, even Docker's 172.17.0.1.
-- A name such as `localhost` stands for several addresses. If different forwards listen on them, what
-  dials it is shown going into the first, and is flagged.
-- `localhost` is the machine where the tunnel comes out: the server for `-L`, the client for `-R`,
-  and the jump host for a session with `via`. Any other host of a `session` or its forwards needs a
-  `host` line, so that a typo is an error and not a new machine.
-- Hosts and sessions may come in any order. Of two listeners on one port, the one whose session is
-  listed first is taken to have it, unless that session has to wait for one that's listed later.
-  If sessions dial ports that each other's `-R` could open, list them in the order you opened them,
-  or the answer may be wrong with no warning.
+Forwards are spelled as for ssh, as `-L` or `-R [ADDRESS:]PORT:HOST:PORT`, or `-D [ADDRESS:]PORT`, with
+any IPv6 address in brackets. They go on their session's line or below it. `localhost` is the server
+for `-L` and the client for `-R`. For a session, it's the client, or with `via`, the jump host. Any
+other host needs a `host` line, so that a typo is an error and not a new machine.
+
+A listener is only on loopback unless it has an address, such as `*`. `0.0.0.0` is only for IPv4, and
+`[::]` only for IPv6. Dialing a machine by name misses a listener on loopback, or on a single address
+that isn't on the machine's `host` line, and that's flagged. So is a name that fits the listeners of
+different forwards, which is shown going into the first.
+
+A listener on another machine's address is flagged as `wrong address`. It's shown with where it would
+lead, but it holds no port, so it's nobody's duplicate. Its session still opens.
 
 ## Pasting ssh commands
 
-    $ pgrep -ax ssh
-    4121 ssh -o ServerAliveInterval 30 -fNL 5432:orders.internal:5432 -J ops@bastion ops@app
-    4122 ssh -l ops -W [app]:22 bastion
-    4300 /usr/bin/ssh -N -i key.pem -L2201:vault:22 -D 1080 bastion
-    4377 ssh -p2201 root@localhost -L 8200:localhost:8200
+A line whose first word is `ssh`, or ends in `/ssh`, is a session. If a process number comes before
+that word, the line is taken to be pgrep's, and the session is named for the number. Any other is taken
+to be typed, and is split into words as a shell would split it. A line `on HOST` says where the
+commands below it run. The hosts that commands and `on` name need no `host` lines.
 
-    $ pgrep -ax ssh | tunnels list -
-    LISTENS ON  COMES OUT AT           THROUGH        RULE
-    here:1080   anywhere from bastion  4300           -D 1080
-    here:2201   vault:22               4300           -L 2201:vault:22
-    here:5432   orders.internal:5432   4121/1 > 4121  -L 5432:orders.internal:5432
-    here:8200   vault:8200             4300 > 4377    -L 8200:localhost:8200
+The options that count are `-L`, `-R`, `-D`, `-g`, `-p` or `-o Port`, and `-J` or `-o ProxyJump`. Most
+others are passed over, and so is the remote command. A command with `-W` is the helper that ssh starts
+for a jump, and is left out. If one of a command's sessions goes down, its others drop too.
 
-    SESSION  ENDS AT     THROUGH  FROM
-    4121/1   bastion:22  -        here
-    4121     app:22      4121/1   here
-    4300     bastion:22  -        here
-    4377     vault:22    4300     here
+A command that can't be traced has the whole list refused, with its line and the reason. That happens
+for an unknown option, and for a key that changes where connections go, such as ProxyCommand. It also
+happens if a typed command goes on to the next line, or if the remote command runs `ssh`. List such a
+remote ssh by itself, under `on`. [NOTES.md](NOTES.md) has the exact rules.
 
-- A line whose first word is `ssh`, or ends in `/ssh`, is a session. It's named for the process number
-  before that word, or else for its line, as in `line7`. Commands mix with the lines above.
-- `on HOST` says where the commands below it run. Before the first, they run on a host called `here`.
-- A host that a command or `on` uses needs no `host` line, and is treated as having one of its own.
-  Loopback, `localhost` and a listener's address never make a host.
-- Options may be bundled, attached, and before or after the destination, which is `[USER@]HOST`. They
-  stop at `--` or at the remote command, which is ignored.
-- A line with no process number is taken to be typed. An option's value or the destination ends where
-  a shell would end that word, as in `-i my\ key`, `-o "Port 2201"` or `"John Doe@bastion"`. An
-  unquoted `-o KEY VALUE` is understood too. An unquoted `#` begins a comment.
-- `-L`, `-R` and `-D` are forwards. The first `-p` or `-o Port` gives the port. `-g` puts the `-L` and
-  `-D` listeners on `*`, unless they have an address.
-- `-J` or `-o ProxyJump` takes `none` or `[USER@]HOST[:PORT],…`. The jumps are sessions, named `4121/1`,
-  `4121/2` and so on. `--close` can name one, but `via` can't. If any of a command's sessions closes
-  or drops, the others that are up drop.
-- A command with `-W` is the helper that ssh starts for a jump, and is left out.
-- `-B -b -c -E -e -F -I -i -l -m -S -w` and other `-o` keys are passed over with their values, and so
-  are the flags `-46AaCfKkMNnqsTtvXxYy`.
-
-The list is refused, with the line and the word, for:
-- any other option, a missing value or destination, a second list of jumps, or a forward that a
-  `session` couldn't have
-- the keys HostName, ProxyCommand, GatewayPorts, ClearAllForwardings, LocalForward, RemoteForward and
-  DynamicForward
-- a remote command, also one given by `-o RemoteCommand`, with a word that's `ssh` or ends in `/ssh`.
-  List that one by itself, under `on`. Each of `; & | ( )` and the backtick parts words there as a
-  space does. A `#` hides no such word, unless it begins a comment on a typed line.
-- a typed command that a shell would continue on the next line, after a backslash or in an open
-  quotation, as in `-l o'brien`. Put the command on one line.
-- a forward on a line of its own below a command, or two sessions with one name.
-
-It's also refused for a line such as `4400 ssh: /tmp/socket [mux]`, which pgrep prints with
-ControlPersist, since that may hide forwards. Put the command that opened it in its place.
-
-The limits:
-- ssh's configuration isn't read, even with `-F`. Any aliases, ports, jumps and forwards that it adds
-  are missing, with no warning.
-- A script or another program that runs ssh isn't noticed. A port that leads into one of its forwards
-  is said to come out there, with no warning.
-- Two names are two machines until a `host` line joins them, as `host gate gate.example.com 10.0.0.1`
-  does. So a typo in a command is a new machine.
-- pgrep doesn't show quotation marks, so on a line with a process number they count for nothing.
-  `-o KEY VALUE` is understood, but any other space in a value splits it. Its second word is then taken
-  for an option, the destination or the start of the remote command, and the answer may be wrong with
-  no warning. The same goes for a space in a user's name there.
-- Variables aren't expanded. One in a host's place is refused, but any options that one holds after the
-  destination are missing, with no warning.
-
-## Only the ports that lead to one host
-
-    $ tunnels list examples/office.tunnels --to orders-db
-    LISTENS ON   COMES OUT AT                THROUGH      RULE
-    laptop:5432  orders-db:5432 (10.0.2.15)  edge > prod  -L 5432:10.0.2.15:5432
-
-    SESSION  ENDS AT     THROUGH  FROM
-    edge     bastion:22  -        laptop
-    prod     app:22      edge     laptop
+## Showing only the ports that lead to one host
 
 ![The one port that leads to orders-db, inside its two sessions](examples/office-to-orders.svg)
 
-- `--to` shows each forward that finally comes out on that machine, at any port, with all the sessions
-  and forwards that it travels through. A session isn't shown just for ending there, nor a forward
-  just for listening there or naming it. A `-D` leads to no one machine.
-- HOST is any name or address of a machine in the list, in any case, even one that only a command
-  names. An unknown host, `localhost`, a loopback address or a second `--to` is refused.
-- With `--close`, it also shows every row that `--close` alone marks, with all that those travel
-  through. The line under the picture's title says so.
-- It's no error if no port leads there. Without `--close`, there are then no tables and no pipes.
-- Problems are still flagged for the whole list, and so the exit code is the same as without `--to`.
+`--to HOST` takes any name or address of a machine in the list. It shows each forward that finally
+comes out there, at any port, with all that it travels through. A `-D` leads to no one machine, and
+it's no error if no port leads there. With `--close`, it also shows every marked row and what that
+travels through. Problems are still flagged for the whole list, so the exit code doesn't change.
 
-## Reading the picture
+## Limits
 
-Each column is a host. A gray pipe is a session. A colored pipe is a forward, which runs from its
-listening port to a signpost with its true destination, and has that host's color. Arrows show the
-way that connections are made. A pipe only touches a host where it starts, ends, turns, or enters or
-leaves another pipe, and it passes over the rest. A dashed pipe doesn't work.
+Most of these can give a wrong answer with no warning.
 
-With `--close`, what would drop is red. A port that would go on listening but lead nowhere is orange.
-What never opens, or didn't get its port, has nothing to lose and isn't marked.
+**It only knows what's in the list.**
+- ssh's configuration isn't read, even with `-F`, so its aliases, ports, jumps and forwards are missing.
+- A script or another program that runs ssh isn't noticed, so a port that leads into one of its
+  forwards is said to come out there.
+- A port that no listed forward holds is taken for that machine's SSH server, so
+  `ssh -p 2222 localhost` into Vagrant or Docker ends on `here`.
+- sshd's own port isn't known, so `-R 22:localhost:22` is shown as working, and flagged as missed.
+- A shared connection (`-M`, `-S`) isn't followed. `-4`, `-6` and ExitOnForwardFailure change nothing.
+- Sessions are taken to open in the order of the list, except that each waits for any that it travels
+  through, and the first to open has a contested port. If sessions dial ports that each other's `-R`
+  could open, list them in the order that you opened them.
 
-## What's proved, and what's tested
+**No name is looked up.**
+- Two names are two machines until a `host` line joins them, so a typo in a command is a new machine.
+- A name or an address means one machine from everywhere, even Docker's 172.17.0.1. If two networks
+  reuse one, list two hosts under different names.
+- A machine's name is taken to mean all the addresses on its `host` line, and no others. But it reaches
+  a listener on `[::]` even if that line has only IPv4 addresses.
+- A listener's address that's on no `host` line is taken to be bound as asked, as if every server had
+  `GatewayPorts clientspecified`.
 
-The proofs start from the list once it's been read, and stop before it's turned into text or SVG. So
-they don't help if a line is misread, or if your machines don't match the list. Below, a tunnel is a
-session or a forward, and it carries the tunnels that travel inside it.
+**A pasted line doesn't say everything.**
+- Variables aren't expanded. One in a host's place is refused, but any options that one holds after
+  the destination are lost.
+- Options after a redirection, as in `gate >/dev/null -L …`, are lost.
+- pgrep doesn't show quotation marks, so on its lines they count for nothing. `-o KEY VALUE` is
+  understood, but any other space in a value or a user's name splits it in two.
+- On pgrep's line, an option inside `-o RemoteCommand`'s value is read as ssh's own, unless an `ssh`
+  word has the line refused.
+- pgrep's `[ssh] <defunct>` line has the list refused. So does the `ssh: /tmp/socket [mux]` line of
+  ControlPersist, which may hide forwards. Put the command that opened that one in its place.
 
-Proved, for every list:
-- A connection to a working port comes out where it's said to lead, however many forwards it passes.
-  A port is said to loop only if a connection to it never comes out. Following one always ends.
-- An open session ends where its own connection comes out, with all the other open sessions in place.
-- `localhost` is the session's server for `-L`, and its client for `-R`. For a session that dials it,
-  it's the client, or with `via`, the machine where the jump ends.
-- Each forward of an open session has its port on the right machine, unless it's marked
-  `wrong address`, or `port taken` because another forward has it. No other port is held.
-- Two forwards whose addresses overlap on one machine's port are never both working.
-- A forward of an open session is marked `wrong address` if its address is another machine's, and
-  never otherwise. Its line is then flagged, no connection goes into it, and it carries nothing.
-- A connection to a machine's name goes into a listener on that port if there's one on `*`, `0.0.0.0`,
-  `[::]` or an address on the machine's `host` line. It never goes into one on any other address.
-- Every tunnel has a route. A forward is carried by its session, and an open session by the one that
-  it goes `via`. Each is also carried by the forward whose port it dials, except that a forward's
-  route stops there if it was found to be in a loop.
-- `--close` marks the session that it names. It then marks each tunnel that's up and is carried by a
-  marked one, and each open session of the same command as a marked one. It marks nothing else.
-- A marked port drops if its own session closes or drops. Otherwise it listens but leads nowhere.
-- `--to` keeps every forward that's said to come out on its machine, all that `--close` marks, all that
-  carries those at any depth, and nothing else. Each keeps its destination and its route. So no
-  working port is left out if a connection to it comes out there.
-- A pipe is thick enough to hold its contents side by side. Finding those contents, and placing them
-  inside it, are only tested.
+**`-o` can't see through a pipe.** It otherwise refuses to overwrite the list, but
+`cat LIST | tunnels list - -o LIST` does overwrite it.
 
-Those proofs rely on these answers, which are only tested:
-- Which machine a name or an address means, in the list or after `--to`, and which command a jump
-  belongs to.
-- Which addresses overlap `localhost`. It's proved that no connection from outside reaches it, and
-  that `*` overlaps it. Whether two IP addresses overlap is proved too.
-- Which forward a connection enters if its name fits several. The proofs follow the first.
-- Which sessions open, in what order, and which of two duplicates has the port. The proofs would still
-  hold for the wrong order, or if too many sessions were said never to open. It isn't proved that the
-  search for an order ends.
-- Which forwards are in a loop. If one were wrongly taken to be, its route would stop short, and
-  `--close` and `--to` would miss the rest of that route.
-
-Checked on every run: no tunnel is inside itself. The program stops if it finds one that is. Each
-machine's name is checked for punctuation too, since the list of machines can't hold one that has any.
-
-Only tested:
-- Reading the list, and the tables. They're compared with a separate model that opens random
-  sessions and commands one by one, with IP addresses, second names and sessions that never open, and
-  with each session closed in turn. So are the rows that `--to` shows, with their notes and order.
-- That a command gives the same answers as `host` and `session` lines, and that its forwards and jumps
-  are all shown, with none read from a value or the remote command. Random commands, in many
-  spellings and with quoted values, are compared with the same connections written out.
-- Where a typed word ends, and that a remote ssh or a continued line is refused. Random words and
-  remote commands are tried in each kind of quoting.
-- That duplicates, tunnels that depend on themselves, missed listeners and names that fit several
-  forwards are flagged. What any message says, and the exit code. That a `wrong address` forward isn't
-  called a duplicate.
-- Where a route starts, which way it runs, and the stretch that it travels alone.
-- The picture. The tests read the SVG of random tangles back, and measure that a pipe is inside
-  another only where it's carried, that it fits, and that it's painted on top. They also check where
-  the labels and arrows are, and what the signs, dashes and colors say. They take the width of text
-  from a monospace font, and don't run a viewer.
-- The order of the hosts.
-
-It draws 10,000 ports on 50 hosts, or 1,000 jumps inside one another, in under a second. The picture
-grows with the pipes times the hosts, to about 100 MB for 2,000 sessions to 2,000 hosts. Reverse
-tunnels are slower if they're listed after the sessions that use them: 500 of those take 3 seconds,
-and each doubling takes eight times as long.
+**Very large lists take room or time.** It draws 10,000 ports on 50 hosts, or 1,000 jumps inside one
+another, in under a second. But the picture grows to about 100 MB for 2,000 sessions to 2,000 hosts,
+and `draw` refuses a pipe that's over 2^24 pixels thick. Reverse tunnels are slow if they're listed
+after the sessions that use them: 500 take 3 seconds, and each doubling takes eight times as long.
